@@ -1,0 +1,83 @@
+// Turns balances into a short list of payments. Riders are numbered by their place in the list of
+// balances, and a positive balance means that the rider is owed money.
+
+// The range keeps negating and adding a few balances inside an Int.
+pub type Cents = Int where -1_000_000_000_000_000_000 <= it <= 1_000_000_000_000_000_000
+
+pub data Payment { sender: Int, receiver: Int, cents: Cents }
+
+// What the payments bring a rider, less what they take.
+pub spec fn net_received(payments: [Payment], rider: Int) -> Int {
+  payments.sum(payment => effect_on(payment, rider))
+}
+
+spec fn effect_on(payment: Payment, rider: Int) -> Int {
+  (if payment.receiver == rider { payment.cents } else { 0 })
+    - (if payment.sender == rider { payment.cents } else { 0 })
+}
+
+pub spec fn goes_from_debtor_to_creditor(payment: Payment, balances: [Cents]) -> Bool {
+  payment.cents > 0
+    and 0 <= payment.sender < balances.size
+    and balances[payment.sender] < 0
+    and 0 <= payment.receiver < balances.size
+    and balances[payment.receiver] > 0
+}
+
+pub spec fn open_count(balances: [Cents]) -> Int { balances.count(balance => balance != 0) }
+
+// Each payment settles at least one of its two riders, and the last settles both.
+pub fn plan(balances: [Cents]) -> List<Payment> {
+  proved require balances.sum() == 0
+  claim never panics
+  claim terminates
+  claim every rider in 0..balances.size { net_received(result, rider) == balances[rider] }
+  claim every payment in result { goes_from_debtor_to_creditor(payment, balances) }
+  claim result.size <= max(open_count(balances) - 1, 0)
+
+  var left = copy balances, payments = List<Payment>()
+  while left.any(balance => balance != 0) {
+    invariant left.size == balances.size and left.sum() == 0
+    invariant every rider in 0..left.size {
+      net_received(payments, rider) + left[rider] == balances[rider]
+        and min(balances[rider], 0) <= left[rider] <= max(balances[rider], 0)
+    }
+
+    invariant every payment in payments { goes_from_debtor_to_creditor(payment, balances) }
+    invariant payments.size + max(open_count(left) - 1, 0) <= max(open_count(balances) - 1, 0)
+    decreases open_count(left)
+
+    (sender, receiver) = next_pair(left)
+    cents = min(-left[sender], left[receiver])
+    left[sender] += cents
+    left[receiver] -= cents
+    payments.push(Payment { sender, receiver, cents })
+  }
+
+  payments
+}
+
+// Prefers a debt and a credit of the same size, since one payment settles both. Otherwise it pairs
+// the largest debt with the largest credit.
+fn next_pair(left: [Cents]) -> (Int, Int) {
+  proved require left.sum() == 0 and left.any(balance => balance != 0)
+  claim 0 <= result.0 < left.size and left[result.0] < 0
+  claim 0 <= result.1 < left.size and left[result.1] > 0
+
+  var creditors = Map<Int, Int>()
+  for rider, balance in left {
+    invariant every credit, creditor in creditors {
+      0 <= creditor < left.size and left[creditor] == credit and credit > 0
+    }
+
+    if balance > 0 and not creditors.has(balance) { creditors[balance] = rider }
+  }
+
+  for debtor, balance in left {
+    if creditors.get(-balance) is some(creditor) { return (debtor, creditor) }
+  }
+
+  debtor = left.find_min_by(balance => balance) else panic("a balance is open")
+  creditor = left.find_max_by(balance => balance) else panic("a balance is open")
+  (debtor, creditor)
+}
