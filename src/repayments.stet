@@ -2,7 +2,8 @@
 // balances, and a positive balance means that the rider is owed money.
 
 // The range keeps negating and adding a few balances inside an Int.
-pub type Cents = Int where -1_000_000_000_000_000_000 <= it <= 1_000_000_000_000_000_000
+pub const max_cents = 1_000_000_000_000_000_000
+pub type Cents = Int where -max_cents <= it <= max_cents
 
 pub data Payment { sender: Int, receiver: Int, cents: Cents }
 
@@ -27,12 +28,15 @@ pub spec fn goes_from_debtor_to_creditor(payment: Payment, balances: [Cents]) ->
 pub spec fn open_count(balances: [Cents]) -> Int { balances.count(balance => balance != 0) }
 
 // Each payment settles at least one of its two riders, and the last settles both.
-pub fn plan(balances: [Cents]) -> List<Payment> {
+// The balances are multiples of `step`, which keeps every payment one too.
+pub fn plan(balances: [Cents], step: Int) -> List<Payment> {
   proved require balances.sum() == 0
+  require step > 0 and balances.all(balance => balance % step == 0)
   claim never panics
   claim terminates
   claim every rider in 0..balances.size { net_received(result, rider) == balances[rider] }
   claim every payment in result { goes_from_debtor_to_creditor(payment, balances) }
+  claim every payment in result { payment.cents % step == 0 }
   claim result.size <= max(open_count(balances) - 1, 0)
 
   var left = copy balances, payments = List<Payment>()
@@ -44,11 +48,14 @@ pub fn plan(balances: [Cents]) -> List<Payment> {
     }
 
     invariant every payment in payments { goes_from_debtor_to_creditor(payment, balances) }
+    invariant every balance in left { balance % step == 0 }
+    invariant every payment in payments { payment.cents % step == 0 }
     invariant payments.size + max(open_count(left) - 1, 0) <= max(open_count(balances) - 1, 0)
     decreases open_count(left)
 
     (sender, receiver) = next_pair(left)
     cents = min(-left[sender], left[receiver])
+    proof multiples_add_up(left[sender], left[receiver], step)
     left[sender] += cents
     left[receiver] -= cents
     payments.push(Payment { sender, receiver, cents })
@@ -80,4 +87,9 @@ fn next_pair(left: [Cents]) -> (Int, Int) {
   debtor = left.find_min_by(balance => balance) else panic("a balance is open")
   creditor = left.find_max_by(balance => balance) else panic("a balance is open")
   (debtor, creditor)
+}
+
+proof fn multiples_add_up(a: Int, b: Int, step: Int) {
+  require step > 0 and a % step == 0 and b % step == 0
+  claim (a + b) % step == 0 and (-a) % step == 0
 }

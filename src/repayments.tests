@@ -1,7 +1,7 @@
 fn planned(balances: [Cents]) -> List<(Int, Int, Int)> {
   require balances.sum() == 0
 
-  plan(balances).map(payment => (payment.sender, payment.receiver, Int(payment.cents)))
+  plan(balances, 1).map(payment => (payment.sender, payment.receiver, Int(payment.cents)))
 }
 
 test "riders who are even make no payments" {

@@ -1,0 +1,41 @@
+// Settles balances that are given in tenths of a cent.
+fn settled(tenths: [Int], in_cash: [Bool], coin: Coin) -> Settlement {
+  settle(tenths.map(n => Integer.from_int(n)), Integer.from_int(10), in_cash, coin)
+}
+
+fn Settlement.transfers(self) -> List<(Int, Int, Int)> {
+  @payments.map(payment => (payment.sender, payment.receiver, Int(payment.cents)))
+}
+
+test "with no cash riders, everyone is settled to the cent" {
+  settlement = settled([6667, -3333, -3334], [false, false, false], 100)
+  expect settlement.balances == [667, -333, -334]
+  expect settlement.steps == [1, 1, 1]
+}
+
+test "a bank rider who is paid in cash is rounded to the coin too" {
+  expect settled([-10020, 10020], [true, false], 5).transfers() == [(0, 1, 1000)]
+}
+
+test "one coin isn't split between two creditors" {
+  expect settled([-50, 20, 30], [true, false, false], 5).transfers() == [(0, 2, 5)]
+}
+
+test "bank riders who don't deal with a cash rider keep their cents" {
+  settlement = settled([-12340, -20010, 5550, 26800], [true, false, false, false], 100)
+  expect settlement.balances == [-1200, -2001, 555, 2646]
+  expect settlement.steps == [100, 1, 1, 100]
+  expect settlement.transfers() == [(0, 3, 1200), (1, 3, 1446), (1, 2, 555)]
+}
+
+test "a cash rider pays the bank rider who is owed just that much" {
+  settlement = settled([-200, -500, 200, 500], [true, false, false, false], 5)
+  expect settlement.transfers() == [(0, 2, 20), (1, 3, 50)]
+}
+
+test "a balance is refused only beyond the range of Cents" {
+  limit = Integer.from_int(1_000_000_000_000_000_000)
+  one = Integer.from_int(1)
+  expect settle([limit, limit.neg()], one, [true, false], 5).payments.size == 1
+  expect settle([limit.add(one), limit.add(one).neg()], one, [true, false], 5) fails TooLarge {}
+}
