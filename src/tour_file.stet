@@ -1,0 +1,196 @@
+// Reads a tour file, whose format README.md describes.
+import time { Date }
+import unicode
+import ./money { Currency, Money, Units, euro }
+import ./settlement { Coin }
+import ./tour { Company, Entry, Event, Problem, Receipt, Rider, Tour, name_key }
+
+const dutch_coin: Coin = 5  // Dutch shops round cash to five cents.
+const verbs: List<Text> = ["pays"]
+
+// A line's words up to its first colon, and the free text after that.
+data Line { number: Int, words: List<Text>, note: Text? }
+
+// What's wrong with the line that's being read.
+data Mistake { message: Text }
+
+fn mistake(take message: Text) -> Mistake { Mistake { message } }
+
+type Reader {
+  title: Text? = none,
+  coin: Coin? = none,
+  riders: List<Rider> = [],
+  rider_numbers: Map<Text, Int> = Map(),
+  entries: List<Entry> = [],
+}
+
+pub fn parse(text: Str) -> Tour {
+  lines = split_lines(text)
+  var reader = Reader {}
+
+  // Riders come first, so that the guide can add one anywhere in the file.
+  for line in lines.sorted_by(line => line.words[0] != "rider") {
+    reader.read(line) catch e { fail Problem { line: line.number, message: e.message } }
+  }
+
+  if reader.riders.is_empty() {
+    fail Problem { line: 1, message: "the tour has no riders: add lines such as 'rider Anna'" }
+  }
+
+  Tour {
+    title: reader.title else "Tour kitty",
+    coin: reader.coin else dutch_coin,
+    riders: reader.riders,
+    entries: reader.entries,
+  }
+}
+
+// Leaves out blank lines and comments. Every line that's returned has a word.
+fn split_lines(text: Str) -> List<Line> {
+  var lines = List<Line>()
+  for index, raw in text.trim_prefix("\u{feff}").lines() {
+    number = index + 1
+    line = unicode.trim(raw).replace("\t", " ").replace("\u{a0}", " ")
+    if line.is_empty() or line.starts_with("#") { continue }
+    if line.chars.any(char => char.is_unsafe_to_print()) {
+      fail Problem { line: number, message: "the line has a control character" }
+    }
+
+    (head, note) = line.cut(':')
+    words: List<Text> = head.words().map(word => copy word)
+    if words.is_empty() {
+      fail Problem { line: number, message: "the line begins with a colon" }
+    }
+
+    lines.push(Line { number, words, note: note.map(rest => copy rest.trim()) })
+  }
+
+  lines
+}
+
+fn Reader.read(edit self, line: Line) {
+  match line.words {
+    ["rider", ..] => @read_rider(line.words[1..], line.note)
+    ["tour", ..] => @read_title(line.words[1..], line.note)
+    ["coin", amount] if line.note is none => @read_coin(amount)
+    ["coin", ..] => fail mistake("expected a line such as 'coin 0.05'")
+    ["shared", "by", ..] if line.note is none => @set_company(:only(@find_riders(line.words[2..])))
+    ["without", ..] if line.note is none =>
+      @set_company(:everyone_except(@find_riders(line.words[1..])))
+    else => @entries.push(@read_entry(line))
+  }
+}
+
+fn Reader.read_title(edit self, words: [Text], note: Text?) {
+  if @title is not none { fail mistake("the tour already has a name") }
+  if words.is_empty() {
+    fail mistake("expected a line such as 'tour Along the Danube'")
+  }
+
+  @title = words.join(" ") + (note.map(rest => ": {rest}") else "")
+}
+
+fn Reader.read_coin(edit self, amount: Str) {
+  if @coin is not none { fail mistake("the tour already has a coin") }
+  @coin = Coin.of(read_units(amount, euro)) else fail mistake("the coin is too large")
+}
+
+fn Reader.read_rider(edit self, words: [Text], options: Text?) {
+  name = words.join(" ")
+  if name.is_empty() { fail mistake("expected a line such as 'rider Anna'") }
+  if name.has(',') {
+    fail mistake("a name can't have a comma: give each rider a line")
+  }
+
+  if words.first_where(word => verbs.has(word)) is some(verb) {
+    fail mistake("a name can't have the word '{verb}'")
+  }
+
+  if @rider_numbers.has(name_key(name)) { fail mistake("there's already a rider named {name}") }
+
+  var rider = Rider { name }
+  if options is some(list) {
+    for option in list.split(',') { read_option(edit rider, option) }
+  }
+
+  @rider_numbers[name_key(name)] = @riders.size
+  @riders.push(rider)
+}
+
+fn read_option(edit rider: Rider, option: Str) {
+  match option.words().list() {
+    ["cash"] if not rider.settles_in_cash => rider.settles_in_cash = true
+    else => fail mistake("after a rider's name, expected 'cash'")
+  }
+}
+
+fn Reader.read_entry(self, line: Line) -> Entry {
+  if not line.words[0][0].is_digit() {
+    fail mistake(
+      "expected a date, or 'tour', 'coin', 'rider', 'shared by NAMES' or 'without NAMES'"
+    )
+  }
+
+  date = read_date(line.words[0])
+  words = line.words[1..]
+  verb_at = words.find_where(word => verbs.has(word))
+    else fail mistake("after the date, expected a name and then 'pays'")
+  rider = @find_rider(words[..verb_at].join(" "))
+  event: Event = :receipt(read_receipt(words[verb_at + 1..], line.note))
+  Entry { line: line.number, date, rider, event }
+}
+
+fn read_receipt(words: [Text], note: Text?) -> Receipt {
+  [number, code] = words else fail mistake("expected 'pays AMOUNT EUR: WHAT'")
+  amount = read_money(number, code)
+  if amount.currency != euro { fail mistake("expected 'pays AMOUNT EUR: WHAT'") }
+  Receipt { description: read_description(note), amount }
+}
+
+fn Reader.set_company(edit self, take company: Company) {
+  edit entry = @entries.last() else fail mistake("this line has to follow a receipt")
+  :receipt(receipt) = edit entry.event
+  if receipt.company != :everyone_except([]) {
+    fail mistake("the receipt already has a 'shared by' or a 'without'")
+  }
+
+  receipt.company = company
+}
+
+// Reads names with commas between them.
+fn Reader.find_riders(self, words: [Text]) -> List<Int> {
+  var riders = Set<Int>()
+  names = words.join(" ")
+  for name in names.split(',') {
+    rider = @find_rider(name.trim())
+    if not riders.add(rider) { fail mistake("{@riders[rider].name} is listed twice") }
+  }
+
+  riders.keys()
+}
+
+fn Reader.find_rider(self, name: Str) -> Int {
+  if name.is_empty() { fail mistake("a name is missing") }
+  @rider_numbers.get(name_key(name)) else fail mistake("no rider is named {name}")
+}
+
+fn read_description(note: Text?) -> Text {
+  if note is some(description) and not description.is_empty() { return description }
+  fail mistake("say what it was for, after a colon")
+}
+
+fn read_date(text: Str) -> Date {
+  Date.parse(text) else fail mistake("'{text}' isn't a date such as 2027-06-30")
+}
+
+fn read_money(number: Str, code: Str) -> Money {
+  currency =
+    Currency.of(code.upper_ascii()) else fail mistake("'{code}' isn't a currency code such as EUR")
+  Money { units: read_units(number, currency), currency }
+}
+
+fn read_units(number: Str, currency: Currency) -> Units {
+  money.parse_units(number, currency) else fail mistake(
+    "'{number}' isn't an amount: write it like 1200 or 12.50, from {money.format_amount(1, currency)} to {money.format_amount(Int.max_value(), currency)}"
+  )
+}

@@ -1,0 +1,66 @@
+const riders = "rider Anna\nrider Jan de Vries: cash\n"
+
+// Returns the complaint about some lines that follow the two riders.
+fn complaint(lines: Str) -> Text {
+  _ = parse("{riders}{lines}") catch problem { return "{problem.line}: {problem.message}" }
+  "accepted"
+}
+
+fn only_receipt(lines: Str) -> Receipt {
+  [entry] = parse("{riders}{lines}").entries else panic("the test has one entry")
+  :receipt(receipt) = entry.event
+  receipt
+}
+
+test "a tour has a name, a coin and riders" {
+  expect parse("tour Danube: June\ncoin 0,50\n{riders}") == Tour {
+    title: "Danube: June",
+    coin: 50,
+    riders: [Rider { name: "Anna" }, Rider { name: "Jan de Vries", settles_in_cash: true }],
+    entries: [],
+  }
+
+  expect parse(riders).coin == 5
+}
+
+test "a receipt says who shared it, or who didn't" {
+  lunch = "2027-06-01 Anna pays 12.5 eur: Lunch: table #4\n"
+  expect only_receipt(lunch)
+    == Receipt { description: "Lunch: table #4", amount: Money { units: 1250, currency: euro } }
+  expect only_receipt("{lunch}  shared by jan  DE vries,Anna").company == :only([1, 0])
+  expect only_receipt("{lunch}  without Anna").company == :everyone_except([0])
+}
+
+test "comments, Windows line ends and a rider who is listed last are accepted" {
+  read = parse("\u{feff}# June\r\n\r\n2027-06-01\tZoë pays 1\u{a0}EUR: Tea\r\nrider ZOË\r\n")
+  expect read.entries.map(entry => (entry.line, entry.rider)) == [(3, 0)]
+}
+
+test "mistakes in the heading are refused" {
+  expect parse("") fails Problem { line: 1, .. }
+  expect complaint("rider anna") == "3: there's already a rider named anna"
+  expect complaint("rider Bo, Cy") == "3: a name can't have a comma: give each rider a line"
+  expect complaint("rider Bo pays") == "3: a name can't have the word 'pays'"
+  expect complaint("rider Bo: card").starts_with("3: after a rider's name, expected 'cash'")
+  expect complaint("coin 1\ncoin 2") == "4: the tour already has a coin"
+  expect complaint("coin 0").starts_with("3: '0' isn't an amount")
+  expect complaint("tour A\ntour B") == "4: the tour already has a name"
+  expect complaint("tour \u{1b}[2J") == "3: the line has a control character"
+  expect complaint(": what") == "3: the line begins with a colon"
+  expect complaint("lunch 12").starts_with("3: expected a date, or 'tour'")
+}
+
+test "mistakes in a receipt are refused" {
+  tea = "2027-06-01 Anna pays 3 EUR: Tea\n"
+  expect complaint("2027-02-30 Anna pays 3 EUR: Tea")
+    == "3: '2027-02-30' isn't a date such as 2027-06-30"
+  expect complaint("2027-06-01 Ana pays 3 EUR: Tea") == "3: no rider is named Ana"
+  expect complaint("2027-06-01 Anna pays 3 €: Tea") == "3: '€' isn't a currency code such as EUR"
+  expect complaint("2027-06-01 Anna pays 1.200 EUR: Tea").starts_with("3: '1.200' isn't an amount")
+  expect complaint("2027-06-01 Anna pays 3 EUR") == "3: say what it was for, after a colon"
+  expect complaint("shared by Anna") == "3: this line has to follow a receipt"
+  expect complaint("{tea}shared by Anna, anna") == "4: Anna is listed twice"
+  expect complaint("{tea}shared by") == "4: a name is missing"
+  expect complaint("{tea}without Anna\nshared by Anna")
+    == "5: the receipt already has a 'shared by' or a 'without'"
+}
