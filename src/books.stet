@@ -28,7 +28,7 @@ pub fn close(tour: Tour) -> Books {
 }
 
 fn share_out(entry: Entry, receipt: Receipt, cost: Fraction, riders: [Rider]) -> Expense {
-  sharers = sharing.sharers(receipt.company, riders)
+  sharers = sharing.sharers(receipt.company, entry.date, riders)
   if sharers.is_empty() {
     fail Problem { line: entry.line, message: "nobody is left to share this receipt" }
   }

@@ -1,15 +1,30 @@
 // Decides who shares a receipt.
+import time { Date }
 import ./tour { Company, Rider }
 
-pub fn sharers(company: Company, riders: [Rider]) -> List<Int> {
-  claim every rider in 0..riders.size { result.has(rider) == takes_part(rider, company) }
+// A rider who is named shares a receipt whatever its date, since a hotel may be paid in advance.
+pub fn sharers(company: Company, date: Date, riders: [Rider]) -> List<Int> {
+  claim if company is :only(named) { result == named }
+  claim if company is :everyone_except(absent) {
+    every number, rider in riders {
+      result.count(sharer => sharer == number)
+        == if absent.has(number) or is_away(rider, date) { 0 } else { 1 }
+    }
+  }
 
   match company {
     :only(named) => named
     :everyone_except(absent) => {
       var present = List<Int>()
-      for rider in 0..riders.size {
-        if not absent.has(rider) { present.push(rider) }
+      for number, rider in riders {
+        invariant every sharer in present { sharer < number }
+        invariant every done in 0..number {
+          present.count(sharer => sharer == done)
+            == if absent.has(done) or is_away(riders[done], date) { 0 } else { 1 }
+        }
+
+        is_on_tour = (rider.joins else date) <= date <= (rider.leaves else date)
+        if is_on_tour and not absent.has(number) { present.push(number) }
       }
 
       present
@@ -17,9 +32,6 @@ pub fn sharers(company: Company, riders: [Rider]) -> List<Int> {
   }
 }
 
-spec fn takes_part(rider: Int, company: Company) -> Bool {
-  match company {
-    :only(named) => named.has(rider)
-    :everyone_except(absent) => not absent.has(rider)
-  }
+spec fn is_away(rider: Rider, date: Date) -> Bool {
+  (rider.joins is some(first) and date < first) or (rider.leaves is some(last) and date > last)
 }

@@ -6,7 +6,13 @@ import ./settlement { Coin }
 
 pub data Tour { title: Text, coin: Coin, riders: List<Rider>, entries: List<Entry> }
 
-pub data Rider { name: Text, settles_in_cash: Bool = false }
+// A rider is on tour on the days that they join and leave. Without a date, that end is open.
+pub data Rider {
+  name: Text,
+  settles_in_cash: Bool = false,
+  joins: Date? = none,
+  leaves: Date? = none,
+}
 
 // Something that a rider did with money. `line` is where the tour file says so.
 pub data Entry { line: Int, date: Date, rider: Int, event: Event }
@@ -15,7 +21,7 @@ pub type Event = receipt(Receipt)
 
 pub data Receipt { description: Text, amount: Money, company: Company = :everyone_except([]) }
 
-// Who shares a receipt.
+// Who shares a receipt. "Everyone" means the riders who are on tour that day.
 pub type Company = everyone_except(List<Int>) | only(List<Int>)
 
 // A mistake in the tour file.

@@ -113,6 +113,10 @@ fn Reader.read_rider(edit self, words: [Text], options: Text?) {
     for option in list.split(',') { read_option(edit rider, option) }
   }
 
+  if rider.joins is some(first) and rider.leaves is some(last) and last < first {
+    fail mistake("{name} leaves before joining")
+  }
+
   @rider_numbers[name_key(name)] = @riders.size
   @riders.push(rider)
 }
@@ -120,7 +124,10 @@ fn Reader.read_rider(edit self, words: [Text], options: Text?) {
 fn read_option(edit rider: Rider, option: Str) {
   match option.words().list() {
     ["cash"] if not rider.settles_in_cash => rider.settles_in_cash = true
-    else => fail mistake("after a rider's name, expected 'cash'")
+    ["joins", date] if rider.joins is none => rider.joins = read_date(date)
+    ["leaves", date] if rider.leaves is none => rider.leaves = read_date(date)
+    else =>
+      fail mistake("expected 'cash', 'joins DATE' or 'leaves DATE', once each, between commas")
   }
 }
 

@@ -41,7 +41,10 @@ test "mistakes in the heading are refused" {
   expect complaint("rider anna") == "3: there's already a rider named anna"
   expect complaint("rider Bo, Cy") == "3: a name can't have a comma: give each rider a line"
   expect complaint("rider Bo pays") == "3: a name can't have the word 'pays'"
-  expect complaint("rider Bo: card").starts_with("3: after a rider's name, expected 'cash'")
+  expect complaint("rider Bo: card").starts_with("3: expected 'cash', 'joins DATE'")
+  expect complaint("rider Bo: joins 2027-06-01, joins 2027-06-02").starts_with("3: expected 'cash'")
+  expect complaint("rider Bo: leaves 2027-06-01, joins 2027-06-02") == "3: Bo leaves before joining"
+  expect complaint("rider Bo: joins 2027-06-01, leaves 2027-06-01, cash") == "accepted"
   expect complaint("coin 1\ncoin 2") == "4: the tour already has a coin"
   expect complaint("coin 0").starts_with("3: '0' isn't an amount")
   expect complaint("tour A\ntour B") == "4: the tour already has a name"
