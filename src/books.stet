@@ -4,10 +4,13 @@ import ./fraction { Fraction }
 import ./ledger { Balances, Charge }
 import ./settlement { Settlement }
 import ./sharing
-import ./tour { Entry, Problem, Receipt, Rider, Tour }
+import ./tour { Entry, Item, Problem, Receipt, Rider, Tour }
 
 // A receipt with its exact cost in cents.
-pub data Expense { date: Date, payer: Int, receipt: Receipt, cost: Fraction, charge: Charge }
+pub data Expense { date: Date, payer: Int, receipt: Receipt, cost: Fraction, parts: List<Part> }
+
+// An item of a receipt, and what it comes to for each of its sharers.
+pub data Part { item: Item, charge: Charge }
 
 pub data Books { expenses: List<Expense>, exact: Balances, settlement: Settlement }
 
@@ -18,7 +21,8 @@ pub fn close(tour: Tour) -> Books {
     expenses.push(share_out(entry, receipt, Fraction.whole(receipt.amount.units), tour.riders))
   }
 
-  exact = ledger.add_up(expenses.map(expense => expense.charge), tour.riders.size)
+  charges = expenses.flat_map(expense => expense.parts.map(part => part.charge))
+  exact = ledger.add_up(charges, tour.riders.size)
   in_cash = tour.riders.map(rider => rider.settles_in_cash)
   Books {
     expenses,
@@ -27,12 +31,16 @@ pub fn close(tour: Tour) -> Books {
   }
 }
 
+// Every item of a receipt is priced at the same rate, even if its cash came from two exchanges.
 fn share_out(entry: Entry, receipt: Receipt, cost: Fraction, riders: [Rider]) -> Expense {
-  sharers = sharing.sharers(receipt.company, entry.date, riders)
-  if sharers.is_empty() {
-    fail Problem { line: entry.line, message: "nobody is left to share this receipt" }
+  items = sharing.itemize(receipt, entry.date, riders) catch refusal {
+    fail Problem { line: entry.line, message: refusal.message }
   }
 
-  charge = Charge { payer: entry.rider, sharers, each: cost.portion(1, sharers.size) }
-  Expense { date: entry.date, payer: entry.rider, receipt, cost, charge }
+  parts = items.map(item => {
+    each = cost.portion(item.units, receipt.amount.units).portion(1, item.sharers.size)
+    Part { item, charge: Charge { payer: entry.rider, sharers: item.sharers, each } }
+  })
+
+  Expense { date: entry.date, payer: entry.rider, receipt, cost, parts }
 }

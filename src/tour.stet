@@ -1,7 +1,7 @@
 // What the guide wrote down about a tour. Riders are numbered by their place in `Tour.riders`.
 import time { Date }
 import unicode
-import ./money { Money }
+import ./money { Money, Units }
 import ./settlement { Coin }
 
 pub data Tour { title: Text, coin: Coin, riders: List<Rider>, entries: List<Entry> }
@@ -19,7 +19,16 @@ pub data Entry { line: Int, date: Date, rider: Int, event: Event }
 
 pub type Event = receipt(Receipt)
 
-pub data Receipt { description: Text, amount: Money, company: Company = :everyone_except([]) }
+// The amount includes the extras, and the company shares what's left of it.
+pub data Receipt {
+  description: Text,
+  amount: Money,
+  company: Company = :everyone_except([]),
+  extras: List<Item> = [],
+}
+
+// A part of a receipt, in the receipt's currency, that some riders share equally.
+pub data Item { description: Text, units: Units, sharers: List<Int> }
 
 // Who shares a receipt. "Everyone" means the riders who are on tour that day.
 pub type Company = everyone_except(List<Int>) | only(List<Int>)

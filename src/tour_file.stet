@@ -3,7 +3,7 @@ import time { Date }
 import unicode
 import ./money { Currency, Money, Units, euro }
 import ./settlement { Coin }
-import ./tour { Company, Entry, Event, Problem, Receipt, Rider, Tour, name_key }
+import ./tour { Company, Entry, Event, Item, Problem, Receipt, Rider, Tour, name_key }
 
 const dutch_coin: Coin = 5  // Dutch shops round cash to five cents.
 const verbs: List<Text> = ["pays"]
@@ -77,6 +77,8 @@ fn Reader.read(edit self, line: Line) {
     ["shared", "by", ..] if line.note is none => @set_company(:only(@find_riders(line.words[2..])))
     ["without", ..] if line.note is none =>
       @set_company(:everyone_except(@find_riders(line.words[1..])))
+    ["extra", amount, "for", ..] => @read_extra(amount, line.words[3..], line.note)
+    ["extra", ..] => fail mistake("expected 'extra AMOUNT for NAMES: WHAT'")
     else => @entries.push(@read_entry(line))
   }
 }
@@ -134,7 +136,7 @@ fn read_option(edit rider: Rider, option: Str) {
 fn Reader.read_entry(self, line: Line) -> Entry {
   if not line.words[0][0].is_digit() {
     fail mistake(
-      "expected a date, or 'tour', 'coin', 'rider', 'shared by NAMES' or 'without NAMES'"
+      "expected a date, or 'tour', 'coin', 'rider', 'extra', 'shared by NAMES' or 'without NAMES'"
     )
   }
 
@@ -154,9 +156,21 @@ fn read_receipt(words: [Text], note: Text?) -> Receipt {
   Receipt { description: read_description(note), amount }
 }
 
-fn Reader.set_company(edit self, take company: Company) {
-  edit entry = @entries.last() else fail mistake("this line has to follow a receipt")
+fn Reader.last_receipt(self) -> edit Receipt? {
+  edit entry = @entries.last() else return none
   :receipt(receipt) = edit entry.event
+  receipt
+}
+
+fn Reader.read_extra(edit self, amount: Str, names: [Text], note: Text?) {
+  sharers = @find_riders(names)
+  edit receipt = @last_receipt() else fail mistake("this line has to follow a receipt")
+  units = read_units(amount, receipt.amount.currency)
+  receipt.extras.push(Item { description: read_description(note), units, sharers })
+}
+
+fn Reader.set_company(edit self, take company: Company) {
+  edit receipt = @last_receipt() else fail mistake("this line has to follow a receipt")
   if receipt.company != :everyone_except([]) {
     fail mistake("the receipt already has a 'shared by' or a 'without'")
   }

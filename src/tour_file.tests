@@ -67,3 +67,12 @@ test "mistakes in a receipt are refused" {
   expect complaint("{tea}without Anna\nshared by Anna")
     == "5: the receipt already has a 'shared by' or a 'without'"
 }
+
+test "a receipt lists its extras" {
+  lunch = "2027-06-01 Anna pays 30 EUR: Lunch\n"
+  expect only_receipt("{lunch}  extra 4,50 for Jan de Vries, Anna: Wine").extras
+    == [Item { description: "Wine", units: 450, sharers: [1, 0] }]
+  expect complaint("{lunch}extra 4 EUR for Anna: Wine")
+    == "4: expected 'extra AMOUNT for NAMES: WHAT'"
+  expect complaint("extra 4 for Anna: Wine") == "3: this line has to follow a receipt"
+}
