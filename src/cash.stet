@@ -1,0 +1,71 @@
+// Traces foreign cash to the exchanges that it came from.
+import ./fraction { Fraction }
+import ./money { Units }
+
+// An exchange: its line in the tour file, and the euro cents that each unit that it gave has cost.
+pub data Source { line: Int, unit_cost: Fraction }
+
+pub data Lot { source: Source, units: Units }
+
+// One rider's cash in one currency, in the order that they got it.
+pub type Wallet { pub readonly lots: List<Lot> = [] }
+
+pub data Shortfall { held: Int }
+
+pub fn cost(lots: [Lot]) -> Fraction {
+  var cents = Fraction.whole(0)
+  for lot in lots {
+    cents = cents.add(lot.source.unit_cost.portion(lot.units, 1))
+  }
+
+  cents
+}
+
+spec fn units_in(lots: [Lot]) -> Int { lots.sum(lot => lot.units) }
+
+spec fn units_from(lots: [Lot], source: Source) -> Int {
+  lots.sum(lot => if lot.source == source { lot.units } else { 0 })
+}
+
+pub fn Wallet.new() -> Wallet { Wallet {} }
+
+pub fn Wallet.put_in(edit self, lots: [Lot]) { @lots.extend(lots) }
+
+// Takes out the oldest cash first.
+pub fn Wallet.take_out(edit self, units: Units) -> List<Lot> {
+  claim fails == (units_in(old @lots) < units)
+  claim if fails { @lots == old @lots }
+  claim if succeeds { units_in(result) == units }
+  claim if succeeds {
+    1 <= result.size <= (old @lots).size
+      and result[..result.size - 1] == (old @lots)[..result.size - 1]
+      and result[result.size - 1].source == (old @lots)[result.size - 1].source
+  }
+
+  // No exchange's cash is spent twice, and none is lost.
+  claim if succeeds {
+    every source: Source {
+      units_from(result, source) + units_from(@lots, source) == units_from(old @lots, source)
+    }
+  }
+
+  var whole_lots = 0, needed: Int = units
+  while whole_lots < @lots.size and @lots[whole_lots].units <= needed {
+    invariant 0 <= whole_lots <= @lots.size and needed >= 0
+    invariant units_in(@lots[..whole_lots]) + needed == units
+
+    needed -= @lots[whole_lots].units
+    whole_lots += 1
+  }
+
+  if needed > 0 and whole_lots == @lots.size { fail Shortfall { held: units - needed } }
+
+  var taken = copy @lots[..whole_lots]
+  @lots.remove_range(0, whole_lots)
+  if needed > 0 {
+    taken.push(Lot { source: @lots[0].source, units: needed })
+    @lots[0].units -= needed
+  }
+
+  taken
+}
