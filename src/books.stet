@@ -1,46 +1,95 @@
-// Closes a tour's books: prices each receipt, shares it out, and settles the balances.
-import time { Date }
+// Closes a tour's books: prices each entry, shares out the receipts, and settles the balances.
+import ./cash { Lot, Source, Wallet }
 import ./fraction { Fraction }
 import ./ledger { Balances, Charge }
+import ./money { Currency, Money, euro }
 import ./settlement { Settlement }
 import ./sharing
 import ./tour { Entry, Item, Problem, Receipt, Rider, Tour }
 
-// A receipt with its exact cost in cents.
-pub data Expense { date: Date, payer: Int, receipt: Receipt, cost: Fraction, parts: List<Part> }
+// An entry, with what it cost its rider and who shares that.
+pub data Posting { entry: Entry, outlay: Outlay, parts: List<Part> }
+
+// An exact cost in euro cents, and the foreign cash that it was traced to, if any.
+pub data Outlay { cents: Fraction, lots: List<Lot> = [] }
 
 // An item of a receipt, and what it comes to for each of its sharers.
 pub data Part { item: Item, charge: Charge }
 
-pub data Books { expenses: List<Expense>, exact: Balances, settlement: Settlement }
+// One rider's foreign cash.
+pub type Wallets = Map<Currency, Wallet>
+
+pub data Books {
+  postings: List<Posting>,
+  leftovers: List<Wallets>,
+  exact: Balances,
+  settlement: Settlement,
+}
 
 pub fn close(tour: Tour) -> Books {
-  var expenses = List<Expense>()
-  for entry in tour.entries.sorted_by(entry => entry.date) {
-    :receipt(receipt) = entry.event
-    expenses.push(share_out(entry, receipt, Fraction.whole(receipt.amount.units), tour.riders))
-  }
+  var keeper = Bookkeeper { riders: tour.riders, wallets: List.filled(tour.riders.size, Map()) }
+  var postings = List<Posting>()
 
-  charges = expenses.flat_map(expense => expense.parts.map(part => part.charge))
+  // The sort is stable, so one day's entries stay in the order that they were written.
+  for entry in tour.entries.sorted_by(entry => entry.date) { postings.push(keeper.post(entry)) }
+
+  charges = postings.flat_map(posting => posting.parts.map(part => part.charge))
   exact = ledger.add_up(charges, tour.riders.size)
   in_cash = tour.riders.map(rider => rider.settles_in_cash)
-  Books {
-    expenses,
-    exact,
-    settlement: settlement.settle(exact.numerators, exact.denominator, in_cash, tour.coin),
+  settled = settlement.settle(exact.numerators, exact.denominator, in_cash, tour.coin)
+  Books { postings, leftovers: keeper.wallets, exact, settlement: settled }
+}
+
+type Bookkeeper { riders: List<Rider>, wallets: List<Wallets> }
+
+fn Bookkeeper.post(edit self, entry: Entry) -> Posting {
+  match entry.event {
+    :receipt(receipt) => {
+      outlay = if receipt.card_cents is some(cents) {
+        Outlay { cents: Fraction.whole(cents) }
+      } else {
+        @spend(entry, receipt.amount)
+      }
+
+      Posting { entry, outlay, parts: @share_out(entry, receipt, outlay.cents) }
+    }
+    :exchange(exchange) => {
+      outlay = @spend(entry, exchange.gave)
+      source = Source { line: entry.line, unit_cost: outlay.cents.portion(1, exchange.got.units) }
+      @receive(entry.rider, exchange.got.currency, [Lot { source, units: exchange.got.units }])
+      Posting { entry, outlay, parts: [] }
+    }
+  }
+}
+
+// Euros count at face value. Any other currency has to come out of the rider's wallet.
+fn Bookkeeper.spend(edit self, entry: Entry, amount: Money) -> Outlay {
+  if amount.currency == euro { return Outlay { cents: Fraction.whole(amount.units) } }
+
+  edit wallet = @wallets[entry.rider].get_or_insert(amount.currency, Wallet())
+  lots = wallet.take_out(amount.units) catch shortfall {
+    held = money.format_amount(shortfall.held, amount.currency)
+    message = "{@riders[entry.rider].name} needs {amount} in cash, but has {held} by then: is an exchange missing, or listed too late?"
+    fail Problem { line: entry.line, message }
+  }
+
+  Outlay { cents: cash.cost(lots), lots }
+}
+
+fn Bookkeeper.receive(edit self, rider: Int, currency: Currency, lots: [Lot]) {
+  if currency != euro {
+    @wallets[rider].get_or_insert(currency, Wallet()).put_in(lots)
   }
 }
 
 // Every item of a receipt is priced at the same rate, even if its cash came from two exchanges.
-fn share_out(entry: Entry, receipt: Receipt, cost: Fraction, riders: [Rider]) -> Expense {
-  items = sharing.itemize(receipt, entry.date, riders) catch refusal {
+fn Bookkeeper.share_out(self, entry: Entry, receipt: Receipt, cents: Fraction) -> List<Part> {
+  items = sharing.itemize(receipt, entry.date, @riders) catch refusal {
     fail Problem { line: entry.line, message: refusal.message }
   }
 
-  parts = items.map(item => {
-    each = cost.portion(item.units, receipt.amount.units).portion(1, item.sharers.size)
+  items.map(item => {
+    each = cents.portion(item.units, receipt.amount.units).portion(1, item.sharers.size)
     Part { item, charge: Charge { payer: entry.rider, sharers: item.sharers, each } }
   })
-
-  Expense { date: entry.date, payer: entry.rider, receipt, cost, parts }
 }

@@ -23,3 +23,51 @@ test "only those who had an extra pay for it" {
     """
   expect exact_balances(entries) == "20.0000 -17.0000 -3.0000"
 }
+
+test "cash is priced at its payer's own exchanges, oldest first, in order of date" {
+  entries = """
+    2027-06-02 Anna pays 1500 CZK in cash: Lunch
+    2027-06-01 Bram exchanges 100 EUR for 1000 CZK
+    2027-06-01 Anna exchanges 40 EUR for 1000 CZK
+    2027-06-01 Anna exchanges 50 EUR for 1000 CZK
+    """
+  expect exact_balances(entries) == "32.5000 -32.5000 0.0000"
+}
+
+test "cash that was bought with other cash is traced back to euros" {
+  entries = """
+    2027-06-01 Anna exchanges 100 EUR for 2500 CZK
+    2027-06-01 Anna exchanges 500 CZK for 6000 HUF
+    2027-06-01 Anna pays 1000 HUF in cash: Inner tube
+      shared by Bram
+    """
+  expect exact_balances(entries) == "3.3333 -3.3333 0.0000"
+}
+
+test "a card payment costs what the bank charged, and leaves the cash alone" {
+  entries = """
+    2027-06-01 Anna exchanges 10 EUR for 100 CZK
+    2027-06-01 Anna pays 500 CZK by card for 21 EUR: Lunch
+      extra 100 for Bram: Beer
+    2027-06-01 Anna pays 100 CZK in cash: Ferry
+    """
+  expect exact_balances(entries) == "17.6000 -17.6000 0.0000"
+}
+
+test "nobody else bears cash that is left over or changed back" {
+  entries =
+    "2027-06-01 Anna exchanges 100 EUR for 2500 CZK\n2027-06-02 Anna exchanges 2000 CZK for 60 EUR"
+  expect exact_balances(entries) == "0.0000 0.0000 0.0000"
+}
+
+test "cash can't be spent before it's bought" {
+  entries = """
+    2027-06-01 Anna exchanges 4 EUR for 100 CZK
+    2027-06-01 Anna pays 150 CZK in cash: Ferry
+    2027-06-01 Anna exchanges 4 EUR for 100 CZK
+    """
+  expect exact_balances(entries) fails Problem {
+    line: 5,
+    message: "Anna needs 150.00 CZK in cash, but has 100.00 CZK by then: is an exchange missing, or listed too late?",
+  }
+}

@@ -17,12 +17,16 @@ pub data Rider {
 // Something that a rider did with money. `line` is where the tour file says so.
 pub data Entry { line: Int, date: Date, rider: Int, event: Event }
 
-pub type Event = receipt(Receipt)
+pub type Event = receipt(Receipt) | exchange(Exchange)
+
+// The two currencies differ. The amounts include any fee, so they give the rate that was obtained.
+pub data Exchange { gave: Money, got: Money }
 
 // The amount includes the extras, and the company shares what's left of it.
 pub data Receipt {
   description: Text,
   amount: Money,
+  card_cents: Units? = none,  // What the bank charged, if a foreign amount was paid by card.
   company: Company = :everyone_except([]),
   extras: List<Item> = [],
 }

@@ -3,10 +3,10 @@ import time { Date }
 import unicode
 import ./money { Currency, Money, Units, euro }
 import ./settlement { Coin }
-import ./tour { Company, Entry, Event, Item, Problem, Receipt, Rider, Tour, name_key }
+import ./tour { Company, Entry, Event, Exchange, Item, Problem, Receipt, Rider, Tour, name_key }
 
 const dutch_coin: Coin = 5  // Dutch shops round cash to five cents.
-const verbs: List<Text> = ["pays"]
+const verbs: List<Text> = ["pays", "exchanges"]
 
 // A line's words up to its first colon, and the free text after that.
 data Line { number: Int, words: List<Text>, note: Text? }
@@ -143,22 +143,50 @@ fn Reader.read_entry(self, line: Line) -> Entry {
   date = read_date(line.words[0])
   words = line.words[1..]
   verb_at = words.find_where(word => verbs.has(word))
-    else fail mistake("after the date, expected a name and then 'pays'")
+    else fail mistake("after the date, expected a name and then 'pays' or 'exchanges'")
   rider = @find_rider(words[..verb_at].join(" "))
-  event: Event = :receipt(read_receipt(words[verb_at + 1..], line.note))
+  details = words[verb_at + 1..]
+  event: Event = match words[verb_at] {
+    "pays" => :receipt(read_receipt(details, line.note))
+    else => :exchange(read_exchange(details))
+  }
+
   Entry { line: line.number, date, rider, event }
 }
 
 fn read_receipt(words: [Text], note: Text?) -> Receipt {
-  [number, code] = words else fail mistake("expected 'pays AMOUNT EUR: WHAT'")
+  [number, code, ..] = words else fail mistake("expected 'pays AMOUNT CURRENCY: WHAT'")
   amount = read_money(number, code)
-  if amount.currency != euro { fail mistake("expected 'pays AMOUNT EUR: WHAT'") }
-  Receipt { description: read_description(note), amount }
+  description = read_description(note)
+  Receipt { description, amount, card_cents: read_card_charge(words[2..], amount.currency) }
+}
+
+// A foreign receipt has to say how it was paid, since a guess would price it at the wrong rate.
+fn read_card_charge(words: [Text], currency: Currency) -> Units? {
+  if currency == euro {
+    if words is [] | ["in", "cash"] | ["by", "card"] { return none }
+    fail mistake("expected 'pays AMOUNT EUR: WHAT'")
+  }
+
+  match words {
+    ["in", "cash"] => none
+    ["by", "card", "for", number, code] if code.upper_ascii() == euro => read_units(number, euro)
+    else => fail mistake("after {currency}, expected 'in cash' or 'by card for AMOUNT EUR'")
+  }
+}
+
+fn read_exchange(words: [Text]) -> Exchange {
+  [gave_number, gave_code, "for", got_number, got_code] =
+    words else fail mistake("expected 'exchanges AMOUNT CURRENCY for AMOUNT CURRENCY'")
+  gave = read_money(gave_number, gave_code)
+  got = read_money(got_number, got_code)
+  if gave.currency == got.currency { fail mistake("an exchange needs two different currencies") }
+  Exchange { gave, got }
 }
 
 fn Reader.last_receipt(self) -> edit Receipt? {
   edit entry = @entries.last() else return none
-  :receipt(receipt) = edit entry.event
+  :receipt(receipt) = edit entry.event else return none
   receipt
 }
 

@@ -8,7 +8,7 @@ fn complaint(lines: Str) -> Text {
 
 fn only_receipt(lines: Str) -> Receipt {
   [entry] = parse("{riders}{lines}").entries else panic("the test has one entry")
-  :receipt(receipt) = entry.event
+  :receipt(receipt) = entry.event else panic("the entry is a receipt")
   receipt
 }
 
@@ -75,4 +75,21 @@ test "a receipt lists its extras" {
   expect complaint("{lunch}extra 4 EUR for Anna: Wine")
     == "4: expected 'extra AMOUNT for NAMES: WHAT'"
   expect complaint("extra 4 for Anna: Wine") == "3: this line has to follow a receipt"
+}
+
+test "a foreign receipt has to say how it was paid" {
+  expect only_receipt("2027-06-01 Anna pays 540 CZK in cash: Ferry").card_cents is none
+  expect only_receipt("2027-06-01 Anna pays 540 CZK by card for 22.13 EUR: Ferry").card_cents
+    == 2213
+  how = each("", "by card", "by card for 25 USD")
+  expect complaint("2027-06-01 Anna pays 540 CZK {how}: Ferry")
+    == "3: after CZK, expected 'in cash' or 'by card for AMOUNT EUR'"
+}
+
+test "mistakes in an exchange are refused" {
+  expect complaint("2027-06-01 Anna exchanges 5 EUR for 5 eur")
+    == "3: an exchange needs two different currencies"
+  expect complaint("2027-06-01 Anna exchanges 5 EUR").starts_with("3: expected 'exchanges AMOUNT")
+  expect complaint("2027-06-01 Anna exchanges 5 EUR for 120 CZK\nwithout Anna")
+    == "4: this line has to follow a receipt"
 }
