@@ -59,6 +59,18 @@ fn Bookkeeper.post(edit self, entry: Entry) -> Posting {
       @receive(entry.rider, exchange.got.currency, [Lot { source, units: exchange.got.units }])
       Posting { entry, outlay, parts: [] }
     }
+    :handover(handover) => {
+      // The receiver buys the cash at what it cost the giver, so it still traces to its exchange.
+      outlay = @spend(entry, handover.amount)
+      @receive(handover.receiver, handover.amount.currency, outlay.lots)
+      item = Item {
+        description: "Handover",
+        units: handover.amount.units,
+        sharers: [handover.receiver],
+      }
+
+      Posting { entry, outlay, parts: [price(item, entry.rider, outlay.cents, handover.amount)] }
+    }
   }
 }
 
@@ -82,14 +94,17 @@ fn Bookkeeper.receive(edit self, rider: Int, currency: Currency, lots: [Lot]) {
   }
 }
 
-// Every item of a receipt is priced at the same rate, even if its cash came from two exchanges.
 fn Bookkeeper.share_out(self, entry: Entry, receipt: Receipt, cents: Fraction) -> List<Part> {
   items = sharing.itemize(receipt, entry.date, @riders) catch refusal {
     fail Problem { line: entry.line, message: refusal.message }
   }
 
-  items.map(item => {
-    each = cents.portion(item.units, receipt.amount.units).portion(1, item.sharers.size)
-    Part { item, charge: Charge { payer: entry.rider, sharers: item.sharers, each } }
-  })
+  items.map(item => price(item, entry.rider, cents, receipt.amount))
+}
+
+// Prices an item of a `total` that cost `cents`. So every item of a receipt has the same rate, even
+// if its cash came from two exchanges.
+fn price(take item: Item, payer: Int, cents: Fraction, total: Money) -> Part {
+  each = cents.portion(item.units, total.units).portion(1, item.sharers.size)
+  Part { charge: Charge { payer, sharers: item.sharers, each }, item }
 }

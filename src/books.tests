@@ -71,3 +71,20 @@ test "cash can't be spent before it's bought" {
     message: "Anna needs 150.00 CZK in cash, but has 100.00 CZK by then: is an exchange missing, or listed too late?",
   }
 }
+
+test "cash that is handed over keeps its rate" {
+  handover =
+    "2027-06-01 Anna exchanges 40 EUR for 1000 CZK\n2027-06-01 Anna hands 500 CZK to Bram\n"
+  expect exact_balances(handover) == "20.0000 -20.0000 0.0000"
+  expect exact_balances("{handover}2027-06-02 Bram pays 500 CZK in cash: Lunch")
+    == "10.0000 -10.0000 0.0000"
+  expect exact_balances("{handover}2027-06-02 Anna pays 501 CZK in cash: Lunch") fails Problem {
+    line: 6,
+    ..,
+  }
+}
+
+test "an early repayment counts toward the balances" {
+  expect exact_balances("2027-06-01 Anna pays 10 EUR: Lunch\n2027-06-02 Bram hands 5 EUR to Anna")
+    == "0.0000 0.0000 0.0000"
+}

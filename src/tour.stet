@@ -17,10 +17,14 @@ pub data Rider {
 // Something that a rider did with money. `line` is where the tour file says so.
 pub data Entry { line: Int, date: Date, rider: Int, event: Event }
 
-pub type Event = receipt(Receipt) | exchange(Exchange)
+pub type Event = receipt(Receipt) | exchange(Exchange) | handover(Handover)
 
 // The two currencies differ. The amounts include any fee, so they give the rate that was obtained.
 pub data Exchange { gave: Money, got: Money }
+
+// Money that passes from one rider to another during the tour, such as a loan or an early
+// repayment.
+pub data Handover { amount: Money, receiver: Int }
 
 // The amount includes the extras, and the company shares what's left of it.
 pub data Receipt {

@@ -3,10 +3,14 @@ import time { Date }
 import unicode
 import ./money { Currency, Money, Units, euro }
 import ./settlement { Coin }
-import ./tour { Company, Entry, Event, Exchange, Item, Problem, Receipt, Rider, Tour, name_key }
+import ./tour {
+  Company, Entry, Event, Exchange, Handover, Item, Problem, Receipt, Rider, Tour, name_key,
+}
 
 const dutch_coin: Coin = 5  // Dutch shops round cash to five cents.
-const verbs: List<Text> = ["pays", "exchanges"]
+
+// In an entry, a verb marks the end of the rider's name.
+type Verb = pays | exchanges | hands
 
 // A line's words up to its first colon, and the free text after that.
 data Line { number: Int, words: List<Text>, note: Text? }
@@ -104,8 +108,8 @@ fn Reader.read_rider(edit self, words: [Text], options: Text?) {
     fail mistake("a name can't have a comma: give each rider a line")
   }
 
-  if words.first_where(word => verbs.has(word)) is some(verb) {
-    fail mistake("a name can't have the word '{verb}'")
+  if find_verb(words) is some((_, verb)) {
+    fail mistake("a name can't have the word '{verb.name}'")
   }
 
   if @rider_numbers.has(name_key(name)) { fail mistake("there's already a rider named {name}") }
@@ -142,16 +146,25 @@ fn Reader.read_entry(self, line: Line) -> Entry {
 
   date = read_date(line.words[0])
   words = line.words[1..]
-  verb_at = words.find_where(word => verbs.has(word))
-    else fail mistake("after the date, expected a name and then 'pays' or 'exchanges'")
+  (verb_at, verb) = find_verb(words)
+    else fail mistake("after the date, expected a name and then 'pays', 'exchanges' or 'hands'")
   rider = @find_rider(words[..verb_at].join(" "))
   details = words[verb_at + 1..]
-  event: Event = match words[verb_at] {
-    "pays" => :receipt(read_receipt(details, line.note))
-    else => :exchange(read_exchange(details))
+  event: Event = match verb {
+    :pays => :receipt(read_receipt(details, line.note))
+    :exchanges => :exchange(read_exchange(details))
+    :hands => :handover(@read_handover(details, rider))
   }
 
   Entry { line: line.number, date, rider, event }
+}
+
+fn find_verb(words: [Text]) -> (Int, Verb)? {
+  for at, word in words {
+    if Verb.from_name(word) is some(verb) { return (at, verb) }
+  }
+
+  none
 }
 
 fn read_receipt(words: [Text], note: Text?) -> Receipt {
@@ -182,6 +195,13 @@ fn read_exchange(words: [Text]) -> Exchange {
   got = read_money(got_number, got_code)
   if gave.currency == got.currency { fail mistake("an exchange needs two different currencies") }
   Exchange { gave, got }
+}
+
+fn Reader.read_handover(self, words: [Text], giver: Int) -> Handover {
+  [number, code, "to", ..] = words else fail mistake("expected 'hands AMOUNT CURRENCY to NAME'")
+  receiver = @find_rider(words[3..].join(" "))
+  if receiver == giver { fail mistake("a rider can only hand money to someone else") }
+  Handover { amount: read_money(number, code), receiver }
 }
 
 fn Reader.last_receipt(self) -> edit Receipt? {

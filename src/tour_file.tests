@@ -93,3 +93,11 @@ test "mistakes in an exchange are refused" {
   expect complaint("2027-06-01 Anna exchanges 5 EUR for 120 CZK\nwithout Anna")
     == "4: this line has to follow a receipt"
 }
+
+test "a handover goes to another rider" {
+  expect complaint("2027-06-01 Anna hands 5 EUR to Jan de Vries") == "accepted"
+  expect complaint("2027-06-01 Anna hands 5 EUR to Anna")
+    == "3: a rider can only hand money to someone else"
+  expect complaint("2027-06-01 Anna hands Jan 5 EUR")
+    == "3: expected 'hands AMOUNT CURRENCY to NAME'"
+}
