@@ -12,11 +12,11 @@ pub type Wallet { pub readonly lots: List<Lot> = [] }
 
 pub data Shortfall { held: Int }
 
+pub fn Lot.cost(self) -> Fraction { @source.unit_cost.portion(@units, 1) }
+
 pub fn cost(lots: [Lot]) -> Fraction {
   var cents = Fraction.whole(0)
-  for lot in lots {
-    cents = cents.add(lot.source.unit_cost.portion(lot.units, 1))
-  }
+  for lot in lots { cents = cents.add(lot.cost()) }
 
   cents
 }

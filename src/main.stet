@@ -11,6 +11,7 @@ import ./tour_file
 // Settles a cycling tour's shared costs, and ends with a short list of repayments.
 data Options {
   file: cli.File,  // the tour file
+  summary: Bool,   // print only the balances and the repayments
 }
 
 Options is cli.Cli { file as "TOUR" }
@@ -20,15 +21,16 @@ fn report_error(exit_code: u8, message: Str) -> u8 {
   io.report(exit_code, "kitty: {system.unquoted_line(message)}")
 }
 
-fn report_for(text: Str) -> Text {
+fn report_for(text: Str, options: Options) -> Text {
   tour = tour_file.parse(text)
-  report.summary(tour, books.close(tour))
+  closed = books.close(tour)
+  if options.summary { report.summary(tour, closed) } else { report.full(tour, closed) }
 }
 
 fn main() -> u8 {
   options = cli.read<Options>("kitty") catch e { return cli.report(e) }
   text = io.read_text(options.file.path()) catch e { return report_error(2, "{e}") }
-  output = report_for(text) catch e {
+  output = report_for(text, options) catch e {
     return match e {
       Problem(problem) => report_error(1, "line {problem.line}: {problem.message}")
       TooLarge(_) => report_error(1, "a balance is too large to settle")

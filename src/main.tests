@@ -37,7 +37,16 @@ test "a day trip is settled" with scenarios {
 
     """
   with_tour(day_trip, () => {
-    expect run_command("tour") == CommandResult { stdout: expected }
+    expect run_command("tour --summary") == CommandResult { stdout: expected }
+  })
+}
+
+const example: Str = embed "../examples/danube.tour"
+const example_report: Str = embed "../examples/danube.report"
+
+test "the example's whole report" with scenarios {
+  with_tour(example, () => {
+    expect run_command("tour") == CommandResult { stdout: example_report }
   })
 }
 

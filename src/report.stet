@@ -1,17 +1,56 @@
 // The text that the command prints.
 import unicode { Align }
 import ./books { Books }
-import ./money { format_euros, format_exact }
+import ./money { format_amount, format_cost, format_euros, format_exact }
 import ./repayments { Payment }
-import ./tour { Tour }
+import ./tour { Entry, Tour }
 
-// Everyone's balance, and then the repayments.
+pub fn full(tour: Tour, books: Books) -> Text {
+  [heading(tour), journal(tour, books), balances(tour, books), repayments(tour, books)].join("\n")
+}
+
 pub fn summary(tour: Tour, books: Books) -> Text {
   [heading(tour), balances(tour, books), repayments(tour, books)].join("\n")
 }
 
 fn heading(tour: Tour) -> Text {
   "{tour.title}\nAmounts are in euros, unless they name a currency.\n"
+}
+
+// Every entry with its cost, and under it the exchanges that its cash came from.
+fn journal(tour: Tour, books: Books) -> Text {
+  var rows: List<List<Text>> = [["Line", "Date", "Entry", "Cost"]]
+  for posting in books.postings {
+    entry = posting.entry
+    rows.push([
+      "{entry.line}",
+      "{entry.date}",
+      describe(tour, entry),
+      format_cost(posting.outlay.cents),
+    ])
+    for lot in posting.outlay.lots {
+      amount = format_amount(lot.units, entry.outgoing().currency)
+      rows.push([
+        "",
+        "",
+        "  {amount} from the exchange on line {lot.source.line}, worth {format_cost(lot.cost())}",
+      ])
+    }
+  }
+
+  section("Journal", rows, [:right, :left, :left, :right])
+}
+
+fn describe(tour: Tour, entry: Entry) -> Text {
+  name = tour.riders[entry.rider].name
+  match entry.event {
+    :receipt(receipt) => {
+      how = if receipt.card_cents is none { "" } else { " by card" }
+      "{name} pays {receipt.amount}{how}: {receipt.description}"
+    }
+    :exchange(exchange) => "{name} exchanges {exchange.gave} for {exchange.got}"
+    :handover(handover) => "{name} hands {handover.amount} to {tour.riders[handover.receiver].name}"
+  }
 }
 
 fn balances(tour: Tour, books: Books) -> Text {

@@ -17,6 +17,15 @@ pub data Rider {
 // Something that a rider did with money. `line` is where the tour file says so.
 pub data Entry { line: Int, date: Date, rider: Int, event: Event }
 
+// The money that the entry's rider parts with.
+pub fn Entry.outgoing(self) -> Money {
+  match @event {
+    :receipt(receipt) => receipt.amount
+    :exchange(exchange) => exchange.gave
+    :handover(handover) => handover.amount
+  }
+}
+
 pub type Event = receipt(Receipt) | exchange(Exchange) | handover(Handover)
 
 // The two currencies differ. The amounts include any fee, so they give the rate that was obtained.
