@@ -12,9 +12,12 @@ import ./tour_file
 data Options {
   file: cli.File,  // the tour file
   summary: Bool,   // print only the balances and the repayments
-}
+  rider: Text?,    // print only this rider's statement
+} where not summary or rider is none, "choose either --summary or --rider"
 
-Options is cli.Cli { file as "TOUR" }
+Options is cli.Cli { file as "TOUR", rider as "--rider NAME" }
+
+data UnknownRider { name: Text }
 
 // Prints the message on standard error, with any control characters escaped, and returns the code.
 fn report_error(exit_code: u8, message: Str) -> u8 {
@@ -24,6 +27,11 @@ fn report_error(exit_code: u8, message: Str) -> u8 {
 fn report_for(text: Str, options: Options) -> Text {
   tour = tour_file.parse(text)
   closed = books.close(tour)
+  if options.rider is some(name) {
+    rider = tour.find_rider(name) else fail UnknownRider { name }
+    return report.personal(tour, closed, rider)
+  }
+
   if options.summary { report.summary(tour, closed) } else { report.full(tour, closed) }
 }
 
@@ -34,6 +42,7 @@ fn main() -> u8 {
     return match e {
       Problem(problem) => report_error(1, "line {problem.line}: {problem.message}")
       TooLarge(_) => report_error(1, "a balance is too large to settle")
+      UnknownRider(rider) => report_error(2, "no rider is named {rider.name}")
     }
   }
 

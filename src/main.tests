@@ -50,6 +50,29 @@ test "the example's whole report" with scenarios {
   })
 }
 
+test "a rider's statement has only what they paid and shared" with scenarios {
+  expected = """
+    Texel
+    Amounts are in euros, unless they name a currency.
+
+    Statement for Bram
+      2027-06-01  Lunch: 1/3 of 100.00 EUR     -33.3333
+      2027-06-01  Ferry: you paid 7.01 EUR       7.0100
+      2027-06-01  Ferry: 1/2 of 7.01 EUR        -3.5050
+                  Exact balance                -29.8283
+                  Rounding, by less than 0.01   -0.0017
+                  Final balance                -29.83
+      You pay Anna 29.83 by bank.
+
+    """
+  with_tour(day_trip, () => {
+    expect run_command("tour --rider bram") == CommandResult { stdout: expected }
+    expect not run_command("tour --rider Anna").stdout.contains("Ferry")
+    expect run_command("tour --rider Dirk") == refusal(2, "no rider is named Dirk")
+    expect run_command("tour --rider Bram --summary").exit_code == 2
+  })
+}
+
 test "a tour with no receipts needs no repayments" with scenarios {
   with_tour("rider Anna", () => {
     expect run_command("tour").stdout.ends_with("\nNo repayments are needed.\n")

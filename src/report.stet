@@ -1,12 +1,20 @@
 // The text that the command prints.
 import unicode { Align }
-import ./books { Books }
+import ./books { Books, Part, Posting }
 import ./money { format_amount, format_cost, format_euros, format_exact }
 import ./repayments { Payment }
 import ./tour { Entry, Tour }
 
 pub fn full(tour: Tour, books: Books) -> Text {
-  [heading(tour), journal(tour, books), balances(tour, books), repayments(tour, books)].join("\n")
+  var sections: List<Text> = [heading(tour), journal(tour, books)]
+  for rider in 0..tour.riders.size { sections.push(statement(tour, books, rider)) }
+  sections.push(balances(tour, books))
+  sections.push(repayments(tour, books))
+  sections.join("\n")
+}
+
+pub fn personal(tour: Tour, books: Books, rider: Int) -> Text {
+  [heading(tour), statement(tour, books, rider)].join("\n")
 }
 
 pub fn summary(tour: Tour, books: Books) -> Text {
@@ -53,6 +61,83 @@ fn describe(tour: Tour, entry: Entry) -> Text {
   }
 }
 
+fn statement(tour: Tour, books: Books, rider: Int) -> Text {
+  var rows = books.postings.flat_map(posting => statement_rows(tour, posting, rider))
+  exact = books.exact.numerators[rider]
+  denominator = books.exact.denominator
+  final = books.settlement.balances[rider]
+  rounding = denominator.mul_int(final).sub(exact)
+  step = format_euros(books.settlement.steps[rider])
+  rows.push(["", "Exact balance", format_exact(exact, denominator)])
+  rows.push(["", "Rounding, by less than {step}", format_exact(rounding, denominator)])
+  rows.push(["", "Final balance", "{format_euros(final)}  "])  // The spaces line up the points.
+
+  var text = section("Statement for {tour.riders[rider].name}", rows, [:left, :left, :right])
+  for line in advice(tour, books, rider) { text.add("  {line}\n") }
+  text
+}
+
+// What a rider paid for an entry, and their share of each of its parts.
+fn statement_rows(tour: Tour, posting: Posting, rider: Int) -> List<List<Text>> {
+  entry = posting.entry
+  var rows = List<List<Text>>()
+  if entry.rider == rider and describe_credit(tour, entry) is some(credit) {
+    rows.push(["{entry.date}", credit, format_cost(posting.outlay.cents)])
+  }
+
+  for part in posting.parts {
+    if not part.charge.sharers.has(rider) { continue }
+    debit = format_cost(part.charge.each.portion(-1, 1))
+    rows.push(["{entry.date}", describe_debit(tour, entry, part), debit])
+  }
+
+  rows
+}
+
+// An exchange earns no credit: its cash only counts once it's spent.
+fn describe_credit(tour: Tour, entry: Entry) -> Text? {
+  match entry.event {
+    :receipt(receipt) => "{receipt.description}: you paid {receipt.amount}"
+    :handover(handover) => "You handed {handover.amount} to {tour.riders[handover.receiver].name}"
+    :exchange(_) => none
+  }
+}
+
+fn describe_debit(tour: Tour, entry: Entry, part: Part) -> Text {
+  amount = format_amount(part.item.units, entry.outgoing().currency)
+  if entry.event is :handover(_) { return "{tour.riders[entry.rider].name} handed you {amount}" }
+  sharer_count = part.item.sharers.size
+  share = if sharer_count == 1 { "all" } else { "1/{sharer_count}" }
+  "{part.item.description}: {share} of {amount}"
+}
+
+// A rider's own repayments, and the foreign cash that they still have.
+fn advice(tour: Tour, books: Books, rider: Int) -> List<Text> {
+  var lines = List<Text>()
+  for payment in books.settlement.payments {
+    terms = "{format_euros(payment.cents)} {method(tour, payment)}"
+    if payment.sender == rider {
+      lines.push("You pay {tour.riders[payment.receiver].name} {terms}.")
+    }
+
+    if payment.receiver == rider {
+      lines.push("{tour.riders[payment.sender].name} pays you {terms}.")
+    }
+  }
+
+  if lines.is_empty() { lines.push("You have nothing to pay or receive.") }
+  for currency, wallet in books.leftovers[rider] {
+    for lot in wallet.lots {
+      amount = format_amount(lot.units, currency)
+      lines.push(
+        "You keep {amount} from the exchange on line {lot.source.line}, worth {format_cost(lot.cost())}."
+      )
+    }
+  }
+
+  lines
+}
+
 fn balances(tour: Tour, books: Books) -> Text {
   var rows: List<List<Text>> = [["Rider", "Exact", "Final", "Step"]]
   for number, rider in tour.riders {
@@ -92,6 +177,6 @@ fn method(tour: Tour, payment: Payment) -> Text {
 
 fn section(title: Str, rows: [List<Text>], alignments: [Align]) -> Text {
   var text = "{title}\n"
-  for line in unicode.format_table(rows, alignments).lines() { text.add("  {line}\n") }
+  for line in unicode.format_table(rows, alignments).lines() { text.add("  {line.trim_end()}\n") }
   text
 }

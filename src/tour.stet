@@ -53,5 +53,9 @@ pub type Company = everyone_except(List<Int>) | only(List<Int>)
 // A mistake in the tour file.
 pub data Problem { line: Int, message: Text }
 
+pub fn Tour.find_rider(self, name: Str) -> Int? {
+  @riders.find_where(rider => name_key(rider.name) == name_key(name))
+}
+
 // Names match whatever their case and spacing.
 pub fn name_key(name: Str) -> Text { unicode.name_key(name.words().list().join(" ")) }
