@@ -1,4 +1,5 @@
 // These tests run the real main on a simulated machine.
+import tasks
 import server/scenarios { CommandResult, run_command, start_command }
 
 // Runs a test's commands on a machine that has this text in the file `tour`.
@@ -104,5 +105,27 @@ test "a reader that goes away ends the tool with 141" with scenarios {
     process = start_command("tour")
     process.close_output()
     expect process.wait_for_exit(1m) == 141
+  })
+}
+
+// Changes each byte of the example in turn, or cuts it off there.
+test "a damaged tour gives a report or names a line" {
+  var input = copy example.bytes
+  index = each(0..example.size)
+  change = each("", "9", " ", ":", ",", "\n")
+  if change.is_empty() { input.truncate(index) } else { input[index] = change[0] }
+  text = input.utf8_lossy()
+  tasks.isolated(limits: tasks.Limits { cpu: :total(1s), memory: 1 << 28 }, () => {
+    tour = tour_file.parse(text) catch problem {
+      expect 1 <= problem.line <= max(text.lines().size, 1)
+      return
+    }
+
+    closed = books.close(tour) catch Problem(problem) {
+      expect tour.entries.any(entry => entry.line == problem.line)
+      return
+    }
+
+    expect report.full(tour, closed).contains("Balances")
   })
 }
