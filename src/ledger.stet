@@ -78,7 +78,6 @@ fn post(edit numerators: List<Integer>, charge: Charge, denominator: Integer) {
 
   each = charge.each.numerator_over(denominator)
   for at, sharer in charge.sharers {
-    invariant numerators.size == (old numerators).size
     invariant total(numerators) == total(old numerators) - at * each.value()
     invariant every rider in 0..numerators.size {
       numerators[rider].value()

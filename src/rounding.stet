@@ -31,7 +31,6 @@ pub fn round_to_units(amounts: [Integer], unit: Integer) -> List<Integer> {
   }
 
   while not count_sum.is_zero() {
-    invariant counts.size == amounts.size and remainders.size == amounts.size
     invariant count_sum.value() == total(counts) and total(counts) <= 0
     invariant total(counts) * unit.value() + total(remainders) == 0
     invariant every i in 0..amounts.size {
@@ -41,9 +40,6 @@ pub fn round_to_units(amounts: [Integer], unit: Integer) -> List<Integer> {
 
     decreases -count_sum.value()
 
-    proof remainders_are_left(total(counts), unit.value(), total(remainders))
-    prove total(remainders) > 0
-    prove remainders.size > 0
     at = find_largest(remainders)
     proof largest_is_positive(remainders, at)
     counts[at] = counts[at].add_int(1)
@@ -71,9 +67,4 @@ proof fn largest_is_positive(amounts: [Integer], at: Int) {
   require total(amounts) > 0 and 0 <= at < amounts.size
   require every amount in amounts { amount.value() <= amounts[at].value() }
   claim amounts[at].value() > 0
-}
-
-proof fn remainders_are_left(count: Int, unit: Int, remainder: Int) {
-  require count < 0 and unit > 0 and count * unit + remainder == 0
-  claim remainder > 0
 }

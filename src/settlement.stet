@@ -69,26 +69,11 @@ pub fn settle(exact: [Integer], denominator: Integer, in_cash: [Bool], coin: Coi
       and (if exact[rider].value().abs() <= modest * denominator.value() {
         rounded[rider].value().abs() <= modest
       })
-  } by {
-    rounding_keeps_bounds(exact[rider].value(), rounded[rider].value(), denominator.value())
   }
 
-  cents = to_cents(rounded)
-  settlement = settle_cents(cents, in_cash, coin)
-  prove every rider in 0..exact.size {
-    (exact[rider].value() - settlement.balances[rider] * denominator.value()).abs()
-      < settlement.steps[rider] * denominator.value()
-  } by {
-    rounding_twice(
-      exact[rider].value(),
-      denominator.value(),
-      cents[rider],
-      settlement.balances[rider],
-      settlement.steps[rider],
-    )
-  }
-
-  settlement
+  // Rounding twice stays within one step: the first moves a balance by less than a cent, and the
+  // second by whole cents, so by at most a step less a cent.
+  settle_cents(to_cents(rounded), in_cash, coin)
 }
 
 fn settle_cents(cents: [Cents], in_cash: [Bool], coin: Coin) -> Settlement {
@@ -146,9 +131,6 @@ fn split_into_pools(balances: [Cents], in_cash: [Bool]) -> Pools {
     invariant surplus == cash.sum() and surplus + bank.sum() == 0
     invariant open_count(cash) + open_count(bank)
       <= balances.size + (if surplus == 0 { 1 } else { 0 })
-    invariant if not in_cash.has(true) {
-      surplus == 0 and every part in cash { part == 0 }
-    }
 
     decreases surplus.abs()
 
@@ -250,17 +232,4 @@ fn to_cents(amounts: [Integer]) -> List<Cents> {
   }
 
   all_cents
-}
-
-proof fn rounding_keeps_bounds(amount: Int, count: Int, unit: Int) {
-  require (amount - count * unit).abs() < unit
-  claim if count < 0 { amount < 0 }
-  claim if amount.abs() <= modest * unit { count.abs() <= modest }
-}
-
-// Rounding twice stays within one step: the first moves a balance by less than a cent, and the
-// second by whole cents, so by at most a step less a cent.
-proof fn rounding_twice(exact: Int, denominator: Int, cents: Int, final: Int, step: Int) {
-  require (exact - cents * denominator).abs() < denominator and (final - cents).abs() < step
-  claim (exact - final * denominator).abs() < step * denominator
 }

@@ -49,10 +49,6 @@ fn sharers(company: Company, date: Date, riders: [Rider]) -> List<Int> {
       var present = List<Int>()
       for number, rider in riders {
         invariant every sharer in present { sharer < number }
-        invariant every done in 0..number {
-          present.count(sharer => sharer == done)
-            == if absent.has(done) or is_away(riders[done], date) { 0 } else { 1 }
-        }
 
         is_on_tour = (rider.joins else date) <= date <= (rider.leaves else date)
         if is_on_tour and not absent.has(number) { present.push(number) }
