@@ -15,3 +15,24 @@
 4. I never both send and receive a repayment.
 5. The repayments settle my final balance exactly, and in whole coins if I settle in cash.
 6. Foreign cash counts for what it cost at the exchange that it came from, and is spent only once.
+
+## Other rules that a user would notice
+- Cash that its payer doesn't hold by then is refused. No rate is ever guessed or borrowed.
+- Euros always count at face value, and need no exchange before they're spent.
+- Cash that's handed over keeps its rate, and goes behind what the receiver already holds.
+- A rider who is named in `shared by` or `extra` shares even outside their dates, as for a hotel
+  that's paid in advance. Anyone may pay on any date.
+- A rider can have an extra without sharing the rest of the receipt. Extras may make up the whole
+  total but no more, and all are priced at the receipt's average rate.
+- A bill that two riders paid is entered as two receipts. There are no refunds or negative amounts:
+  the guide lowers the receipt instead.
+- Rounding is by largest remainder, and a tie favors the rider who is listed first.
+- The bank riders who settle with cash riders are one whose balance is just what's needed, or else
+  those with the largest balances. The last of them may have both cash and bank repayments.
+- Costs and exact balances are printed to four decimals, so a printed column may not quite add up.
+- An amount has at most two decimals, or three in BHD, IQD, JOD, KWD, LYD, OMR and TND. So "1.200"
+  is otherwise refused, and not taken for 1.20. A balance beyond 10^16 euros is refused.
+- Names match whatever their case. They can't have a comma, a colon, or the word "pays",
+  "exchanges" or "hands". A `rider` line may stand anywhere in the file.
+- Text after a colon on an exchange or a handover is a remark, which isn't printed.
+- The first mistake stops the run, and no report is printed.
