@@ -27,14 +27,30 @@ spec fn units_from(lots: [Lot], source: Source) -> Int {
   lots.sum(lot => if lot.source == source { lot.units } else { 0 })
 }
 
-pub fn Wallet.new() -> Wallet { Wallet {} }
+// The cash laid out in a row, one unit at a time, each marked with its exchange. Splitting a lot
+// doesn't change this row, but losing, doubling or reordering any cash does.
+pub spec fn laid_out(lots: [Lot]) -> [Source] {
+  lots.flat_map(lot => range_list(0, lot.units).map(_ => lot.source))
+}
 
-pub fn Wallet.put_in(edit self, lots: [Lot]) { @lots.extend(lots) }
+pub fn Wallet.new() -> Wallet {
+  claim result.lots.is_empty()
+
+  Wallet {}
+}
+
+// New cash goes behind what's already there.
+pub fn Wallet.put_in(edit self, lots: [Lot]) {
+  claim @lots == old @lots + lots
+  claim laid_out(@lots) == laid_out(old @lots) + laid_out(lots)
+
+  @lots.extend(lots)
+}
 
 // Takes out the oldest cash first.
 pub fn Wallet.take_out(edit self, units: Units) -> List<Lot> {
   claim fails == (units_in(old @lots) < units)
-  claim if fails { @lots == old @lots }
+  claim if fails shortfall { @lots == old @lots and shortfall.held == units_in(@lots) }
   claim if succeeds { units_in(result) == units }
   claim if succeeds {
     1 <= result.size <= (old @lots).size
@@ -49,6 +65,9 @@ pub fn Wallet.take_out(edit self, units: Units) -> List<Lot> {
     }
   }
 
+  // What's taken is the front of the row, and the rest keeps its order for the next spending.
+  claim if succeeds { laid_out(result) + laid_out(@lots) == laid_out(old @lots) }
+
   var whole_lots = 0, needed: Int = units
   while whole_lots < @lots.size and @lots[whole_lots].units <= needed {
     invariant 0 <= whole_lots <= @lots.size and needed >= 0
@@ -62,6 +81,7 @@ pub fn Wallet.take_out(edit self, units: Units) -> List<Lot> {
 
   var taken = copy @lots[..whole_lots]
   @lots.remove_range(0, whole_lots)
+  prove laid_out(taken) + laid_out(@lots) == laid_out(old @lots)
   if needed > 0 {
     taken.push(Lot { source: @lots[0].source, units: needed })
     @lots[0].units -= needed

@@ -25,3 +25,12 @@ test "a wallet can be emptied, but not overdrawn" {
   expect by_line(wallet.take_out(1500)) == [(1, 1000), (2, 500)]
   expect wallet.take_out(1) fails Shortfall { held: 0 }
 }
+
+test "the cash that stays keeps its order, ahead of any that comes later" {
+  var wallet = filled_wallet()
+  wallet.put_in([Lot { source: Source { line: 3, unit_cost: Fraction.whole(6) }, units: 200 }])
+  expect by_line(wallet.take_out(1100)) == [(1, 1000), (2, 100)]
+  wallet.put_in([Lot { source: Source { line: 1, unit_cost: Fraction.whole(4) }, units: 50 }])
+  expect by_line(wallet.take_out(610)) == [(2, 400), (3, 200), (1, 10)]
+  expect by_line(wallet.lots) == [(1, 40)]
+}
