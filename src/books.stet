@@ -1,5 +1,5 @@
 // Closes a tour's books: prices each entry, shares out the receipts, and settles the balances.
-import ./cash { Lot, Source, Wallet }
+import ./cash { Lot, Wallet }
 import ./fraction { Fraction }
 import ./ledger { Balances, Charge }
 import ./money { Currency, Money, euro }
@@ -55,8 +55,8 @@ fn Bookkeeper.post(edit self, entry: Entry) -> Posting {
     }
     :exchange(exchange) => {
       outlay = @spend(entry, exchange.gave)
-      source = Source { line: entry.line, unit_cost: outlay.cents.portion(1, exchange.got.units) }
-      @receive(entry.rider, exchange.got.currency, [Lot { source, units: exchange.got.units }])
+      lot = Lot.bought(entry.line, exchange.got.units, outlay.cents)
+      @receive(entry.rider, exchange.got.currency, [lot])
       Posting { entry, outlay, parts: [] }
     }
     :handover(handover) => {
@@ -76,6 +76,8 @@ fn Bookkeeper.post(edit self, entry: Entry) -> Posting {
 
 // Euros count at face value. Any other currency has to come out of the rider's wallet.
 fn Bookkeeper.spend(edit self, entry: Entry, amount: Money) -> Outlay {
+  claim if succeeds { result.cents.is_positive() }
+
   if amount.currency == euro { return Outlay { cents: Fraction.whole(amount.units) } }
 
   edit wallet = @wallets[entry.rider].get_or_insert(amount.currency, Wallet())

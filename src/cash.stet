@@ -1,9 +1,10 @@
 // Traces foreign cash to the exchanges that it came from.
-import ./fraction { Fraction }
+import ./fraction { Fraction, Ratio }
 import ./money { Units }
 
 // An exchange: its line in the tour file, and the euro cents that each unit that it gave has cost.
-pub data Source { line: Int, unit_cost: Fraction }
+pub type Source { pub readonly line: Int, pub readonly unit_cost: Fraction }
+  claim @unit_cost.is_positive()
 
 pub data Lot { source: Source, units: Units }
 
@@ -12,16 +13,53 @@ pub type Wallet { pub readonly lots: List<Lot> = [] }
 
 pub data Shortfall { held: Int }
 
-pub fn Lot.cost(self) -> Fraction { @source.unit_cost.portion(@units, 1) }
+// The cash from the exchange on `line`, which gave `units` for what had cost `cents`.
+pub fn Lot.bought(line: Int, units: Units, cents: Fraction) -> Lot {
+  proved require cents.is_positive()
+  claim result.is_bought(line, units, cents)
+
+  Lot { source: Source { line, unit_cost: cents.portion(1, units) }, units }
+}
+
+pub spec fn Lot.is_bought(self, line: Int, units: Int, cents: Fraction) -> Bool {
+  @source.line == line
+    and @units == units
+    and @source.unit_cost.is_worth(cents.ratio().times(1, units))
+}
+
+pub spec fn Lot.worth(self) -> Ratio { @source.unit_cost.ratio().times(@units, 1) }
+
+// What the lots cost, each at the rate of its own exchange.
+pub spec fn worth(lots: [Lot]) -> Ratio {
+  last = lots.last() else return Ratio { top: 0, bottom: 1 }
+  worth(lots[..lots.size - 1]).plus(last.worth())
+}
+
+pub fn Lot.cost(self) -> Fraction {
+  claim result.is_worth(@worth()) and result.is_positive()
+
+  @source.unit_cost.portion(@units, 1)
+}
 
 pub fn cost(lots: [Lot]) -> Fraction {
+  claim result.is_worth(worth(lots))
+  claim result.is_positive() == not lots.is_empty()
+
   var cents = Fraction.whole(0)
-  for lot in lots { cents = cents.add(lot.cost()) }
+  for at, lot in lots {
+    invariant cents.is_worth(worth(lots[..at]))
+    invariant if at == 0 { cents.numerator.value() == 0 } else { cents.is_positive() }
+
+    lot_cost = lot.cost()
+    sum = cents.add(lot_cost)
+    proof fraction.worth_of_sum(sum, cents, lot_cost, worth(lots[..at]), lot.worth())
+    cents = sum
+  }
 
   cents
 }
 
-spec fn units_in(lots: [Lot]) -> Int { lots.sum(lot => lot.units) }
+pub spec fn units_in(lots: [Lot]) -> Int { lots.sum(lot => lot.units) }
 
 spec fn units_from(lots: [Lot], source: Source) -> Int {
   lots.sum(lot => if lot.source == source { lot.units } else { 0 })

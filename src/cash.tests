@@ -2,8 +2,8 @@
 fn filled_wallet() -> Wallet {
   var wallet = Wallet()
   wallet.put_in([
-    Lot { source: Source { line: 1, unit_cost: Fraction.whole(4) }, units: 1000 },
-    Lot { source: Source { line: 2, unit_cost: Fraction.whole(5) }, units: 500 },
+    Lot.bought(1, 1000, Fraction.whole(4000)),
+    Lot.bought(2, 500, Fraction.whole(2500)),
   ])
   wallet
 }
@@ -28,9 +28,9 @@ test "a wallet can be emptied, but not overdrawn" {
 
 test "the cash that stays keeps its order, ahead of any that comes later" {
   var wallet = filled_wallet()
-  wallet.put_in([Lot { source: Source { line: 3, unit_cost: Fraction.whole(6) }, units: 200 }])
+  wallet.put_in([Lot.bought(3, 200, Fraction.whole(1200))])
   expect by_line(wallet.take_out(1100)) == [(1, 1000), (2, 100)]
-  wallet.put_in([Lot { source: Source { line: 1, unit_cost: Fraction.whole(4) }, units: 50 }])
+  wallet.put_in([Lot.bought(1, 50, Fraction.whole(200))])
   expect by_line(wallet.take_out(610)) == [(2, 400), (3, 200), (1, 10)]
   expect by_line(wallet.lots) == [(1, 40)]
 }

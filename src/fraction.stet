@@ -5,11 +5,36 @@ import big { Integer }
 pub type Fraction { pub readonly numerator: Integer, pub readonly denominator: Integer }
   claim @denominator.value() > 0
 
+// Schoolbook fractions, which are never reduced. Claims use them to say what a Fraction is worth.
+pub spec data Ratio { top: Int, bottom: Int }
+
+pub spec fn Ratio.plus(self, other: Ratio) -> Ratio {
+  Ratio { top: @top * other.bottom + other.top * @bottom, bottom: @bottom * other.bottom }
+}
+
+pub spec fn Ratio.times(self, part: Int, whole: Int) -> Ratio {
+  Ratio { top: @top * part, bottom: @bottom * whole }
+}
+
+pub spec fn Fraction.ratio(self) -> Ratio {
+  Ratio { top: @numerator.value(), bottom: @denominator.value() }
+}
+
+pub spec fn Fraction.is_worth(self, ratio: Ratio) -> Bool {
+  ratio.bottom > 0 and @numerator.value() * ratio.bottom == ratio.top * @denominator.value()
+}
+
+pub spec fn Fraction.is_positive(self) -> Bool { @numerator.value() > 0 }
+
 pub fn Fraction.whole(n: Int) -> Fraction {
+  claim result.ratio() == Ratio { top: n, bottom: 1 }
+
   Fraction { numerator: Integer.from_int(n), denominator: Integer.from_int(1) }
 }
 
 pub fn Fraction.add(self, other: Fraction) -> Fraction {
+  claim result.is_worth(@ratio().plus(other.ratio()))
+
   lowest_terms(
     @numerator.mul(other.denominator).add(other.numerator.mul(@denominator)),
     @denominator.mul(other.denominator),
@@ -19,6 +44,8 @@ pub fn Fraction.add(self, other: Fraction) -> Fraction {
 // Returns this fraction times `part / whole`.
 pub fn Fraction.portion(self, part: Int, whole: Int) -> Fraction {
   require whole > 0
+  claim result.is_worth(@ratio().times(part, whole))
+  claim if @is_positive() and part > 0 { result.is_positive() }
 
   lowest_terms(@numerator.mul_int(part), @denominator.mul_int(whole))
 }
@@ -61,4 +88,16 @@ fn divide_exactly(dividend: Integer, divisor: Integer) -> Integer {
   division = dividend.div_rem_floor(divisor) else panic("the divisor isn't zero")
   if not division.remainder.is_zero() { panic("the division leaves no remainder") }
   division.quotient
+}
+
+// Reducing the terms of a sum doesn't change what it's worth.
+pub proof fn worth_of_sum(sum: Fraction, a: Fraction, b: Fraction, worth_a: Ratio, worth_b: Ratio) {
+  require sum.is_worth(a.ratio().plus(b.ratio())) and a.is_worth(worth_a) and b.is_worth(worth_b)
+  claim sum.is_worth(worth_a.plus(worth_b))
+}
+
+// Nor does reducing a fraction before a portion of it is taken.
+pub proof fn worth_of_portion(portion: Fraction, a: Fraction, worth: Ratio, part: Int, whole: Int) {
+  require portion.is_worth(a.ratio().times(part, whole)) and a.is_worth(worth)
+  claim portion.is_worth(worth.times(part, whole))
 }
