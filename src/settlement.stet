@@ -3,6 +3,8 @@
 // Rounding each rider to their own step wouldn't do: a five-cent coin can't be paid out to two bank
 // riders who are owed two and three cents, unless one of them passes money on. So the balances are
 // split into a cash pool and a bank pool, each of which adds up to zero and is settled by itself.
+part proofs/settlement
+
 import big { Integer }
 import ./repayments {
   Cents, Payment, goes_from_debtor_to_creditor, max_cents, net_received, open_count,
@@ -36,6 +38,46 @@ spec fn Settlement.is_sound(self, in_cash: [Bool], coin: Coin) -> Bool {
     }
 }
 
+// As few bank riders as possible have the coin as their step: no smaller group of them could settle
+// with the cash riders. `cents` has each rider's balance to the cent.
+pub spec fn Settlement.spares_bank_riders(self, cents: [Int], in_cash: [Bool]) -> Bool {
+  is_fewest(@steps.map(step => step != 1), cents, in_cash)
+}
+
+// A group of riders is a list that says of each rider whether they're in it.
+spec fn is_fewest(picked: [Bool], cents: [Int], in_cash: [Bool]) -> Bool {
+  every group: List<Bool> {
+    if covers_cash_riders(group, cents, in_cash) {
+      bank_rider_count(picked, in_cash) <= bank_rider_count(group, in_cash)
+    }
+  }
+}
+
+// The group's bank riders owe all that the cash riders are owed together, or the other way round.
+spec fn covers_cash_riders(group: [Bool], cents: [Int], in_cash: [Bool]) -> Bool {
+  needed = -cash_total(cents, in_cash)
+  offered = bank_total(group, cents, in_cash)
+  needed == 0 or 0 < needed <= offered or offered <= needed < 0
+}
+
+spec fn is_bank_rider_in(group: [Bool], in_cash: [Bool], rider: Int) -> Bool {
+  group.get(rider) == true and in_cash.get(rider) == false
+}
+
+spec fn bank_rider_count(group: [Bool], in_cash: [Bool]) -> Int {
+  range_list(0, in_cash.size).count(rider => is_bank_rider_in(group, in_cash, rider))
+}
+
+spec fn bank_total(group: [Bool], cents: [Int], in_cash: [Bool]) -> Int {
+  range_list(0, in_cash.size)
+    .sum(rider => if is_bank_rider_in(group, in_cash, rider) { cents.get(rider) else 0 } else { 0 })
+}
+
+spec fn cash_total(cents: [Int], in_cash: [Bool]) -> Int {
+  range_list(0, in_cash.size)
+    .sum(rider => if in_cash.get(rider) == true { cents.get(rider) else 0 } else { 0 })
+}
+
 // Rider r's exact balance is `exact[r] / denominator` cents.
 pub fn settle(exact: [Integer], denominator: Integer, in_cash: [Bool], coin: Coin) -> Settlement {
   proved require total(exact) == 0 and denominator.value() > 0
@@ -46,6 +88,10 @@ pub fn settle(exact: [Integer], denominator: Integer, in_cash: [Bool], coin: Coi
       (exact[rider].value() - result.balances[rider] * denominator.value()).abs()
         < result.steps[rider] * denominator.value()
     }
+  }
+
+  claim if succeeds and rounding.round_to_units(exact, denominator) returns rounded {
+    result.spares_bank_riders(rounded.map(cents => cents.value()), in_cash)
   }
 
   claim if coin <= modest and exact.all(e => e.value().abs() <= modest * denominator.value()) {
@@ -86,6 +132,7 @@ fn settle_cents(cents: [Cents], in_cash: [Bool], coin: Coin) -> Settlement {
     }
   }
 
+  claim if succeeds { result.spares_bank_riders(cents, in_cash) }
   claim if coin <= modest and cents.all(balance => balance.abs() <= modest) { succeeds }
 
   pools = split_into_pools(cents, in_cash)
@@ -112,6 +159,8 @@ fn split_into_pools(balances: [Cents], in_cash: [Bool]) -> Pools {
     every part in result.cash { part == 0 }
   }
 
+  claim is_fewest(result.cash.map(part => part != 0), balances, in_cash)
+
   var cash = List<Cents>(), bank = List<Cents>(), surplus: i128 = 0
   for rider, balance in balances {
     invariant is_split(balances[..rider], in_cash[..rider], cash, bank)
@@ -126,7 +175,22 @@ fn split_into_pools(balances: [Cents], in_cash: [Bool]) -> Pools {
     surplus += cash[rider]
   }
 
+  // Until the last of them, the bank riders who have joined are the largest, down to `smallest`.
+  spec sign = if surplus < 0 { 1 } else { -1 }
+  spec var smallest = max_cents
+  prove surplus == cash_total(balances, in_cash)
   while surplus != 0 {
+    spec joined = cash.map(part => part != 0)
+
+    invariant is_fewest(joined, balances, in_cash)
+    invariant if surplus != 0 {
+      sign * surplus < 0
+        and sign * cash_total(balances, in_cash) < 0
+        and surplus == cash_total(balances, in_cash) + bank_total(joined, balances, in_cash)
+        and are_largest(joined, balances, in_cash, sign, smallest)
+        and every rider in 0..balances.size { cash[rider] == 0 or bank[rider] == 0 }
+    }
+
     invariant is_split(balances, in_cash, cash, bank)
     invariant surplus == cash.sum() and surplus + bank.sum() == 0
     invariant open_count(cash) + open_count(bank)
@@ -138,9 +202,14 @@ fn split_into_pools(balances: [Cents], in_cash: [Bool]) -> Pools {
     moved = Int(
       if surplus > 0 { max(i128(bank[rider]), -surplus) } else { min(i128(bank[rider]), -surplus) }
     )
+    spec smallest_before = smallest
+    spec smallest = sign * bank[rider]
     cash[rider] += moved
     bank[rider] -= moved
     surplus += moved
+    prove cash.map(part => part != 0) == joined.with_item_at(rider, true)
+    proof one_more_joins(joined, rider, balances, in_cash)
+    proof one_more_is_needed(joined, balances, in_cash, sign, smallest_before)
   }
 
   Pools { cash, bank }
@@ -163,6 +232,9 @@ spec fn is_split(balances: [Cents], in_cash: [Bool], cash: [Cents], bank: [Cents
 fn next_to_join(bank: [Cents], needed: i128) -> Int {
   proved require needed != 0 and bank.sum() == needed
   claim 0 <= result < bank.size and bank[result] != 0 and (bank[result] > 0) == (needed > 0)
+  claim bank[result] == needed or every balance in bank {
+    if needed > 0 { balance <= bank[result] } else { balance >= bank[result] }
+  }
 
   if bank.find_where(balance => balance == needed) is some(rider) { return rider }
   largest = if needed > 0 {

@@ -33,6 +33,23 @@ test "a cash rider pays the bank rider who is owed just that much" {
   expect settlement.transfers() == [(0, 2, 20), (1, 3, 50)]
 }
 
+test "the largest bank riders are picked, and only as many as it takes" {
+  in_cash = [true, false, false, false, false]
+  sign = each(1, -1)
+  tenths = [-7000, 2010, 3020, 5030, -3060].map(balance => sign * balance)
+  expect settled(tenths, in_cash, 50).steps == [50, 1, 50, 50, 1]
+}
+
+test "cash riders who are even among themselves need no bank rider" {
+  expect settled([-120, 120, -330, 330], [true, true, false, false], 5).steps == [5, 5, 1, 1]
+}
+
+test "a bank rider may absorb the cash riders' odd cents without handling any cash" {
+  settlement = settled([-10020, 10000, 50020, -50000], [true, true, false, false], 5)
+  expect settlement.steps == [5, 5, 5, 1]
+  expect settlement.transfers() == [(0, 1, 1000), (3, 2, 5000)]
+}
+
 test "a balance is refused only beyond the range of Cents" {
   limit = Integer.from_int(1_000_000_000_000_000_000)
   one = Integer.from_int(1)

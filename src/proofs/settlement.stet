@@ -1,0 +1,109 @@
+// Why picking the largest bank riders first picks the fewest.
+part of settlement
+
+// The group has the bank riders whose balances go furthest in the direction of `sign`.
+spec fn are_largest(
+  group: [Bool],
+  cents: [Int],
+  in_cash: [Bool],
+  sign: Int,
+  smallest: Int,
+) -> Bool {
+  smallest >= 0
+    and cents.size == in_cash.size
+    and group.size == in_cash.size
+    and every rider in 0..cents.size {
+      if not in_cash[rider] {
+        if group[rider] { sign * cents[rider] >= smallest } else { sign * cents[rider] <= smallest }
+      }
+    }
+}
+
+proof fn one_more_joins(group: [Bool], rider: Int, cents: [Int], in_cash: [Bool]) {
+  require group.size == in_cash.size and cents.size == in_cash.size
+  require 0 <= rider < in_cash.size and not group[rider] and not in_cash[rider]
+
+  spec larger = group.with_item_at(rider, true)
+  claim bank_rider_count(larger, in_cash) == bank_rider_count(group, in_cash) + 1
+  claim bank_total(larger, cents, in_cash) == bank_total(group, cents, in_cash) + cents[rider]
+}
+
+// If the largest riders fall short, so does any group that has no more riders.
+proof fn one_more_is_needed(
+  largest: [Bool],
+  cents: [Int],
+  in_cash: [Bool],
+  sign: Int,
+  smallest: Int,
+) {
+  require sign == 1 or sign == -1
+  require are_largest(largest, cents, in_cash, sign, smallest)
+  require sign * cash_total(cents, in_cash) < 0
+  require sign * (cash_total(cents, in_cash) + bank_total(largest, cents, in_cash)) < 0
+  claim every group: List<Bool> {
+    if covers_cash_riders(group, cents, in_cash) {
+      bank_rider_count(largest, in_cash) < bank_rider_count(group, in_cash)
+    }
+  } by {
+    largest_offer_most(largest, group, cents, in_cash, sign, smallest)
+  }
+}
+
+// Count each rider for what they offer beyond `smallest`. No group beats the largest riders then.
+proof fn largest_offer_most(
+  largest: [Bool],
+  group: [Bool],
+  cents: [Int],
+  in_cash: [Bool],
+  sign: Int,
+  smallest: Int,
+) {
+  require sign == 1 or sign == -1
+  require are_largest(largest, cents, in_cash, sign, smallest)
+  claim sign * bank_total(group, cents, in_cash) - smallest * bank_rider_count(group, in_cash)
+    <= sign * bank_total(largest, cents, in_cash) - smallest * bank_rider_count(largest, in_cash)
+
+  count_beyond(group, cents, in_cash, sign, smallest, in_cash.size)
+  count_beyond(largest, cents, in_cash, sign, smallest, in_cash.size)
+  sum_le(
+    range_list(0, in_cash.size),
+    rider => beyond(group, cents, in_cash, sign, smallest, rider),
+    rider => beyond(largest, cents, in_cash, sign, smallest, rider),
+  )
+}
+
+spec fn beyond(
+  group: [Bool],
+  cents: [Int],
+  in_cash: [Bool],
+  sign: Int,
+  smallest: Int,
+  rider: Int,
+) -> Int {
+  if is_bank_rider_in(group, in_cash, rider) {
+    sign * (cents.get(rider) else 0) - smallest
+  } else {
+    0
+  }
+}
+
+proof fn count_beyond(
+  group: [Bool],
+  cents: [Int],
+  in_cash: [Bool],
+  sign: Int,
+  smallest: Int,
+  n: Int,
+) {
+  require n >= 0 and (sign == 1 or sign == -1)
+
+  spec riders = range_list(0, n)
+  claim riders.sum(rider => beyond(group, cents, in_cash, sign, smallest, rider))
+    == sign * riders.sum(rider => if is_bank_rider_in(group, in_cash, rider) {
+      cents.get(rider) else 0
+    } else {
+      0
+    }) - smallest * riders.count(rider => is_bank_rider_in(group, in_cash, rider))
+
+  if n > 0 { count_beyond(group, cents, in_cash, sign, smallest, n - 1) }
+}
