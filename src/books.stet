@@ -1,6 +1,8 @@
 // Closes a tour's books: prices each entry, shares out the receipts, and settles the balances.
+part book_rules
+
 import ./cash { Lot, Wallet }
-import ./fraction { Fraction }
+import ./fraction { Fraction, Ratio }
 import ./ledger { Balances, Charge }
 import ./money { Currency, Money, euro }
 import ./settlement { Settlement }
@@ -8,7 +10,12 @@ import ./sharing
 import ./tour { Entry, Item, Problem, Receipt, Rider, Tour }
 
 // An entry, with what it cost its rider and who shares that.
-pub data Posting { entry: Entry, outlay: Outlay, parts: List<Part> }
+pub data Posting {
+  entry: Entry,
+  outlay: Outlay,
+  parts: List<Part>,
+  bought: ProofOnly<Lot?> = proof_only(none),  // The cash that an exchange gave.
+}
 
 // An exact cost in euro cents, and the foreign cash that it was traced to, if any.
 pub data Outlay { cents: Fraction, lots: List<Lot> = [] }
@@ -27,11 +34,25 @@ pub data Books {
 }
 
 pub fn close(tour: Tour) -> Books {
+  claim if succeeds {
+    is_in_order(result.postings.map(posting => posting.entry), tour.entries)
+  }
+
+  claim if succeeds {
+    every posting in result.postings { posting.is_priced() and posting.is_shared(tour.riders) }
+  }
+
   var keeper = Bookkeeper { riders: tour.riders, wallets: List.filled(tour.riders.size, Map()) }
   var postings = List<Posting>()
 
-  // The sort is stable, so one day's entries stay in the order that they were written.
-  for entry in tour.entries.sorted_by(entry => entry.date) { postings.push(keeper.post(entry)) }
+  entries = in_order(tour.entries)
+  for at, entry in entries {
+    invariant keeper.riders == tour.riders
+      and postings.map(posting => posting.entry) == entries[..at]
+    invariant every posting in postings { posting.is_priced() and posting.is_shared(tour.riders) }
+
+    postings.push(keeper.post(entry))
+  }
 
   charges = postings.flat_map(posting => posting.parts.map(part => part.charge))
   exact = ledger.add_up(charges, tour.riders.size)
@@ -40,9 +61,21 @@ pub fn close(tour: Tour) -> Books {
   Books { postings, leftovers: keeper.wallets, exact, settlement: settled }
 }
 
+// The sort is stable, so one day's entries stay in the order that they were written.
+fn in_order(entries: [Entry]) -> List<Entry> {
+  claim is_in_order(result, entries)
+
+  entries.sorted_by(entry => entry.date)
+}
+
 type Bookkeeper { riders: List<Rider>, wallets: List<Wallets> }
 
 fn Bookkeeper.post(edit self, entry: Entry) -> Posting {
+  claim @riders == old @riders
+  claim if succeeds {
+    result.entry == entry and result.is_priced() and result.is_shared(@riders)
+  }
+
   match entry.event {
     :receipt(receipt) => {
       outlay = if receipt.card_cents is some(cents) {
@@ -56,8 +89,9 @@ fn Bookkeeper.post(edit self, entry: Entry) -> Posting {
     :exchange(exchange) => {
       outlay = @spend(entry, exchange.gave)
       lot = Lot.bought(entry.line, exchange.got.units, outlay.cents)
+      bought: ProofOnly<Lot?> = proof_only(lot)
       @receive(entry.rider, exchange.got.currency, [lot])
-      Posting { entry, outlay, parts: [] }
+      Posting { entry, outlay, parts: [], bought }
     }
     :handover(handover) => {
       // The receiver buys the cash at what it cost the giver, so it still traces to its exchange.
@@ -76,7 +110,7 @@ fn Bookkeeper.post(edit self, entry: Entry) -> Posting {
 
 // Euros count at face value. Any other currency has to come out of the rider's wallet.
 fn Bookkeeper.spend(edit self, entry: Entry, amount: Money) -> Outlay {
-  claim if succeeds { result.cents.is_positive() }
+  claim if succeeds { result.is_cash_for(amount) and result.cents.is_positive() }
 
   if amount.currency == euro { return Outlay { cents: Fraction.whole(amount.units) } }
 
@@ -97,6 +131,15 @@ fn Bookkeeper.receive(edit self, rider: Int, currency: Currency, lots: [Lot]) {
 }
 
 fn Bookkeeper.share_out(self, entry: Entry, receipt: Receipt, cents: Fraction) -> List<Part> {
+  claim if succeeds {
+    sharing.are_items_of(result.map(part => part.item), receipt, entry.date, @riders)
+  }
+
+  claim if succeeds { result.sum(part => part.item.units) == receipt.amount.units }
+  claim if succeeds {
+    every part in result { part.is_priced(entry.rider, cents, receipt.amount) }
+  }
+
   items = sharing.itemize(receipt, entry.date, @riders) catch refusal {
     fail Problem { line: entry.line, message: refusal.message }
   }
@@ -107,6 +150,16 @@ fn Bookkeeper.share_out(self, entry: Entry, receipt: Receipt, cents: Fraction) -
 // Prices an item of a `total` that cost `cents`. So every item of a receipt has the same rate, even
 // if its cash came from two exchanges.
 fn price(take item: Item, payer: Int, cents: Fraction, total: Money) -> Part {
-  each = cents.portion(item.units, total.units).portion(1, item.sharers.size)
+  claim result.item == item and result.is_priced(payer, cents, total)
+
+  item_cost = cents.portion(item.units, total.units)
+  each = item_cost.portion(1, item.sharers.size)
+  proof fraction.worth_of_portion(
+    each,
+    item_cost,
+    cents.ratio().times(item.units, total.units),
+    1,
+    item.sharers.size,
+  )
   Part { charge: Charge { payer, sharers: item.sharers, each }, item }
 }

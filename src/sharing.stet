@@ -8,18 +8,43 @@ pub table Refusal     | message: Str {
   nobody_shares       | "nobody is left to share this receipt"
 }
 
+// What's left of a receipt once its extras are taken off.
+pub spec fn rest_of(receipt: Receipt) -> Int {
+  receipt.amount.units - receipt.extras.sum(extra => extra.units)
+}
+
+pub spec fn is_in_company(rider: Int, company: Company, date: Date, riders: [Rider]) -> Bool {
+  match company {
+    :only(named) => named.has(rider)
+    :everyone_except(absent) =>
+      0 <= rider < riders.size and not absent.has(rider) and not is_away(riders[rider], date)
+  }
+}
+
+// The sharers are the riders who are named, or else each rider of the company once.
+spec fn lists_company(sharers: [Int], company: Company, date: Date, riders: [Rider]) -> Bool {
+  if company is :only(named) { return sharers == named }
+  every rider: Int {
+    sharers.count(sharer => sharer == rider)
+      == if is_in_company(rider, company, date, riders) { 1 } else { 0 }
+  }
+}
+
+pub spec fn are_items_of(items: [Item], receipt: Receipt, date: Date, riders: [Rider]) -> Bool {
+  extras = receipt.extras
+  if rest_of(receipt) == 0 { return items == extras }
+  items.size == extras.size + 1
+    and items[..extras.size] == extras
+    and items[extras.size].units == rest_of(receipt)
+    and lists_company(items[extras.size].sharers, receipt.company, date, riders)
+}
+
 // Returns the receipt's extras, and then whatever is left for its company to share.
 pub fn itemize(receipt: Receipt, date: Date, riders: [Rider]) -> List<Item> {
-  spec extras = receipt.extras
-  spec rest = receipt.amount.units - extras.sum(extra => extra.units)
+  spec rest = rest_of(receipt)
   claim fails == (rest < 0 or (rest > 0 and sharers(receipt.company, date, riders).is_empty()))
   claim if succeeds { result.sum(item => item.units) == receipt.amount.units }
-  claim if succeeds and rest == 0 { result == extras }
-  claim if succeeds and rest > 0 {
-    result.size == extras.size + 1
-      and result[..extras.size] == extras
-      and result[extras.size].sharers == sharers(receipt.company, date, riders)
-  }
+  claim if succeeds { are_items_of(result, receipt, date, riders) }
 
   var left: Int = receipt.amount.units
   for extra in receipt.extras {
@@ -35,20 +60,14 @@ pub fn itemize(receipt: Receipt, date: Date, riders: [Rider]) -> List<Item> {
 
 // A rider who is named shares a receipt whatever its date, since a hotel may be paid in advance.
 fn sharers(company: Company, date: Date, riders: [Rider]) -> List<Int> {
-  claim if company is :only(named) { result == named }
-  claim if company is :everyone_except(absent) {
-    every number, rider in riders {
-      result.count(sharer => sharer == number)
-        == if absent.has(number) or is_away(rider, date) { 0 } else { 1 }
-    }
-  }
+  claim lists_company(result, company, date, riders)
 
   match company {
     :only(named) => named
     :everyone_except(absent) => {
       var present = List<Int>()
       for number, rider in riders {
-        invariant every sharer in present { sharer < number }
+        invariant every sharer in present { 0 <= sharer < number }
 
         is_on_tour = (rider.joins else date) <= date <= (rider.leaves else date)
         if is_on_tour and not absent.has(number) { present.push(number) }

@@ -1,0 +1,63 @@
+// What the claims on the books mean. None of this is built into the program.
+part of books
+
+// Each entry counts once: in order of date, and within a day in the order that it was written.
+spec fn is_in_order(entries: [Entry], written: [Entry]) -> Bool {
+  is_permutation(entries, written)
+    and entries.sorted((a, b) => a.date < b.date)
+    and keeps_ties(entries, written, (a, b) => a.date < b.date)
+}
+
+// The entry cost what the bank charged, or else what its cash did. An exchange passes that cost on
+// to the cash that it gave.
+pub spec fn Posting.is_priced(self) -> Bool {
+  @outlay.cents.is_positive() and match @entry.event {
+    :receipt(receipt) => if receipt.card_cents is some(cents) {
+      @outlay.is_face_value(cents)
+    } else {
+      @outlay.is_cash_for(receipt.amount)
+    }
+    :exchange(exchange) => @outlay.is_cash_for(exchange.gave)
+      and @bought is some(lot)
+      and lot.is_bought(@entry.line, exchange.got.units, @outlay.cents)
+    :handover(handover) => @outlay.is_cash_for(handover.amount)
+  }
+}
+
+spec fn Outlay.is_face_value(self, cents: Int) -> Bool {
+  @lots.size == 0 and @cents.is_worth(Ratio { top: cents, bottom: 1 })
+}
+
+spec fn Outlay.is_cash_for(self, amount: Money) -> Bool {
+  if amount.currency == euro { return @is_face_value(amount.units) }
+  cash.units_in(@lots) == amount.units and @cents.is_worth(cash.worth(@lots))
+}
+
+// A receipt's parts are its items, a handover has one for its receiver, and an exchange has none.
+pub spec fn Posting.is_shared(self, riders: [Rider]) -> Bool {
+  match @entry.event {
+    :receipt(receipt) => sharing.are_items_of(
+      @parts.map(part => part.item),
+      receipt,
+      @entry.date,
+      riders,
+    ) and @parts_make_up(receipt.amount)
+    :exchange(_) => @parts.size == 0
+    :handover(handover) => @parts.size == 1
+      and @parts[0].item.sharers == [handover.receiver]
+      and @parts_make_up(handover.amount)
+  }
+}
+
+spec fn Posting.parts_make_up(self, total: Money) -> Bool {
+  @parts.sum(part => part.item.units) == total.units
+    and every part in @parts { part.is_priced(@entry.rider, @outlay.cents, total) }
+}
+
+// Each sharer owes the payer an equal part of the item, at the rate of the `total` that cost
+// `cents`.
+spec fn Part.is_priced(self, payer: Int, cents: Fraction, total: Money) -> Bool {
+  @charge.payer == payer
+    and @charge.sharers == @item.sharers
+    and @charge.each.is_worth(cents.ratio().times(@item.units, total.units * @item.sharers.size))
+}
