@@ -61,3 +61,51 @@ spec fn Part.is_priced(self, payer: Int, cents: Fraction, total: Money) -> Bool 
     and @charge.sharers == @item.sharers
     and @charge.each.is_worth(cents.ratio().times(@item.units, total.units * @item.sharers.size))
 }
+
+// For each rider and currency, the cash that they spent, followed by what they still hold, is just
+// the cash that they received, in the same order. So it's spent oldest first, and only once.
+spec fn is_traced(postings: [Posting], wallets: [Wallets]) -> Bool {
+  every rider: Int {
+    every currency: Currency {
+      postings.flat_map(posting => posting.spent(rider, currency))
+          + laid_out(held(wallets, rider, currency))
+        == postings.flat_map(posting => posting.received(rider, currency))
+    }
+  }
+}
+
+spec fn held(wallets: [Wallets], rider: Int, currency: Currency) -> [Lot] {
+  if wallets.get(rider) is some(own) and own.get(currency) is some(wallet) {
+    wallet.lots
+  } else {
+    []
+  }
+}
+
+spec fn Posting.spent(self, rider: Int, currency: Currency) -> [Source] {
+  if @entry.rider == rider and @entry.outgoing().currency == currency {
+    laid_out(@outlay.lots)
+  } else {
+    []
+  }
+}
+
+// Cash that's handed over is the very cash that the giver spent. Euros aren't traced.
+spec fn Posting.received(self, rider: Int, currency: Currency) -> [Source] {
+  if currency == euro { return [] }
+  match @entry.event {
+    :receipt(_) => []
+    :exchange(exchange) => if @entry.rider == rider
+        and exchange.got.currency == currency
+        and @bought is some(lot) {
+      laid_out([lot])
+    } else {
+      []
+    }
+    :handover(handover) => if handover.receiver == rider and handover.amount.currency == currency {
+      laid_out(@outlay.lots)
+    } else {
+      []
+    }
+  }
+}

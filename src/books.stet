@@ -1,7 +1,7 @@
 // Closes a tour's books: prices each entry, shares out the receipts, and settles the balances.
 part book_rules
 
-import ./cash { Lot, Wallet }
+import ./cash { Lot, Source, Wallet, laid_out }
 import ./fraction { Fraction, Ratio }
 import ./ledger { Balances, Charge }
 import ./money { Currency, Money, euro }
@@ -42,6 +42,8 @@ pub fn close(tour: Tour) -> Books {
     every posting in result.postings { posting.is_priced() and posting.is_shared(tour.riders) }
   }
 
+  claim if succeeds { is_traced(result.postings, result.leftovers) }
+
   var keeper = Bookkeeper { riders: tour.riders, wallets: List.filled(tour.riders.size, Map()) }
   var postings = List<Posting>()
 
@@ -50,6 +52,8 @@ pub fn close(tour: Tour) -> Books {
     invariant keeper.riders == tour.riders
       and postings.map(posting => posting.entry) == entries[..at]
     invariant every posting in postings { posting.is_priced() and posting.is_shared(tour.riders) }
+
+    invariant is_traced(postings, keeper.wallets)
 
     postings.push(keeper.post(entry))
   }
@@ -74,6 +78,15 @@ fn Bookkeeper.post(edit self, entry: Entry) -> Posting {
   claim @riders == old @riders
   claim if succeeds {
     result.entry == entry and result.is_priced() and result.is_shared(@riders)
+  }
+
+  claim if succeeds {
+    every rider: Int {
+      every currency: Currency {
+        result.spent(rider, currency) + laid_out(held(@wallets, rider, currency))
+          == laid_out(held(old @wallets, rider, currency)) + result.received(rider, currency)
+      }
+    }
   }
 
   match entry.event {
@@ -111,6 +124,18 @@ fn Bookkeeper.post(edit self, entry: Entry) -> Posting {
 // Euros count at face value. Any other currency has to come out of the rider's wallet.
 fn Bookkeeper.spend(edit self, entry: Entry, amount: Money) -> Outlay {
   claim if succeeds { result.is_cash_for(amount) and result.cents.is_positive() }
+  claim if succeeds {
+    every rider: Int {
+      every currency: Currency {
+        (if rider == entry.rider and currency == amount.currency {
+          laid_out(result.lots)
+        } else {
+          []
+        }) + laid_out(held(@wallets, rider, currency))
+          == laid_out(held(old @wallets, rider, currency))
+      }
+    }
+  }
 
   if amount.currency == euro { return Outlay { cents: Fraction.whole(amount.units) } }
 
@@ -125,6 +150,18 @@ fn Bookkeeper.spend(edit self, entry: Entry, amount: Money) -> Outlay {
 }
 
 fn Bookkeeper.receive(edit self, rider: Int, currency: Currency, lots: [Lot]) {
+  claim every other: Int {
+    every kind: Currency {
+      laid_out(held(@wallets, other, kind))
+        == laid_out(held(old @wallets, other, kind))
+          + (if other == rider and kind == currency and currency != euro {
+            laid_out(lots)
+          } else {
+            []
+          })
+    }
+  }
+
   if currency != euro {
     @wallets[rider].get_or_insert(currency, Wallet()).put_in(lots)
   }
