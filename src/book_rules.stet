@@ -109,3 +109,44 @@ spec fn Posting.received(self, rider: Int, currency: Currency) -> [Source] {
     }
   }
 }
+
+// A rider's exact balance is what their receipts and handovers cost them, less their part of each
+// entry that they shared. Nothing is rounded on the way.
+spec fn are_balances_of(exact: Balances, postings: [Posting], riders: [Rider]) -> Bool {
+  denominator = exact.denominator.value()
+  exact.numerators.size == riders.size
+    and (every posting in postings { posting.is_exact_over(denominator) })
+    and every rider in 0..riders.size {
+      exact.numerators[rider].value()
+        == postings.sum(posting => posting.effect_on(rider, riders, denominator))
+    }
+}
+
+spec fn Posting.is_exact_over(self, denominator: Int) -> Bool {
+  (@entry.event is :exchange(_) or @outlay.cents.is_exact_over(denominator))
+    and every part in @parts { part.charge.each.is_exact_over(denominator) }
+}
+
+// What an entry adds to a rider's balance, in parts of a cent.
+spec fn Posting.effect_on(self, rider: Int, riders: [Rider], denominator: Int) -> Int {
+  has_paid = @entry.rider == rider and @entry.event is not :exchange(_)
+  (if has_paid { @outlay.cents.over(denominator) } else { 0 })
+    - (if shares(rider, @entry, riders) { share_of(@parts, rider, denominator) } else { 0 })
+}
+
+spec fn share_of(parts: [Part], rider: Int, denominator: Int) -> Int {
+  parts.sum(
+    part => part.item.sharers.count(sharer => sharer == rider) * part.charge.each.over(denominator)
+  )
+}
+
+// Whether a rider had any part in an entry, going only by what the guide wrote.
+spec fn shares(rider: Int, entry: Entry, riders: [Rider]) -> Bool {
+  match entry.event {
+    :receipt(receipt) => receipt.extras.any(extra => extra.sharers.has(rider))
+      or (sharing.rest_of(receipt) > 0
+        and sharing.is_in_company(rider, receipt.company, entry.date, riders))
+    :exchange(_) => false
+    :handover(handover) => handover.receiver == rider
+  }
+}

@@ -1,5 +1,5 @@
 // Closes a tour's books: prices each entry, shares out the receipts, and settles the balances.
-part book_rules
+part book_rules, proofs/books
 
 import ./cash { Lot, Source, Wallet, laid_out }
 import ./fraction { Fraction, Ratio }
@@ -43,6 +43,7 @@ pub fn close(tour: Tour) -> Books {
   }
 
   claim if succeeds { is_traced(result.postings, result.leftovers) }
+  claim if succeeds { are_balances_of(result.exact, result.postings, tour.riders) }
 
   var keeper = Bookkeeper { riders: tour.riders, wallets: List.filled(tour.riders.size, Map()) }
   var postings = List<Posting>()
@@ -58,8 +59,7 @@ pub fn close(tour: Tour) -> Books {
     postings.push(keeper.post(entry))
   }
 
-  charges = postings.flat_map(posting => posting.parts.map(part => part.charge))
-  exact = ledger.add_up(charges, tour.riders.size)
+  exact = add_up(postings, tour.riders)
   in_cash = tour.riders.map(rider => rider.settles_in_cash)
   settled = settlement.settle(exact.numerators, exact.denominator, in_cash, tour.coin)
   Books { postings, leftovers: keeper.wallets, exact, settlement: settled }
@@ -70,6 +70,29 @@ fn in_order(entries: [Entry]) -> List<Entry> {
   claim is_in_order(result, entries)
 
   entries.sorted_by(entry => entry.date)
+}
+
+fn add_up(postings: [Posting], riders: [Rider]) -> Balances {
+  proved require every posting in postings { posting.is_priced() and posting.is_shared(riders) }
+  claim are_balances_of(result, postings, riders)
+
+  charges = postings.flat_map(posting => posting.parts.map(part => part.charge))
+  exact = ledger.add_up(charges, riders.size)
+  spec denominator = exact.denominator.value()
+  prove charges == charges_of(postings)
+  proof parts_are_exact(postings, denominator)
+  prove every posting in postings { posting.is_exact_over(denominator) } by {
+    parts_add_up(posting, riders, denominator)
+  }
+
+  prove every rider in 0..riders.size {
+    exact.numerators[rider].value()
+      == postings.sum(posting => posting.effect_on(rider, riders, denominator))
+  } by {
+    postings_add_up(postings, riders, rider, denominator)
+  }
+
+  exact
 }
 
 type Bookkeeper { riders: List<Rider>, wallets: List<Wallets> }

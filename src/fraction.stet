@@ -62,6 +62,10 @@ pub spec fn Fraction.over(self, common: Int) -> Int {
   (@numerator.value() * common).floor_div(@denominator.value())
 }
 
+pub spec fn Fraction.is_exact_over(self, common: Int) -> Bool {
+  @over(common) * @denominator.value() == @numerator.value() * common
+}
+
 // Returns the least common multiple of `common` and this fraction's denominator.
 pub fn Fraction.widen(self, common: Integer) -> Integer {
   proved require common.value() > 0

@@ -11,18 +11,14 @@ pub type Balances { pub readonly numerators: List<Integer>, pub readonly denomin
   claim total(@numerators) == 0 and @denominator.value() > 0
 
 // What a charge adds to a rider's balance, in parts of a cent.
-spec fn Charge.effect_on(self, rider: Int, denominator: Int) -> Int {
+pub spec fn Charge.effect_on(self, rider: Int, denominator: Int) -> Int {
   paid_for = if @payer == rider { @sharers.size } else { 0 }
   (paid_for - @sharers.count(sharer => sharer == rider)) * @each.over(denominator)
 }
 
-spec fn Charge.is_exact_over(self, denominator: Int) -> Bool {
-  @each.over(denominator) * @each.denominator.value() == @each.numerator.value() * denominator
-}
-
 pub fn add_up(charges: [Charge], rider_count: Size) -> Balances {
   claim result.numerators.size == rider_count
-  claim every charge in charges { charge.is_exact_over(result.denominator.value()) }
+  claim every charge in charges { charge.each.is_exact_over(result.denominator.value()) }
   claim every rider in 0..rider_count {
     result.numerators[rider].value()
       == charges.sum(charge => charge.effect_on(rider, result.denominator.value()))
@@ -41,7 +37,7 @@ pub fn add_up(charges: [Charge], rider_count: Size) -> Balances {
   var numerators = List.filled(rider_count, Integer.from_int(0))
   for at, charge in charges {
     invariant numerators.size == rider_count and total(numerators) == 0
-    invariant every done in charges[..at] { done.is_exact_over(denominator.value()) }
+    invariant every done in charges[..at] { done.each.is_exact_over(denominator.value()) }
     invariant every rider in 0..rider_count {
       numerators[rider].value()
         == charges[..at].sum(done => done.effect_on(rider, denominator.value()))
@@ -63,7 +59,7 @@ pub fn add_up(charges: [Charge], rider_count: Size) -> Balances {
 
 fn post(edit numerators: List<Integer>, charge: Charge, denominator: Integer) {
   claim numerators.size == (old numerators).size and total(numerators) == total(old numerators)
-  claim charge.is_exact_over(denominator.value())
+  claim charge.each.is_exact_over(denominator.value())
   claim every rider in 0..numerators.size {
     numerators[rider].value()
       == (old numerators)[rider].value() + charge.effect_on(rider, denominator.value())

@@ -1,0 +1,100 @@
+// Why the charges that the ledger adds up come to what the entries cost.
+part of books
+
+spec fn charges_of(postings: [Posting]) -> [Charge] {
+  postings.flat_map(posting => posting.parts.map(part => part.charge))
+}
+
+proof fn parts_are_exact(postings: [Posting], denominator: Int) {
+  require every charge in charges_of(postings) { charge.each.is_exact_over(denominator) }
+  claim every posting in postings {
+    every part in posting.parts { part.charge.each.is_exact_over(denominator) }
+  }
+}
+
+spec fn charged(parts: [Part], denominator: Int) -> Int {
+  parts.sum(part => part.item.sharers.size * part.charge.each.over(denominator))
+}
+
+// Parts at one rate are charged for their units at that rate.
+proof fn charged_by_units(
+  parts: [Part],
+  payer: Int,
+  cents: Fraction,
+  total: Money,
+  denominator: Int,
+) {
+  require every part in parts {
+    part.is_priced(payer, cents, total) and part.charge.each.is_exact_over(denominator)
+  }
+
+  claim charged(parts, denominator) * cents.denominator.value() * total.units
+    == cents.numerator.value() * denominator * parts.sum(part => part.item.units)
+
+  if parts.last() is some(last) {
+    charged_by_units(parts[..parts.size - 1], payer, cents, total, denominator)
+    prove last.item.sharers.size * last.charge.each.over(denominator) * cents.denominator.value()
+        * total.units
+      == cents.numerator.value() * denominator * last.item.units
+  }
+}
+
+// The sharers are charged just what the entry cost.
+proof fn parts_add_up(posting: Posting, riders: [Rider], denominator: Int) {
+  require posting.is_shared(riders)
+  require every part in posting.parts { part.charge.each.is_exact_over(denominator) }
+  claim posting.is_exact_over(denominator)
+  claim posting.entry.event is :exchange(_)
+    or charged(posting.parts, denominator) == posting.outlay.cents.over(denominator)
+
+  if posting.entry.event is not :exchange(_) {
+    cents = posting.outlay.cents
+    charged_by_units(
+      posting.parts,
+      posting.entry.rider,
+      cents,
+      posting.entry.outgoing(),
+      denominator,
+    )
+    prove charged(posting.parts, denominator) * cents.denominator.value()
+      == cents.numerator.value() * denominator
+  }
+}
+
+proof fn only_sharers_are_listed(posting: Posting, riders: [Rider], rider: Int) {
+  require posting.is_shared(riders) and not shares(rider, posting.entry, riders)
+  claim every part in posting.parts { not part.item.sharers.has(rider) }
+}
+
+proof fn parts_have_effect(parts: [Part], payer: Int, rider: Int, denominator: Int) {
+  require every part in parts {
+    part.charge.payer == payer and part.charge.sharers == part.item.sharers
+  }
+
+  claim parts.map(part => part.charge).sum(charge => charge.effect_on(rider, denominator))
+    == (if payer == rider { charged(parts, denominator) } else { 0 })
+      - share_of(parts, rider, denominator)
+  claim if parts.all(part => not part.item.sharers.has(rider)) {
+    share_of(parts, rider, denominator) == 0
+  }
+
+  if parts.size > 0 {
+    parts_have_effect(parts[..parts.size - 1], payer, rider, denominator)
+  }
+}
+
+proof fn postings_add_up(postings: [Posting], riders: [Rider], rider: Int, denominator: Int) {
+  require every posting in postings {
+    posting.is_shared(riders) and posting.is_exact_over(denominator)
+  }
+
+  claim charges_of(postings).sum(charge => charge.effect_on(rider, denominator))
+    == postings.sum(posting => posting.effect_on(rider, riders, denominator))
+
+  if postings.last() is some(last) {
+    postings_add_up(postings[..postings.size - 1], riders, rider, denominator)
+    parts_add_up(last, riders, denominator)
+    parts_have_effect(last.parts, last.entry.rider, rider, denominator)
+    if not shares(rider, last.entry, riders) { only_sharers_are_listed(last, riders, rider) }
+  }
+}
