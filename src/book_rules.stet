@@ -150,3 +150,19 @@ spec fn shares(rider: Int, entry: Entry, riders: [Rider]) -> Bool {
     :handover(handover) => handover.receiver == rider
   }
 }
+
+// The final balances add up to zero, the repayments settle them, and each is less than a step from
+// the exact one. That step is a cent for as many bank riders as it can be.
+spec fn Books.is_settled(self, tour: Tour) -> Bool {
+  in_cash = tour.riders.map(rider => rider.settles_in_cash)
+  denominator = @exact.denominator.value()
+  @settlement.is_sound(in_cash, tour.coin)
+    and @exact.numerators.size == tour.riders.size
+    and (every rider in 0..tour.riders.size {
+      (@exact.numerators[rider].value() - @settlement.balances[rider] * denominator).abs()
+        < @settlement.steps[rider] * denominator
+    })
+    and if rounding.round_to_units(@exact.numerators, @exact.denominator) returns rounded {
+      @settlement.spares_bank_riders(rounded.map(cents => cents.value()), in_cash)
+    }
+}

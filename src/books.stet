@@ -5,6 +5,7 @@ import ./cash { Lot, Source, Wallet, laid_out }
 import ./fraction { Fraction, Ratio }
 import ./ledger { Balances, Charge }
 import ./money { Currency, Money, euro }
+import ./rounding
 import ./settlement { Settlement }
 import ./sharing
 import ./tour { Entry, Item, Problem, Receipt, Rider, Tour }
@@ -44,6 +45,25 @@ pub fn close(tour: Tour) -> Books {
 
   claim if succeeds { is_traced(result.postings, result.leftovers) }
   claim if succeeds { are_balances_of(result.exact, result.postings, tour.riders) }
+  claim if succeeds { result.is_settled(tour) }
+
+  // Nobody both sends and receives a repayment.
+  claim if succeeds {
+    every a in result.settlement.payments {
+      every b in result.settlement.payments { a.sender != b.receiver }
+    }
+  }
+
+  // A rider who shared nothing repays nothing, and is even unless they paid for others.
+  claim if succeeds {
+    every rider in 0..tour.riders.size {
+      if not tour.entries.any(entry => shares(rider, entry, tour.riders)) {
+        result.settlement.payments.all(payment => payment.sender != rider)
+          and (tour.entries.any(entry => entry.rider == rider)
+            or result.settlement.balances[rider] == 0)
+      }
+    }
+  }
 
   var keeper = Bookkeeper { riders: tour.riders, wallets: List.filled(tour.riders.size, Map()) }
   var postings = List<Posting>()
@@ -60,6 +80,16 @@ pub fn close(tour: Tour) -> Books {
   }
 
   exact = add_up(postings, tour.riders)
+  prove every rider in 0..tour.riders.size {
+    if not tour.entries.any(entry => shares(rider, entry, tour.riders)) {
+      exact.numerators[rider].value() >= 0
+        and (tour.entries.any(entry => entry.rider == rider)
+          or exact.numerators[rider].value() == 0)
+    }
+  } by {
+    bystander_owes_nothing(postings, tour, rider, exact.denominator.value())
+  }
+
   in_cash = tour.riders.map(rider => rider.settles_in_cash)
   settled = settlement.settle(exact.numerators, exact.denominator, in_cash, tour.coin)
   Books { postings, leftovers: keeper.wallets, exact, settlement: settled }

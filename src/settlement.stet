@@ -25,7 +25,7 @@ pub data Settlement {
 }
 
 // The balances add up to zero, and the payments settle each of them.
-spec fn Settlement.is_sound(self, in_cash: [Bool], coin: Coin) -> Bool {
+pub spec fn Settlement.is_sound(self, in_cash: [Bool], coin: Coin) -> Bool {
   @balances.size == in_cash.size
     and @steps.size == in_cash.size
     and @balances.sum() == 0
@@ -109,6 +109,13 @@ pub fn settle(exact: [Integer], denominator: Integer, in_cash: [Bool], coin: Coi
     every payment in result.payments { exact[payment.sender].value() < 0 }
   }
 
+  // A rider who is exactly even stays so, however large the coin.
+  claim if succeeds {
+    every rider in 0..exact.size {
+      if exact[rider].value() == 0 { result.balances[rider] == 0 }
+    }
+  }
+
   rounded = rounding.round_to_units(exact, denominator)
   prove every rider in 0..exact.size {
     (if rounded[rider].value() < 0 { exact[rider].value() < 0 })
@@ -129,6 +136,7 @@ fn settle_cents(cents: [Cents], in_cash: [Bool], coin: Coin) -> Settlement {
     every rider in 0..cents.size {
       (result.balances[rider] - cents[rider]).abs() < result.steps[rider]
         and (if result.balances[rider] < 0 { cents[rider] < 0 })
+        and (if result.balances[rider] > 0 { cents[rider] > 0 })
     }
   }
 

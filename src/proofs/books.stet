@@ -98,3 +98,16 @@ proof fn postings_add_up(postings: [Posting], riders: [Rider], rider: Int, denom
     if not shares(rider, last.entry, riders) { only_sharers_are_listed(last, riders, rider) }
   }
 }
+
+proof fn bystander_owes_nothing(postings: [Posting], tour: Tour, rider: Int, denominator: Int) {
+  require is_permutation(postings.map(posting => posting.entry), tour.entries) and denominator > 0
+  require every posting in postings { posting.is_priced() }
+  require not tour.entries.any(entry => shares(rider, entry, tour.riders))
+
+  spec balance = postings.sum(posting => posting.effect_on(rider, tour.riders, denominator))
+  claim balance >= 0
+  claim tour.entries.any(entry => entry.rider == rider) or balance == 0
+
+  prove every posting in postings { tour.entries.has(posting.entry) }
+  prove every posting in postings { posting.effect_on(rider, tour.riders, denominator) >= 0 }
+}
