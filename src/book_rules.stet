@@ -30,7 +30,7 @@ spec fn Outlay.is_face_value(self, cents: Int) -> Bool {
 
 spec fn Outlay.is_cash_for(self, amount: Money) -> Bool {
   if amount.currency == euro { return @is_face_value(amount.units) }
-  cash.units_in(@lots) == amount.units and @cents.is_worth(cash.worth(@lots))
+  units_in(@lots) == amount.units and @cents.is_worth(cash.worth(@lots))
 }
 
 // A receipt's parts are its items, a handover has one for its receiver, and an exchange has none.
@@ -165,4 +165,48 @@ spec fn Books.is_settled(self, tour: Tour) -> Bool {
     and if rounding.round_to_units(@exact.numerators, @exact.denominator) returns rounded {
       @settlement.spares_bank_riders(rounded.map(cents => cents.value()), in_cash)
     }
+}
+
+spec fn can_post_all(entries: [Entry], riders: [Rider]) -> Bool {
+  every at in 0..entries.size { can_post(entries[at], entries[..at], riders) }
+}
+
+spec fn can_post(entry: Entry, earlier: [Entry], riders: [Rider]) -> Bool {
+  is_allowed(entry, cash_after(earlier, entry.rider, entry.outgoing().currency), riders)
+}
+
+// The rider holds the foreign cash that the entry takes, and a receipt has riders to share it.
+spec fn is_allowed(entry: Entry, units_held: Int, riders: [Rider]) -> Bool {
+  amount = entry.outgoing()
+  (amount.currency == euro or is_by_card(entry) or amount.units <= units_held)
+    and if entry.event is :receipt(receipt) { sharing.can_be_shared(receipt, entry.date, riders) }
+}
+
+spec fn is_by_card(entry: Entry) -> Bool {
+  entry.event is :receipt(receipt) and receipt.card_cents is not none
+}
+
+// How much of a foreign currency a rider holds, going only by what the guide wrote.
+spec fn cash_after(entries: [Entry], rider: Int, currency: Currency) -> Int {
+  entries.sum(entry => cash_change(entry, rider, currency))
+}
+
+spec fn cash_change(entry: Entry, rider: Int, currency: Currency) -> Int {
+  gave = if entry.rider == rider and not is_by_card(entry) {
+    units_of(entry.outgoing(), currency)
+  } else {
+    0
+  }
+
+  got = match entry.event {
+    :exchange(exchange) if entry.rider == rider => units_of(exchange.got, currency)
+    :handover(handover) if handover.receiver == rider => units_of(handover.amount, currency)
+    else => 0
+  }
+
+  got - gave
+}
+
+spec fn units_of(amount: Money, currency: Currency) -> Int {
+  if amount.currency == currency { amount.units } else { 0 }
 }

@@ -1,12 +1,12 @@
 // Closes a tour's books: prices each entry, shares out the receipts, and settles the balances.
 part book_rules, proofs/books
 
-import ./cash { Lot, Source, Wallet, laid_out }
+import ./cash { Lot, Source, Wallet, laid_out, units_in }
 import ./fraction { Fraction, Ratio }
 import ./ledger { Balances, Charge }
 import ./money { Currency, Money, euro }
 import ./rounding
-import ./settlement { Settlement }
+import ./settlement { Settlement, TooLarge }
 import ./sharing
 import ./tour { Entry, Item, Problem, Receipt, Rider, Tour }
 
@@ -65,6 +65,17 @@ pub fn close(tour: Tour) -> Books {
     }
   }
 
+  // The first entry that can't be posted stops the run, and no other entry does.
+  spec ordered = in_order(tour.entries)
+  claim if succeeds or fails TooLarge(_) { can_post_all(ordered, tour.riders) }
+  claim if fails Problem(problem) {
+    any at in 0..ordered.size {
+      problem.line == ordered[at].line
+        and can_post_all(ordered[..at], tour.riders)
+        and not can_post(ordered[at], ordered[..at], tour.riders)
+    }
+  }
+
   var keeper = Bookkeeper { riders: tour.riders, wallets: List.filled(tour.riders.size, Map()) }
   var postings = List<Posting>()
 
@@ -74,8 +85,9 @@ pub fn close(tour: Tour) -> Books {
       and postings.map(posting => posting.entry) == entries[..at]
     invariant every posting in postings { posting.is_priced() and posting.is_shared(tour.riders) }
 
-    invariant is_traced(postings, keeper.wallets)
+    invariant is_traced(postings, keeper.wallets) and can_post_all(entries[..at], tour.riders)
 
+    proof wallet_matches_entries(postings, keeper.wallets, entry.rider, entry.outgoing().currency)
     postings.push(keeper.post(entry))
   }
 
@@ -142,6 +154,13 @@ fn Bookkeeper.post(edit self, entry: Entry) -> Posting {
     }
   }
 
+  claim succeeds == is_allowed(
+    entry,
+    units_in(held(old @wallets, entry.rider, entry.outgoing().currency)),
+    @riders,
+  )
+  claim if fails problem { problem.line == entry.line }
+
   match entry.event {
     :receipt(receipt) => {
       outlay = if receipt.card_cents is some(cents) {
@@ -176,6 +195,10 @@ fn Bookkeeper.post(edit self, entry: Entry) -> Posting {
 
 // Euros count at face value. Any other currency has to come out of the rider's wallet.
 fn Bookkeeper.spend(edit self, entry: Entry, amount: Money) -> Outlay {
+  claim succeeds
+    == (amount.currency == euro
+      or amount.units <= units_in(held(old @wallets, entry.rider, amount.currency)))
+  claim if fails problem { problem.line == entry.line }
   claim if succeeds { result.is_cash_for(amount) and result.cents.is_positive() }
   claim if succeeds {
     every rider: Int {

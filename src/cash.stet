@@ -71,6 +71,12 @@ pub spec fn laid_out(lots: [Lot]) -> [Source] {
   lots.flat_map(lot => range_list(0, lot.units).map(_ => lot.source))
 }
 
+pub proof fn size_of_row(lots: [Lot]) {
+  claim laid_out(lots).size == units_in(lots)
+
+  if lots.size > 0 { size_of_row(lots[..lots.size - 1]) }
+}
+
 pub fn Wallet.new() -> Wallet {
   claim result.lots.is_empty()
 

@@ -39,10 +39,15 @@ pub spec fn are_items_of(items: [Item], receipt: Receipt, date: Date, riders: [R
     and lists_company(items[extras.size].sharers, receipt.company, date, riders)
 }
 
+pub spec fn can_be_shared(receipt: Receipt, date: Date, riders: [Rider]) -> Bool {
+  rest_of(receipt) == 0
+    or (rest_of(receipt) > 0
+      and any rider: Int { is_in_company(rider, receipt.company, date, riders) })
+}
+
 // Returns the receipt's extras, and then whatever is left for its company to share.
 pub fn itemize(receipt: Receipt, date: Date, riders: [Rider]) -> List<Item> {
-  spec rest = rest_of(receipt)
-  claim fails == (rest < 0 or (rest > 0 and sharers(receipt.company, date, riders).is_empty()))
+  claim succeeds == can_be_shared(receipt, date, riders)
   claim if succeeds { result.sum(item => item.units) == receipt.amount.units }
   claim if succeeds { are_items_of(result, receipt, date, riders) }
 
@@ -55,6 +60,7 @@ pub fn itemize(receipt: Receipt, date: Date, riders: [Rider]) -> List<Item> {
   units = Units.of(left) else return receipt.extras
   company = sharers(receipt.company, date, riders)
   if company.is_empty() { fail Refusal.nobody_shares }
+  prove is_in_company(company[0], receipt.company, date, riders)
   receipt.extras + [Item { description: receipt.description, units, sharers: company }]
 }
 

@@ -111,3 +111,38 @@ proof fn bystander_owes_nothing(postings: [Posting], tour: Tour, rider: Int, den
   prove every posting in postings { tour.entries.has(posting.entry) }
   prove every posting in postings { posting.effect_on(rider, tour.riders, denominator) >= 0 }
 }
+
+proof fn wallet_matches_entries(
+  postings: [Posting],
+  wallets: [Wallets],
+  rider: Int,
+  currency: Currency,
+) {
+  require is_traced(postings, wallets) and every posting in postings { posting.is_priced() }
+  claim currency == euro
+    or units_in(held(wallets, rider, currency))
+      == cash_after(postings.map(posting => posting.entry), rider, currency)
+
+  if currency != euro {
+    rows_match_entries(postings, rider, currency)
+    cash.size_of_row(held(wallets, rider, currency))
+    prove postings.flat_map(posting => posting.spent(rider, currency))
+        + laid_out(held(wallets, rider, currency))
+      == postings.flat_map(posting => posting.received(rider, currency))
+  }
+}
+
+proof fn rows_match_entries(postings: [Posting], rider: Int, currency: Currency) {
+  require currency != euro and every posting in postings { posting.is_priced() }
+  claim postings.flat_map(posting => posting.received(rider, currency)).size
+      - postings.flat_map(posting => posting.spent(rider, currency)).size
+    == cash_after(postings.map(posting => posting.entry), rider, currency)
+
+  if postings.last() is some(last) {
+    rows_match_entries(postings[..postings.size - 1], rider, currency)
+    cash.size_of_row(last.outlay.lots)
+    if last.bought is some(lot) { cash.size_of_row([lot]) }
+    prove last.received(rider, currency).size - last.spent(rider, currency).size
+      == cash_change(last.entry, rider, currency)
+  }
+}
