@@ -1,0 +1,213 @@
+"""Makes up tours that use every kind of line, and keeps their books with Python's fractions.
+
+Amounts are in their currency's smallest unit, and costs are in euro cents.
+"""
+import datetime
+from collections import Counter, defaultdict, namedtuple
+from dataclasses import dataclass, field
+from fractions import Fraction
+
+UNITS_PER_CENT = {"EUR": 1, "CZK": 24, "HUF": 390, "TND": 34}
+CURRENCIES = list(UNITS_PER_CENT)
+DAYS = [datetime.date(2027, 12, 29) + datetime.timedelta(day) for day in range(6)]
+
+Lot = namedtuple("Lot", "units exchange rate")
+Part = namedtuple("Part", "label units sharers each")
+
+
+@dataclass(eq=False)
+class Entry:
+    kind: str
+    day: datetime.date
+    rider: str
+    units: int
+    currency: str
+    cost: Fraction
+    lots: list
+    text: list = field(default_factory=list)
+    parts: list = field(default_factory=list)
+    line: int = 0
+
+
+def decimal(number, places):
+    whole, rest = divmod(abs(number), 10**places)
+    return f"{'-' * (number < 0)}{whole}.{rest:0{places}}"
+
+
+def number_in(units, currency):
+    return decimal(units, 3 if currency == "TND" else 2)
+
+
+class Tour:
+    """Entries are made in the order that they count, and then written in another."""
+
+    def __init__(self, rng, rider_count, entry_count):
+        self.rng = rng
+        self.names = [f"{rng.choice(['R', 'Zoë ', 'Jan de R'])}{n}" for n in range(rider_count)]
+        self.coin = rng.choice([1, 5, 50, 100, 500])
+        cash_share = rng.choice([0, 0.2, 0.5, 1])
+        self.in_cash = {name for name in self.names if rng.random() < cash_share}
+        self.days_on_tour = {}
+        self.entries = []
+        self.exact = Counter()
+        self.wallets = defaultdict(list)
+        self.features = Counter()
+
+        heading = [f"coin {self.typed(self.coin, 'EUR')}", "# A remark", ""]
+        heading += [self.add_rider(name) for name in self.names]
+        for day in sorted(rng.choices(DAYS, k=entry_count)):
+            rider = rng.choice(self.names)
+            self.add_receipt(day, rider)
+            if rng.random() < 0.2 and rider_count > 1:
+                self.add_handover(day, rider)
+            if rng.random() < 0.2:
+                self.add_exchange(day, rider, *rng.sample(CURRENCIES, 2))
+        self.text = self.write(heading)
+
+    def typed(self, units, currency):
+        number = number_in(units, currency)
+        if self.rng.random() < 0.5:
+            number = number.rstrip("0").rstrip(".")
+        return number.replace(".", self.rng.choice(".,"))
+
+    def typed_money(self, units, currency):
+        return f"{self.typed(units, currency)} {self.rng.choice([currency, currency.lower()])}"
+
+    def typed_names(self, *names):
+        return ", ".join(self.rng.choice([name, name, name.upper()]) for name in names)
+
+    def some_riders(self):
+        return self.rng.sample(self.names, self.rng.randint(1, len(self.names)))
+
+    def some_units(self):
+        # Round amounts make ties, and balances that match.
+        if self.rng.random() < 0.2:
+            return 600 * self.rng.randint(1, 3)
+        return self.rng.randint(1, self.rng.choice([10, 1000, 200000]))
+
+    def add_rider(self, name):
+        first, last = sorted(self.rng.choices(DAYS, k=2))
+        joins, leaves = self.rng.random() < 0.3, self.rng.random() < 0.3
+        self.days_on_tour[name] = [
+            day for day in DAYS if not (joins and day < first or leaves and day > last)
+        ]
+        options = ["cash"] * (name in self.in_cash)
+        options += [f"joins {first}"] * joins + [f"leaves {last}"] * leaves
+        self.rng.shuffle(options)
+        return f"rider {name}: {', '.join(options)}" if options else f"rider {name}"
+
+    def held(self, rider, currency):
+        return sum(lot.units for lot in self.wallets[rider, currency])
+
+    def spend(self, kind, day, rider, currency):
+        """Adds an entry that takes some cash, after any exchanges that it needs."""
+        units = self.some_units()
+        if currency == "EUR":
+            self.entries.append(Entry(kind, day, rider, units, currency, Fraction(units), []))
+            return self.entries[-1]
+
+        if self.rng.random() < 0.1:
+            units = self.held(rider, currency) or units
+        while self.held(rider, currency) < units:
+            self.add_exchange(day, rider, "EUR", currency)
+        wallet, lots, needed = self.wallets[rider, currency], [], units
+        while needed:
+            lot = wallet.pop(0)
+            if lot.units > needed:
+                wallet.insert(0, lot._replace(units=lot.units - needed))
+            lots.append(lot._replace(units=min(lot.units, needed)))
+            needed -= lots[-1].units
+            self.features["cash from a chained exchange"] += lot.exchange.currency != "EUR"
+            self.features["cash from another rider"] += lot.exchange.rider != rider
+        self.features["cash from several exchanges"] += len(lots) > 1
+        cost = sum(lot.units * lot.rate for lot in lots)
+        self.entries.append(Entry(kind, day, rider, units, currency, cost, lots))
+        return self.entries[-1]
+
+    def charge(self, entry, label, units, sharers):
+        cost = entry.cost * units / entry.units
+        entry.parts.append(Part(label, units, sharers, cost / len(sharers)))
+        self.exact[entry.rider] += cost
+        for name in sharers:
+            self.exact[name] -= entry.parts[-1].each
+
+    def add_exchange(self, day, rider, gave, got):
+        entry = self.spend("exchange", day, rider, gave)
+        fair = entry.units * UNITS_PER_CENT[got] // UNITS_PER_CENT[gave]
+        units = self.rng.randint(fair * 9 // 10, fair) + 1
+        if got != "EUR":
+            self.wallets[rider, got].append(Lot(units, entry, entry.cost / units))
+        self.features["cash changed back"] += got == "EUR"
+        entry.text = [
+            f"exchanges {self.typed_money(entry.units, gave)} for {self.typed_money(units, got)}"
+            + self.rng.choice(["", ": at the station"])
+        ]
+
+    def add_handover(self, day, rider):
+        receiver = self.rng.choice([name for name in self.names if name != rider])
+        entry = self.spend("handover", day, rider, self.rng.choice(CURRENCIES))
+        self.wallets[receiver, entry.currency] += entry.lots
+        self.charge(entry, None, entry.units, [receiver])
+        money = self.typed_money(entry.units, entry.currency)
+        entry.text = [f"hands {money} to {self.typed_names(receiver)}"]
+
+    def add_receipt(self, day, rider):
+        rng = self.rng
+        currency = rng.choice(["EUR"] + CURRENCIES)
+        if currency != "EUR" and rng.random() < 0.25:
+            cents = self.some_units()
+            entry = Entry("receipt", day, rider, self.some_units(), currency, Fraction(cents), [])
+            self.entries.append(entry)
+            how = f" by card for {self.typed_money(cents, 'EUR')}"
+            self.features["card"] += 1
+        else:
+            entry = self.spend("receipt", day, rider, currency)
+            how = rng.choice(["", " in cash", " by card"]) if currency == "EUR" else " in cash"
+
+        label, rest, details = f"Receipt{len(self.entries)}", entry.units, []
+        while rest and rng.random() < 0.25:
+            units, sharers = rng.choice([rest, rng.randint(1, rest), 1]), self.some_riders()
+            extra = f"{label}x{len(details)}"
+            details.append(
+                f"  extra {self.typed(units, currency)} for {self.typed_names(*sharers)}: {extra}"
+            )
+            self.charge(entry, extra, units, sharers)
+            rest -= units
+        self.features["several extras"] += len(details) > 1
+        self.features["nothing but extras"] += rest == 0
+
+        sharers, line = self.choose_company(day)
+        if line:
+            details.insert(rng.randint(0, len(details)), line)
+        if rest:
+            self.charge(entry, label, rest, sharers)
+        entry.text = [f"pays {self.typed_money(entry.units, currency)}{how}: {label}"] + details
+
+    def choose_company(self, day):
+        """Returns who shares a receipt, and the line that says so if it needs one."""
+        present = [name for name in self.names if day in self.days_on_tour[name]]
+        named, way = self.some_riders(), self.rng.choice(["everyone", "without", "shared by"])
+        if way == "everyone" and present:
+            self.features["a rider is away"] += present != self.names
+            return present, None
+        if way == "without" and set(present) - set(named):
+            self.features["without"] += 1
+            sharers = [name for name in present if name not in named]
+            return sharers, f"  without {self.typed_names(*named)}"
+        self.features["a named rider is away"] += bool(set(named) - set(present))
+        return named, f"  shared by {self.typed_names(*named)}"
+
+    def write(self, heading):
+        """Mixes the days and the heading's lines together, keeping the order within each."""
+        queues = [[entry for entry in self.entries if entry.day == day] for day in DAYS] + [heading]
+        turns = [queue for queue in queues for _ in queue]
+        self.rng.shuffle(turns)
+        lines = []
+        for queue in turns:
+            item = queue.pop(0)
+            if isinstance(item, Entry):
+                item.line = len(lines) + 1
+                lines += [f"{item.day} {self.typed_names(item.rider)} {item.text[0]}", *item.text[1:]]
+            else:
+                lines.append(item)
+        return "\n".join(lines)
