@@ -6,8 +6,9 @@ import re
 import subprocess
 from collections import Counter
 from fractions import Fraction
+from itertools import zip_longest
 
-from random_tours import Tour
+from random_tours import CURRENCIES, Tour, decimal, money
 
 
 def cents_of(text):
@@ -20,7 +21,8 @@ def rows_of(section):
 
 
 def run(*options):
-    return subprocess.check_output([os.environ["PROGRAM"], "random.tour", *options], encoding="utf-8")
+    command = [os.environ["PROGRAM"], "random.tour", *options]
+    return subprocess.check_output(command, encoding="utf-8")
 
 
 def check_repayments(tour, section):
@@ -31,8 +33,8 @@ def check_repayments(tour, section):
     for riders, amount, method in payments:
         sender, receiver = riders.split(" pays ")
         cents = cents_of(amount)
-        assert cents > 0 and method == ("in cash" if {sender, receiver} & tour.in_cash else "by bank")
-        assert method == "by bank" or cents % tour.coin == 0
+        assert method == ("in cash" if {sender, receiver} & tour.in_cash else "by bank")
+        assert cents > 0 and (method == "by bank" or cents % tour.coin == 0)
         net[sender] -= cents
         net[receiver] += cents
         senders.add(sender)
@@ -41,23 +43,97 @@ def check_repayments(tour, section):
     return net
 
 
+def four_places(cents):
+    return decimal(round(cents * 100), 4)
+
+
+def origin_of(lot, currency):
+    amount, worth = money(lot.units, currency), four_places(lot.units * lot.rate)
+    return f"{amount} from the exchange on line {lot.exchange.line}, worth {worth}"
+
+
+def expect_rows(actual, expected):
+    for printed, wanted in zip_longest(actual, expected):
+        assert printed == wanted, f"printed {printed}, but expected {wanted}"
+
+
+def check_journal(tour, section):
+    rows = [["Line", "Date", "Entry", "Cost"]]
+    for entry in tour.entries:
+        summary = f"{entry.rider} {entry.summary}"
+        rows.append([str(entry.line), str(entry.day), summary, four_places(entry.cost)])
+        rows += [[origin_of(lot, entry.currency)] for lot in entry.lots]
+    expect_rows(rows_of(section), rows)
+
+
+def statement_entries(tour):
+    """Returns each rider's rows for what they paid and what they shared."""
+    rows = {name: [] for name in tour.names}
+    for entry in tour.entries:
+        if entry.credit:
+            rows[entry.rider].append([str(entry.day), entry.credit, four_places(entry.cost)])
+        for part in entry.parts:
+            amount = money(part.units, entry.currency)
+            share = f"1/{len(part.sharers)}" if len(part.sharers) > 1 else "all"
+            what = f"{part.label}: {share} of" if part.label else f"{entry.rider} handed you"
+            row = [str(entry.day), f"{what} {amount}", four_places(-part.each)]
+            for name in part.sharers:
+                rows[name].append(row)
+    return rows
+
+
+def check_statement(tour, section, entries, balance, payments):
+    name, exact, final, step = balance
+    assert section.startswith(f"Statement for {name}\n")
+    expected = entries + [
+        ["Exact balance", exact],
+        [f"Rounding, by less than {step}", four_places(cents_of(final) - tour.exact[name])],
+        ["Final balance", final],
+    ]
+    rows = rows_of(section)
+    expect_rows(rows[: len(expected)], expected)
+
+    advice = []
+    for riders, amount, method in payments:
+        sender, receiver = riders.split(" pays ")
+        if name == sender:
+            advice.append([f"You pay {receiver} {amount} {method}."])
+        if name == receiver:
+            advice.append([f"{sender} pays you {amount} {method}."])
+    advice = advice or [["You have nothing to pay or receive."]]
+    rows = rows[len(expected) :]
+    expect_rows(sorted(rows[: len(advice)]), sorted(advice))
+
+    # The currencies may come in any order, but each one's cash is listed oldest first.
+    kept = [
+        [f"You keep {origin_of(lot, currency)}."]
+        for currency in sorted(CURRENCIES)
+        for lot in tour.wallets[name, currency]
+    ]
+    expect_rows(sorted(rows[len(advice) :], key=lambda row: row[0].split()[3]), kept)
+
+
 def check(tour):
     with open("random.tour", "w", encoding="utf-8") as file:
         file.write(tour.text)
-    *statements, balances, repayments = run().split("\n\n")[2:]
+    heading, journal, *statements, balances, repayments = run().split("\n\n")
+    check_journal(tour, journal)
     net = check_repayments(tour, repayments)
 
-    rows = rows_of(balances)[1:]
+    rows, entries = rows_of(balances)[1:], statement_entries(tour)
     assert [row[0] for row in rows] == tour.names and len(statements) == len(rows)
     assert sum(cents_of(row[2]) for row in rows) == 0
-    for (name, exact, final, step), statement in zip(rows, statements):
-        assert abs(cents_of(exact) - tour.exact[name]) <= Fraction(1, 200)
+    for row, statement in zip(rows, statements):
+        name, exact, final, step = row
+        assert exact == four_places(tour.exact[name])
         assert abs(cents_of(final) - tour.exact[name]) < cents_of(step)
         assert cents_of(step) in ((1, tour.coin) if tour.in_cash else (1,))
         assert net[name] == cents_of(final)
-        assert re.search(r"Final balance +(\S+)", statement)[1] == final
-        shared = [p.label for e in tour.entries for p in e.parts if p.label and name in p.sharers]
-        assert re.findall(r"(Receipt\w+): (?:all|1/\d+) of", statement) == shared
+        check_statement(tour, statement, entries[name], row, rows_of(repayments))
+
+    assert run("--summary") == "\n\n".join([heading, balances, repayments])
+    name, statement = tour.rng.choice(list(zip(tour.names, statements)))
+    assert run("--rider", name.upper()) == f"{heading}\n\n{statement}\n"
 
 
 features = Counter()
@@ -71,4 +147,3 @@ assert min(features.values()) >= 20, f"the tours seldom try something: {features
 
 # Far more than any real tour, with thousands of different rates.
 check(Tour(random.Random(1), rider_count=60, entry_count=6000))
-print(features)

@@ -17,13 +17,14 @@ Part = namedtuple("Part", "label units sharers each")
 
 @dataclass(eq=False)
 class Entry:
-    kind: str
     day: datetime.date
     rider: str
     units: int
     currency: str
     cost: Fraction
     lots: list
+    summary: str = ""  # What the journal says after the rider's name.
+    credit: str = ""  # What the rider's own statement calls it.
     text: list = field(default_factory=list)
     parts: list = field(default_factory=list)
     line: int = 0
@@ -36,6 +37,10 @@ def decimal(number, places):
 
 def number_in(units, currency):
     return decimal(units, 3 if currency == "TND" else 2)
+
+
+def money(units, currency):
+    return f"{number_in(units, currency)} {currency}"
 
 
 class Tour:
@@ -99,11 +104,11 @@ class Tour:
     def held(self, rider, currency):
         return sum(lot.units for lot in self.wallets[rider, currency])
 
-    def spend(self, kind, day, rider, currency):
+    def spend(self, day, rider, currency):
         """Adds an entry that takes some cash, after any exchanges that it needs."""
         units = self.some_units()
         if currency == "EUR":
-            self.entries.append(Entry(kind, day, rider, units, currency, Fraction(units), []))
+            self.entries.append(Entry(day, rider, units, currency, Fraction(units), []))
             return self.entries[-1]
 
         if self.rng.random() < 0.1:
@@ -121,7 +126,7 @@ class Tour:
             self.features["cash from another rider"] += lot.exchange.rider != rider
         self.features["cash from several exchanges"] += len(lots) > 1
         cost = sum(lot.units * lot.rate for lot in lots)
-        self.entries.append(Entry(kind, day, rider, units, currency, cost, lots))
+        self.entries.append(Entry(day, rider, units, currency, cost, lots))
         return self.entries[-1]
 
     def charge(self, entry, label, units, sharers):
@@ -132,12 +137,13 @@ class Tour:
             self.exact[name] -= entry.parts[-1].each
 
     def add_exchange(self, day, rider, gave, got):
-        entry = self.spend("exchange", day, rider, gave)
+        entry = self.spend(day, rider, gave)
         fair = entry.units * UNITS_PER_CENT[got] // UNITS_PER_CENT[gave]
         units = self.rng.randint(fair * 9 // 10, fair) + 1
         if got != "EUR":
             self.wallets[rider, got].append(Lot(units, entry, entry.cost / units))
         self.features["cash changed back"] += got == "EUR"
+        entry.summary = f"exchanges {money(entry.units, gave)} for {money(units, got)}"
         entry.text = [
             f"exchanges {self.typed_money(entry.units, gave)} for {self.typed_money(units, got)}"
             + self.rng.choice(["", ": at the station"])
@@ -145,23 +151,27 @@ class Tour:
 
     def add_handover(self, day, rider):
         receiver = self.rng.choice([name for name in self.names if name != rider])
-        entry = self.spend("handover", day, rider, self.rng.choice(CURRENCIES))
+        entry = self.spend(day, rider, self.rng.choice(CURRENCIES))
         self.wallets[receiver, entry.currency] += entry.lots
         self.charge(entry, None, entry.units, [receiver])
-        money = self.typed_money(entry.units, entry.currency)
-        entry.text = [f"hands {money} to {self.typed_names(receiver)}"]
+        amount = money(entry.units, entry.currency)
+        entry.summary = f"hands {amount} to {receiver}"
+        entry.credit = f"You handed {amount} to {receiver}"
+        typed = self.typed_money(entry.units, entry.currency)
+        entry.text = [f"hands {typed} to {self.typed_names(receiver)}"]
 
     def add_receipt(self, day, rider):
         rng = self.rng
         currency = rng.choice(["EUR"] + CURRENCIES)
-        if currency != "EUR" and rng.random() < 0.25:
+        by_card = currency != "EUR" and rng.random() < 0.25
+        if by_card:
             cents = self.some_units()
-            entry = Entry("receipt", day, rider, self.some_units(), currency, Fraction(cents), [])
+            entry = Entry(day, rider, self.some_units(), currency, Fraction(cents), [])
             self.entries.append(entry)
             how = f" by card for {self.typed_money(cents, 'EUR')}"
             self.features["card"] += 1
         else:
-            entry = self.spend("receipt", day, rider, currency)
+            entry = self.spend(day, rider, currency)
             how = rng.choice(["", " in cash", " by card"]) if currency == "EUR" else " in cash"
 
         label, rest, details = f"Receipt{len(self.entries)}", entry.units, []
@@ -181,6 +191,9 @@ class Tour:
             details.insert(rng.randint(0, len(details)), line)
         if rest:
             self.charge(entry, label, rest, sharers)
+        amount = money(entry.units, currency)
+        entry.summary = f"pays {amount}{' by card' * by_card}: {label}"
+        entry.credit = f"{label}: you paid {amount}"
         entry.text = [f"pays {self.typed_money(entry.units, currency)}{how}: {label}"] + details
 
     def choose_company(self, day):
