@@ -10,11 +10,13 @@
 
 ## Rules that must always hold
 1. The final balances add up to exactly zero.
-2. My final balance is less than one payment step from my exact one.
+2. My final balance is less than one payment step from my exact one. That step is the coin for as
+   few bank riders as can settle with the cash riders, and a cent for the others.
 3. I never pay toward an expense that I didn't share.
 4. I never both send and receive a repayment.
 5. The repayments settle my final balance exactly, and in whole coins if I settle in cash.
-6. Foreign cash counts for what it cost at the exchange that it came from, and is spent only once.
+6. Foreign cash counts for what it cost at the exchange that it came from, and is spent only once,
+   oldest first.
 
 ## Other rules that a user would notice
 - Cash that its payer doesn't hold by then is refused. No rate is ever guessed or borrowed.
@@ -28,7 +30,8 @@
   the guide lowers the receipt instead.
 - Rounding is by largest remainder, and a tie favors the rider who is listed first.
 - The bank riders who settle with cash riders are one whose balance is just what's needed, or else
-  those with the largest balances. The last of them may have both cash and bank repayments.
+  those with the largest balances, and of equals the first listed. The last of them may have both
+  cash and bank repayments, or may only absorb the cash riders' odd cents and handle no cash.
 - Costs and exact balances are printed to four decimals, so a printed column may not quite add up.
 - An amount has at most two decimals, or three in BHD, IQD, JOD, KWD, LYD, OMR and TND. So "1.200"
   is otherwise refused, and not taken for 1.20. A balance beyond 10^16 euros is refused.

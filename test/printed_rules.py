@@ -43,6 +43,34 @@ def check_repayments(tour, section):
     return net
 
 
+def round_by_largest_remainder(amounts, step):
+    rounded = {name: amount // step * step for name, amount in amounts.items()}
+    missing = -sum(rounded.values()) // step
+    for name in sorted(amounts, key=lambda name: -(amounts[name] % step))[:missing]:
+        rounded[name] += step
+    return rounded
+
+
+def settle_as_noted(tour):
+    """Returns each rider's final balance and step, by the rules in NOTES.md."""
+    cents = round_by_largest_remainder({name: tour.exact[name] for name in tour.names}, 1)
+    cash = {name: cents[name] * (name in tour.in_cash) for name in tour.names}
+    while needed := -sum(cash.values()):
+        free = [name for name in tour.names if not cash[name] and cents[name] * needed > 0]
+        name = max(free, key=lambda name: (cents[name] == needed, abs(cents[name])))
+        cash[name] = min(cents[name], needed, key=abs)
+    coins = round_by_largest_remainder(cash, tour.coin)
+
+    bank_riders = [name for name in tour.names if cents[name] and name not in tour.in_cash]
+    picked = sum(cash[name] != 0 for name in bank_riders)
+    tour.features["several bank riders are picked"] += picked > 1
+    tour.features["some bank riders aren't picked"] += 0 < picked < len(bank_riders)
+    return [
+        (cents[name] - cash[name] + coins[name], tour.coin if cash[name] else 1)
+        for name in tour.names
+    ]
+
+
 def four_places(cents):
     return decimal(round(cents * 100), 4)
 
@@ -123,6 +151,7 @@ def check(tour):
     rows, entries = rows_of(balances)[1:], statement_entries(tour)
     assert [row[0] for row in rows] == tour.names and len(statements) == len(rows)
     assert sum(cents_of(row[2]) for row in rows) == 0
+    expect_rows([(cents_of(row[2]), cents_of(row[3])) for row in rows], settle_as_noted(tour))
     for row, statement in zip(rows, statements):
         name, exact, final, step = row
         assert exact == four_places(tour.exact[name])
