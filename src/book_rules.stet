@@ -62,16 +62,23 @@ spec fn Part.is_priced(self, payer: Int, cents: Fraction, total: Money) -> Bool 
     and @charge.each.is_worth(cents.ratio().times(@item.units, total.units * @item.sharers.size))
 }
 
-// For each rider and currency, the cash that they spent, followed by what they still hold, is just
-// the cash that they received, in the same order. So it's spent oldest first, and only once.
 spec fn is_traced(postings: [Posting], wallets: [Wallets]) -> Bool {
   every rider: Int {
-    every currency: Currency {
-      postings.flat_map(posting => posting.spent(rider, currency))
-          + laid_out(held(wallets, rider, currency))
-        == postings.flat_map(posting => posting.received(rider, currency))
-    }
+    every currency: Currency { is_wallet_traced(postings, wallets, rider, currency) }
   }
+}
+
+// The cash that a rider spent, followed by what they still hold, is just the cash that they
+// received, in the same order. So it's spent oldest first, and only once.
+spec fn is_wallet_traced(
+  postings: [Posting],
+  wallets: [Wallets],
+  rider: Int,
+  currency: Currency,
+) -> Bool {
+  postings.flat_map(posting => posting.spent(rider, currency))
+      + laid_out(held(wallets, rider, currency))
+    == postings.flat_map(posting => posting.received(rider, currency))
 }
 
 spec fn held(wallets: [Wallets], rider: Int, currency: Currency) -> [Lot] {

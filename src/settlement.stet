@@ -174,9 +174,6 @@ fn split_into_pools(balances: [Cents], in_cash: [Bool]) -> Pools {
     invariant is_split(balances[..rider], in_cash[..rider], cash, bank)
     invariant surplus == cash.sum() and surplus + bank.sum() == balances[..rider].sum()
     invariant open_count(cash) + open_count(bank) <= rider
-    invariant if not in_cash.has(true) {
-      surplus == 0 and every part in cash { part == 0 }
-    }
 
     cash.push(if in_cash[rider] { balance } else { 0 })
     bank.push(if in_cash[rider] { 0 } else { balance })

@@ -73,8 +73,6 @@ fn sharers(company: Company, date: Date, riders: [Rider]) -> List<Int> {
     :everyone_except(absent) => {
       var present = List<Int>()
       for number, rider in riders {
-        invariant every sharer in present { 0 <= sharer < number }
-
         is_on_tour = (rider.joins else date) <= date <= (rider.leaves else date)
         if is_on_tour and not absent.has(number) { present.push(number) }
       }

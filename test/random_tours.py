@@ -220,7 +220,8 @@ class Tour:
             item = queue.pop(0)
             if isinstance(item, Entry):
                 item.line = len(lines) + 1
-                lines += [f"{item.day} {self.typed_names(item.rider)} {item.text[0]}", *item.text[1:]]
+                first, *details = item.text
+                lines += [f"{item.day} {self.typed_names(item.rider)} {first}", *details]
             else:
                 lines.append(item)
         return "\n".join(lines)

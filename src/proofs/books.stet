@@ -1,4 +1,5 @@
-// Why the charges that the ledger adds up come to what the entries cost.
+// Lemmas for the books: that the ledger's charges come to what the entries cost, and that a wallet
+// holds what the entries say it does.
 part of books
 
 spec fn charges_of(postings: [Posting]) -> [Charge] {
@@ -109,7 +110,6 @@ proof fn bystander_owes_nothing(postings: [Posting], tour: Tour, rider: Int, den
   claim tour.entries.any(entry => entry.rider == rider) or balance == 0
 
   prove every posting in postings { tour.entries.has(posting.entry) }
-  prove every posting in postings { posting.effect_on(rider, tour.riders, denominator) >= 0 }
 }
 
 proof fn wallet_matches_entries(
@@ -118,7 +118,8 @@ proof fn wallet_matches_entries(
   rider: Int,
   currency: Currency,
 ) {
-  require is_traced(postings, wallets) and every posting in postings { posting.is_priced() }
+  require is_wallet_traced(postings, wallets, rider, currency)
+  require every posting in postings { posting.is_priced() }
   claim currency == euro
     or units_in(held(wallets, rider, currency))
       == cash_after(postings.map(posting => posting.entry), rider, currency)
@@ -126,9 +127,6 @@ proof fn wallet_matches_entries(
   if currency != euro {
     rows_match_entries(postings, rider, currency)
     cash.size_of_row(held(wallets, rider, currency))
-    prove postings.flat_map(posting => posting.spent(rider, currency))
-        + laid_out(held(wallets, rider, currency))
-      == postings.flat_map(posting => posting.received(rider, currency))
   }
 }
 
@@ -141,7 +139,6 @@ proof fn rows_match_entries(postings: [Posting], rider: Int, currency: Currency)
   if postings.last() is some(last) {
     rows_match_entries(postings[..postings.size - 1], rider, currency)
     cash.size_of_row(last.outlay.lots)
-    if last.bought is some(lot) { cash.size_of_row([lot]) }
     prove last.received(rider, currency).size - last.spent(rider, currency).size
       == cash_change(last.entry, rider, currency)
   }

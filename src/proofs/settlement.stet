@@ -65,6 +65,8 @@ proof fn largest_offer_most(
 
   count_beyond(group, cents, in_cash, sign, smallest, in_cash.size)
   count_beyond(largest, cents, in_cash, sign, smallest, in_cash.size)
+
+  // The largest riders include all who offer more than `smallest`, and none who offer less.
   sum_le(
     range_list(0, in_cash.size),
     rider => beyond(group, cents, in_cash, sign, smallest, rider),
