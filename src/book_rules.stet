@@ -89,12 +89,22 @@ spec fn held(wallets: [Wallets], rider: Int, currency: Currency) -> [Lot] {
   }
 }
 
-spec fn Posting.spent(self, rider: Int, currency: Currency) -> [Source] {
-  if @entry.rider == rider and @entry.outgoing().currency == currency {
-    laid_out(@outlay.lots)
-  } else {
-    []
+spec fn row_if(applies: Bool, lots: [Lot]) -> [Source] {
+  if applies { laid_out(lots) } else { [] }
+}
+
+// What the entry spends leaves the front of a wallet, and what it gives joins the back of one.
+spec fn Posting.moves_cash(self, before: [Wallets], after: [Wallets]) -> Bool {
+  every rider: Int {
+    every currency: Currency {
+      @spent(rider, currency) + laid_out(held(after, rider, currency))
+        == laid_out(held(before, rider, currency)) + @received(rider, currency)
+    }
   }
+}
+
+spec fn Posting.spent(self, rider: Int, currency: Currency) -> [Source] {
+  row_if(@entry.rider == rider and @entry.outgoing().currency == currency, @outlay.lots)
 }
 
 // Cash that's handed over is the very cash that the giver spent. Euros aren't traced.
@@ -102,18 +112,12 @@ spec fn Posting.received(self, rider: Int, currency: Currency) -> [Source] {
   if currency == euro { return [] }
   match @entry.event {
     :receipt(_) => []
-    :exchange(exchange) => if @entry.rider == rider
-        and exchange.got.currency == currency
-        and @bought is some(lot) {
-      laid_out([lot])
-    } else {
-      []
+    :exchange(exchange) => {
+      lot = @bought else return []
+      row_if(@entry.rider == rider and exchange.got.currency == currency, [lot])
     }
-    :handover(handover) => if handover.receiver == rider and handover.amount.currency == currency {
-      laid_out(@outlay.lots)
-    } else {
-      []
-    }
+    :handover(handover) =>
+      row_if(handover.receiver == rider and handover.amount.currency == currency, @outlay.lots)
   }
 }
 

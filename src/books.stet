@@ -34,6 +34,7 @@ pub data Books {
   settlement: Settlement,
 }
 
+// book_rules.stet defines the terms of these claims.
 pub fn close(tour: Tour) -> Books {
   claim if succeeds {
     is_in_order(result.postings.map(posting => posting.entry), tour.entries)
@@ -81,27 +82,19 @@ pub fn close(tour: Tour) -> Books {
 
   entries = in_order(tour.entries)
   for at, entry in entries {
-    invariant keeper.riders == tour.riders
-      and postings.map(posting => posting.entry) == entries[..at]
-    invariant every posting in postings { posting.is_priced() and posting.is_shared(tour.riders) }
-
+    invariant keeper.riders == tour.riders and postings.map(done => done.entry) == entries[..at]
+    invariant every done in postings { done.is_priced() and done.is_shared(tour.riders) }
     invariant is_traced(postings, keeper.wallets) and can_post_all(entries[..at], tour.riders)
 
     proof wallet_matches_entries(postings, keeper.wallets, entry.rider, entry.outgoing().currency)
-    postings.push(keeper.post(entry))
+    spec wallets_before = keeper.wallets
+    posting = keeper.post(entry)
+    proof stays_traced(postings, posting, wallets_before, keeper.wallets)
+    postings.push(posting)
   }
 
   exact = add_up(postings, tour.riders)
-  prove every rider in 0..tour.riders.size {
-    if not tour.entries.any(entry => shares(rider, entry, tour.riders)) {
-      exact.numerators[rider].value() >= 0
-        and (tour.entries.any(entry => entry.rider == rider)
-          or exact.numerators[rider].value() == 0)
-    }
-  } by {
-    bystander_owes_nothing(postings, tour, rider, exact.denominator.value())
-  }
-
+  proof bystanders_owe_nothing(exact, postings, tour)
   in_cash = tour.riders.map(rider => rider.settles_in_cash)
   settled = settlement.settle(exact.numerators, exact.denominator, in_cash, tour.coin)
   Books { postings, leftovers: keeper.wallets, exact, settlement: settled }
@@ -120,20 +113,7 @@ fn add_up(postings: [Posting], riders: [Rider]) -> Balances {
 
   charges = postings.flat_map(posting => posting.parts.map(part => part.charge))
   exact = ledger.add_up(charges, riders.size)
-  spec denominator = exact.denominator.value()
-  prove charges == charges_of(postings)
-  proof parts_are_exact(postings, denominator)
-  prove every posting in postings { posting.is_exact_over(denominator) } by {
-    parts_add_up(posting, riders, denominator)
-  }
-
-  prove every rider in 0..riders.size {
-    exact.numerators[rider].value()
-      == postings.sum(posting => posting.effect_on(rider, riders, denominator))
-  } by {
-    postings_add_up(postings, riders, rider, denominator)
-  }
-
+  proof charges_give_balances(charges, exact, postings, riders)
   exact
 }
 
@@ -145,15 +125,7 @@ fn Bookkeeper.post(edit self, entry: Entry) -> Posting {
     result.entry == entry and result.is_priced() and result.is_shared(@riders)
   }
 
-  claim if succeeds {
-    every rider: Int {
-      every currency: Currency {
-        result.spent(rider, currency) + laid_out(held(@wallets, rider, currency))
-          == laid_out(held(old @wallets, rider, currency)) + result.received(rider, currency)
-      }
-    }
-  }
-
+  claim if succeeds { result.moves_cash(old @wallets, @wallets) }
   claim succeeds == is_allowed(
     entry,
     units_in(held(old @wallets, entry.rider, entry.outgoing().currency)),
@@ -203,11 +175,8 @@ fn Bookkeeper.spend(edit self, entry: Entry, amount: Money) -> Outlay {
   claim if succeeds {
     every rider: Int {
       every currency: Currency {
-        (if rider == entry.rider and currency == amount.currency {
-          laid_out(result.lots)
-        } else {
-          []
-        }) + laid_out(held(@wallets, rider, currency))
+        taken = row_if(rider == entry.rider and currency == amount.currency, result.lots)
+        taken + laid_out(held(@wallets, rider, currency))
           == laid_out(held(old @wallets, rider, currency))
       }
     }
@@ -228,13 +197,8 @@ fn Bookkeeper.spend(edit self, entry: Entry, amount: Money) -> Outlay {
 fn Bookkeeper.receive(edit self, rider: Int, currency: Currency, lots: [Lot]) {
   claim every other: Int {
     every kind: Currency {
-      laid_out(held(@wallets, other, kind))
-        == laid_out(held(old @wallets, other, kind))
-          + (if other == rider and kind == currency and currency != euro {
-            laid_out(lots)
-          } else {
-            []
-          })
+      added = row_if(other == rider and kind == currency and currency != euro, lots)
+      laid_out(held(@wallets, other, kind)) == laid_out(held(old @wallets, other, kind)) + added
     }
   }
 

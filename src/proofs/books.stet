@@ -100,6 +100,51 @@ proof fn postings_add_up(postings: [Posting], riders: [Rider], rider: Int, denom
   }
 }
 
+proof fn charges_give_balances(
+  charges: [Charge],
+  exact: Balances,
+  postings: [Posting],
+  riders: [Rider],
+) {
+  spec denominator = exact.denominator.value()
+
+  require every posting in postings { posting.is_shared(riders) }
+  require charges == charges_of(postings) and exact.numerators.size == riders.size
+  require every charge in charges { charge.each.is_exact_over(denominator) }
+  require every rider in 0..riders.size {
+    exact.numerators[rider].value() == charges.sum(charge => charge.effect_on(rider, denominator))
+  }
+
+  claim are_balances_of(exact, postings, riders)
+
+  parts_are_exact(postings, denominator)
+  prove every posting in postings { posting.is_exact_over(denominator) } by {
+    parts_add_up(posting, riders, denominator)
+  }
+
+  prove every rider in 0..riders.size {
+    exact.numerators[rider].value()
+      == postings.sum(posting => posting.effect_on(rider, riders, denominator))
+  } by {
+    postings_add_up(postings, riders, rider, denominator)
+  }
+}
+
+proof fn bystanders_owe_nothing(exact: Balances, postings: [Posting], tour: Tour) {
+  require is_permutation(postings.map(posting => posting.entry), tour.entries)
+  require every posting in postings { posting.is_priced() }
+  require are_balances_of(exact, postings, tour.riders)
+  claim every rider in 0..tour.riders.size {
+    if not tour.entries.any(entry => shares(rider, entry, tour.riders)) {
+      exact.numerators[rider].value() >= 0
+        and (tour.entries.any(entry => entry.rider == rider)
+          or exact.numerators[rider].value() == 0)
+    }
+  } by {
+    bystander_owes_nothing(postings, tour, rider, exact.denominator.value())
+  }
+}
+
 proof fn bystander_owes_nothing(postings: [Posting], tour: Tour, rider: Int, denominator: Int) {
   require is_permutation(postings.map(posting => posting.entry), tour.entries) and denominator > 0
   require every posting in postings { posting.is_priced() }
@@ -110,6 +155,19 @@ proof fn bystander_owes_nothing(postings: [Posting], tour: Tour, rider: Int, den
   claim tour.entries.any(entry => entry.rider == rider) or balance == 0
 
   prove every posting in postings { tour.entries.has(posting.entry) }
+}
+
+proof fn stays_traced(postings: [Posting], next: Posting, before: [Wallets], after: [Wallets]) {
+  require is_traced(postings, before) and next.moves_cash(before, after)
+  claim is_traced(postings + [next], after)
+
+  prove every rider: Int {
+    every currency: Currency { is_wallet_traced(postings + [next], after, rider, currency) }
+  } by {
+    flat_map_join(postings, [next], posting => posting.spent(rider, currency))
+    flat_map_join(postings, [next], posting => posting.received(rider, currency))
+    prove is_wallet_traced(postings, before, rider, currency)
+  }
 }
 
 proof fn wallet_matches_entries(
