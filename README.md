@@ -56,29 +56,57 @@ report gives each rider's payment step.
 
 ## What's proved
 
-From the exact balances to the list of repayments:
+The proofs start at a tour that has been read, and end at the numbers that the report is printed
+from. Most are claims on `close` in src/books.stet, in the terms that src/book_rules.stet defines.
+
+What things cost:
+
+- Every entry counts once, in order of date, and within a day in the order that it was written.
+- Euros cost their face value, and a card payment what the bank charged. Foreign cash costs what was
+  given for it at its exchange, also through further exchanges and handovers.
+- Each rider spends their foreign cash in the order that they got it, over the whole tour. None is
+  spent twice or before it's held, and what isn't spent is what they keep.
+- An entry is refused just if its cash isn't held by then, its extras exceed its total, or nobody is
+  left to share the rest. The first such entry's line is the one that's named.
+
+Who pays for them:
+
+- A receipt's extras and its shared rest add up to its total. The rest goes to just the riders who
+  are named, or else to those on tour that day who aren't left out. Each part is split equally, at
+  the receipt's rate.
+- A rider's exact balance is what their receipts and handovers cost them, less their part of the
+  entries that they shared. No other entry moves it, and nothing is rounded.
+- A rider who shared nothing sends no repayment. If they paid nothing either, they end at zero.
+
+How that's settled:
 
 - The final balances add up to exactly zero.
-- Each is less than one payment step from its exact value. A step is a cent or the coin, and is
-  always a cent if nobody settles in cash.
+- Each is less than one payment step from its exact value. A step is a cent or the coin. It's the
+  coin for as few bank riders as can cover what the cash riders owe or are owed together, counted in
+  whole cents. So it's always a cent if nobody settles in cash.
 - The repayments settle every final balance, and there are fewer of them than riders. They aren't
   always the fewest possible.
 - No rider both sends and receives, and rounding never makes a rider pay who owes nothing.
 - Every repayment to or from a cash rider is a whole number of coins.
-- Nothing is refused as too large while the coin and the balances are within 10^15 euros.
+- Settling refuses nothing as too large while the coin and the balances are within 10^15 euros.
 
-Before that:
+## What's checked on every run
 
-- A receipt's extras and its shared rest add up to its total. The rest goes to just the riders who
-  are named, or else to those on tour that day who aren't left out.
-- A priced item moves only the balances of its payer and its sharers, each by their exact part.
-  That the common denominator divides exactly is checked on every run.
-- Taking cash from a wallet takes the oldest first, never overdraws it, and neither loses nor
-  doubles any exchange's cash.
+The proofs cover the runs that finish, and a run stops unless these hold:
+
+- Reducing a fraction, and putting it over the common denominator, leave no remainder. The greatest
+  common divisor that both use isn't proved.
+- Whoever pays or shares a cost is one of the riders, and every extra has a sharer. The reader sees
+  to both.
 
 ## What's only tested
 
-Reading the file, pricing items at their rates, the code that joins the proved parts, printing the
-report, and that other bank riders keep a step of one cent. The exact balances are compared with a
-model that follows each banknote. A script checks the rules on the printed reports of 300 random
-tours, and of one with 60 riders and 6,000 receipts, which takes under a second to settle.
+- Reading the file and the command line, and that nobody is listed twice for one item.
+- Printing the report, and the wording of errors.
+- Which way a balance is rounded within its step, which bank riders are picked when several would
+  do, and who is paired with whom.
+
+The exact balances are compared with a model that follows each banknote. A script makes up 300 tours
+with every kind of entry, keeps their books in Python, and checks every row of the printed journal,
+statements and balances, and the rules on the repayments. It does the same for a tour with 60 riders
+and 6,000 receipts, which takes under a second to settle.
