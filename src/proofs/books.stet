@@ -160,14 +160,6 @@ proof fn bystander_owes_nothing(postings: [Posting], tour: Tour, rider: Int, den
 proof fn stays_traced(postings: [Posting], next: Posting, before: [Wallets], after: [Wallets]) {
   require is_traced(postings, before) and next.moves_cash(before, after)
   claim is_traced(postings + [next], after)
-
-  prove every rider: Int {
-    every currency: Currency { is_wallet_traced(postings + [next], after, rider, currency) }
-  } by {
-    flat_map_join(postings, [next], posting => posting.spent(rider, currency))
-    flat_map_join(postings, [next], posting => posting.received(rider, currency))
-    prove is_wallet_traced(postings, before, rider, currency)
-  }
 }
 
 proof fn wallet_matches_entries(
