@@ -75,8 +75,10 @@ Who pays for them:
   are named, or else to those on tour that day who aren't left out. Each part is split equally, at
   the receipt's rate.
 - A rider's exact balance is what their receipts and handovers cost them, less their part of the
-  entries that they shared. No other entry moves it, and nothing is rounded.
-- A rider who shared nothing sends no repayment. If they paid nothing either, they end at zero.
+  receipts that they shared and the cost of what they were handed. No other entry moves it, and
+  nothing is rounded.
+- A rider who shared nothing and was handed nothing sends no repayment. If they have no entry of
+  their own either, they end at zero.
 
 How that's settled:
 

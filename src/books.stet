@@ -55,6 +55,13 @@ pub fn close(tour: Tour) -> Books {
     }
   }
 
+  // Rounding never makes a rider pay who owes nothing.
+  claim if succeeds {
+    every payment in result.settlement.payments {
+      result.exact.numerators[payment.sender].value() < 0
+    }
+  }
+
   // A rider who shared nothing repays nothing, and is even unless they paid for others.
   claim if succeeds {
     every rider in 0..tour.riders.size {
