@@ -88,3 +88,42 @@ test "an early repayment counts toward the balances" {
   expect exact_balances("2027-06-01 Anna pays 10 EUR: Lunch\n2027-06-02 Bram hands 5 EUR to Anna")
     == "0.0000 0.0000 0.0000"
 }
+
+// Returns the riders who settle by bank, but are rounded to the coin or by a cent or more.
+fn bank_riders_off_the_cent(text: Str) -> List<Text> {
+  read = tour_file.parse(text)
+  closed = close(read)
+  cent = closed.exact.denominator
+  var names = List<Text>()
+  for at, rider in read.riders {
+    error = cent.mul_int(closed.settlement.balances[at]).sub(closed.exact.numerators[at])
+    is_off = closed.settlement.steps[at] != 1 or error.abs().compare(cent) >= 0
+    if is_off and not rider.settles_in_cash { names.push(rider.name) }
+  }
+
+  names
+}
+
+const six_riders = """
+  rider Anna
+  rider Bram
+  rider Carla
+  rider Dirk
+  rider Els: cash
+  rider Femke: cash
+  """
+
+test "one bank rider who is owed just what the cash riders owe is enough" {
+  entries = "2027-06-01 Carla pays 50 EUR: Lunch\n2027-06-01 Dirk pays 50 EUR: Ferry"
+  expect bank_riders_off_the_cent("{six_riders}\n{entries}") == ["Carla"]
+}
+
+test "no bank rider gives up a cent to cash riders who are even among themselves" {
+  entries = """
+    2027-06-01 Carla pays 50 EUR: Lunch
+      shared by Anna, Bram, Carla
+    2027-06-01 Els pays 50 EUR: Ferry
+      shared by Els, Femke, Gijs
+    """
+  expect bank_riders_off_the_cent("{six_riders}\nrider Gijs: cash\n{entries}") == []
+}
