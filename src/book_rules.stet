@@ -173,9 +173,11 @@ spec fn Books.is_settled(self, tour: Tour) -> Bool {
       (@exact.numerators[rider].value() - @settlement.balances[rider] * denominator).abs()
         < @settlement.steps[rider] * denominator
     })
-    and if rounding.round_to_units(@exact.numerators, @exact.denominator) returns rounded {
-      @settlement.spares_bank_riders(rounded.map(cents => cents.value()), in_cash)
-    }
+    and @settlement.spares_bank_riders(
+      @exact.numerators.map(balance => balance.value()),
+      denominator,
+      in_cash,
+    )
 }
 
 spec fn can_post_all(entries: [Entry], riders: [Rider]) -> Bool {

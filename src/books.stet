@@ -5,7 +5,6 @@ import ./cash { Lot, Source, Wallet, laid_out, units_in }
 import ./fraction { Fraction, Ratio }
 import ./ledger { Balances, Charge }
 import ./money { Currency, Money, euro }
-import ./rounding
 import ./settlement { Settlement, TooLarge }
 import ./sharing
 import ./tour { Entry, Item, Problem, Receipt, Rider, Tour }

@@ -39,25 +39,27 @@ pub spec fn Settlement.is_sound(self, in_cash: [Bool], coin: Coin) -> Bool {
 }
 
 // As few bank riders as possible have the coin as their step: no smaller group of them could settle
-// with the cash riders. `cents` has each rider's balance to the cent.
-pub spec fn Settlement.spares_bank_riders(self, cents: [Int], in_cash: [Bool]) -> Bool {
-  is_fewest(@steps.map(step => step != 1), cents, in_cash)
+// with the cash riders. Rider r's exact balance is `exact[r] / cent` cents.
+pub spec fn Settlement.spares_bank_riders(self, exact: [Int], cent: Int, in_cash: [Bool]) -> Bool {
+  is_fewest(@steps.map(step => step != 1), exact, cent, in_cash)
 }
 
 // A group of riders is a list that says of each rider whether they're in it.
-spec fn is_fewest(picked: [Bool], cents: [Int], in_cash: [Bool]) -> Bool {
+spec fn is_fewest(picked: [Bool], exact: [Int], cent: Int, in_cash: [Bool]) -> Bool {
   every group: List<Bool> {
-    if covers_cash_riders(group, cents, in_cash) {
+    if covers_cash_riders(group, exact, cent, in_cash) {
       bank_rider_count(picked, in_cash) <= bank_rider_count(group, in_cash)
     }
   }
 }
 
-// The group's bank riders owe all that the cash riders are owed together, or the other way round.
-spec fn covers_cash_riders(group: [Bool], cents: [Int], in_cash: [Bool]) -> Bool {
-  needed = -cash_total(cents, in_cash)
-  offered = bank_total(group, cents, in_cash)
-  needed == 0 or 0 < needed <= offered or offered <= needed < 0
+// The group's bank riders owe what the cash riders are owed together, or the other way round, or
+// fall short of that by less than a cent.
+spec fn covers_cash_riders(group: [Bool], exact: [Int], cent: Int, in_cash: [Bool]) -> Bool {
+  needed = -cash_total(exact, in_cash)
+  offered = bank_total(group, exact, in_cash)
+  (if needed >= cent { offered > needed - cent })
+    and (if needed <= -cent { offered < needed + cent })
 }
 
 spec fn is_bank_rider_in(group: [Bool], in_cash: [Bool], rider: Int) -> Bool {
@@ -68,14 +70,14 @@ spec fn bank_rider_count(group: [Bool], in_cash: [Bool]) -> Int {
   range_list(0, in_cash.size).count(rider => is_bank_rider_in(group, in_cash, rider))
 }
 
-spec fn bank_total(group: [Bool], cents: [Int], in_cash: [Bool]) -> Int {
+spec fn bank_total(group: [Bool], exact: [Int], in_cash: [Bool]) -> Int {
   range_list(0, in_cash.size)
-    .sum(rider => if is_bank_rider_in(group, in_cash, rider) { cents.get(rider) else 0 } else { 0 })
+    .sum(rider => if is_bank_rider_in(group, in_cash, rider) { exact.get(rider) else 0 } else { 0 })
 }
 
-spec fn cash_total(cents: [Int], in_cash: [Bool]) -> Int {
+spec fn cash_total(exact: [Int], in_cash: [Bool]) -> Int {
   range_list(0, in_cash.size)
-    .sum(rider => if in_cash.get(rider) == true { cents.get(rider) else 0 } else { 0 })
+    .sum(rider => if in_cash.get(rider) == true { exact.get(rider) else 0 } else { 0 })
 }
 
 // Rider r's exact balance is `exact[r] / denominator` cents.
@@ -90,8 +92,8 @@ pub fn settle(exact: [Integer], denominator: Integer, in_cash: [Bool], coin: Coi
     }
   }
 
-  claim if succeeds and rounding.round_to_units(exact, denominator) returns rounded {
-    result.spares_bank_riders(rounded.map(cents => cents.value()), in_cash)
+  claim if succeeds {
+    result.spares_bank_riders(exact.map(balance => balance.value()), denominator.value(), in_cash)
   }
 
   claim if coin <= modest and exact.all(e => e.value().abs() <= modest * denominator.value()) {
@@ -107,6 +109,11 @@ pub fn settle(exact: [Integer], denominator: Integer, in_cash: [Bool], coin: Coi
 
   claim if succeeds {
     every payment in result.payments { exact[payment.sender].value() < 0 }
+  }
+
+  // If the cash riders are even among themselves, no bank rider is rounded by as much as a cent.
+  claim if succeeds and cash_total(exact.map(balance => balance.value()), in_cash) == 0 {
+    every rider in 0..exact.size { in_cash[rider] or result.steps[rider] == 1 }
   }
 
   // A rider who is exactly even stays so, however large the coin.
@@ -140,7 +147,7 @@ fn settle_cents(cents: [Cents], in_cash: [Bool], coin: Coin) -> Settlement {
     }
   }
 
-  claim if succeeds { result.spares_bank_riders(cents, in_cash) }
+  claim if succeeds { result.spares_bank_riders(cents, 1, in_cash) }
   claim if coin <= modest and cents.all(balance => balance.abs() <= modest) { succeeds }
 
   pools = split_into_pools(cents, in_cash)
@@ -167,7 +174,7 @@ fn split_into_pools(balances: [Cents], in_cash: [Bool]) -> Pools {
     every part in result.cash { part == 0 }
   }
 
-  claim is_fewest(result.cash.map(part => part != 0), balances, in_cash)
+  claim is_fewest(result.cash.map(part => part != 0), balances, 1, in_cash)
 
   var cash = List<Cents>(), bank = List<Cents>(), surplus: i128 = 0
   for rider, balance in balances {
@@ -187,7 +194,7 @@ fn split_into_pools(balances: [Cents], in_cash: [Bool]) -> Pools {
   while surplus != 0 {
     spec joined = cash.map(part => part != 0)
 
-    invariant is_fewest(joined, balances, in_cash)
+    invariant is_fewest(joined, balances, 1, in_cash)
     invariant if surplus != 0 {
       sign * surplus < 0
         and sign * cash_total(balances, in_cash) < 0
@@ -214,7 +221,7 @@ fn split_into_pools(balances: [Cents], in_cash: [Bool]) -> Pools {
     surplus += moved
     prove cash.map(part => part != 0) == joined.with_item_at(rider, true)
     proof one_more_joins(joined, rider, balances, in_cash)
-    proof one_more_is_needed(joined, balances, in_cash, sign, smallest_before)
+    proof one_more_is_needed(joined, balances, 1, in_cash, sign, smallest_before)
   }
 
   Pools { cash, bank }

@@ -4,48 +4,49 @@ part of settlement
 // The group has the bank riders whose balances go furthest in the direction of `sign`.
 spec fn are_largest(
   group: [Bool],
-  cents: [Int],
+  exact: [Int],
   in_cash: [Bool],
   sign: Int,
   smallest: Int,
 ) -> Bool {
   smallest >= 0
-    and cents.size == in_cash.size
+    and exact.size == in_cash.size
     and group.size == in_cash.size
-    and every rider in 0..cents.size {
+    and every rider in 0..exact.size {
       if not in_cash[rider] {
-        if group[rider] { sign * cents[rider] >= smallest } else { sign * cents[rider] <= smallest }
+        if group[rider] { sign * exact[rider] >= smallest } else { sign * exact[rider] <= smallest }
       }
     }
 }
 
-proof fn one_more_joins(group: [Bool], rider: Int, cents: [Int], in_cash: [Bool]) {
-  require group.size == in_cash.size and cents.size == in_cash.size
+proof fn one_more_joins(group: [Bool], rider: Int, exact: [Int], in_cash: [Bool]) {
+  require group.size == in_cash.size and exact.size == in_cash.size
   require 0 <= rider < in_cash.size and not group[rider] and not in_cash[rider]
 
   spec larger = group.with_item_at(rider, true)
   claim bank_rider_count(larger, in_cash) == bank_rider_count(group, in_cash) + 1
-  claim bank_total(larger, cents, in_cash) == bank_total(group, cents, in_cash) + cents[rider]
+  claim bank_total(larger, exact, in_cash) == bank_total(group, exact, in_cash) + exact[rider]
 }
 
 // If the largest riders fall short, so does any group that has no more riders.
 proof fn one_more_is_needed(
   largest: [Bool],
-  cents: [Int],
+  exact: [Int],
+  cent: Int,
   in_cash: [Bool],
   sign: Int,
   smallest: Int,
 ) {
   require sign == 1 or sign == -1
-  require are_largest(largest, cents, in_cash, sign, smallest)
-  require sign * cash_total(cents, in_cash) < 0
-  require sign * (cash_total(cents, in_cash) + bank_total(largest, cents, in_cash)) < 0
+  require are_largest(largest, exact, in_cash, sign, smallest)
+  require cent > 0 and sign * cash_total(exact, in_cash) <= -cent
+  require sign * (cash_total(exact, in_cash) + bank_total(largest, exact, in_cash)) <= -cent
   claim every group: List<Bool> {
-    if covers_cash_riders(group, cents, in_cash) {
+    if covers_cash_riders(group, exact, cent, in_cash) {
       bank_rider_count(largest, in_cash) < bank_rider_count(group, in_cash)
     }
   } by {
-    largest_offer_most(largest, group, cents, in_cash, sign, smallest)
+    largest_offer_most(largest, group, exact, in_cash, sign, smallest)
   }
 }
 
@@ -53,37 +54,37 @@ proof fn one_more_is_needed(
 proof fn largest_offer_most(
   largest: [Bool],
   group: [Bool],
-  cents: [Int],
+  exact: [Int],
   in_cash: [Bool],
   sign: Int,
   smallest: Int,
 ) {
   require sign == 1 or sign == -1
-  require are_largest(largest, cents, in_cash, sign, smallest)
-  claim sign * bank_total(group, cents, in_cash) - smallest * bank_rider_count(group, in_cash)
-    <= sign * bank_total(largest, cents, in_cash) - smallest * bank_rider_count(largest, in_cash)
+  require are_largest(largest, exact, in_cash, sign, smallest)
+  claim sign * bank_total(group, exact, in_cash) - smallest * bank_rider_count(group, in_cash)
+    <= sign * bank_total(largest, exact, in_cash) - smallest * bank_rider_count(largest, in_cash)
 
-  count_beyond(group, cents, in_cash, sign, smallest, in_cash.size)
-  count_beyond(largest, cents, in_cash, sign, smallest, in_cash.size)
+  count_beyond(group, exact, in_cash, sign, smallest, in_cash.size)
+  count_beyond(largest, exact, in_cash, sign, smallest, in_cash.size)
 
   // The largest riders include all who offer more than `smallest`, and none who offer less.
   sum_le(
     range_list(0, in_cash.size),
-    rider => beyond(group, cents, in_cash, sign, smallest, rider),
-    rider => beyond(largest, cents, in_cash, sign, smallest, rider),
+    rider => beyond(group, exact, in_cash, sign, smallest, rider),
+    rider => beyond(largest, exact, in_cash, sign, smallest, rider),
   )
 }
 
 spec fn beyond(
   group: [Bool],
-  cents: [Int],
+  exact: [Int],
   in_cash: [Bool],
   sign: Int,
   smallest: Int,
   rider: Int,
 ) -> Int {
   if is_bank_rider_in(group, in_cash, rider) {
-    sign * (cents.get(rider) else 0) - smallest
+    sign * (exact.get(rider) else 0) - smallest
   } else {
     0
   }
@@ -91,7 +92,7 @@ spec fn beyond(
 
 proof fn count_beyond(
   group: [Bool],
-  cents: [Int],
+  exact: [Int],
   in_cash: [Bool],
   sign: Int,
   smallest: Int,
@@ -100,12 +101,12 @@ proof fn count_beyond(
   require n >= 0 and (sign == 1 or sign == -1)
 
   spec riders = range_list(0, n)
-  claim riders.sum(rider => beyond(group, cents, in_cash, sign, smallest, rider))
+  claim riders.sum(rider => beyond(group, exact, in_cash, sign, smallest, rider))
     == sign * riders.sum(rider => if is_bank_rider_in(group, in_cash, rider) {
-      cents.get(rider) else 0
+      exact.get(rider) else 0
     } else {
       0
     }) - smallest * riders.count(rider => is_bank_rider_in(group, in_cash, rider))
 
-  if n > 0 { count_beyond(group, cents, in_cash, sign, smallest, n - 1) }
+  if n > 0 { count_beyond(group, exact, in_cash, sign, smallest, n - 1) }
 }
