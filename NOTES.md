@@ -11,7 +11,7 @@
 ## Rules that must always hold
 1. The final balances add up to exactly zero.
 2. My final balance is less than one payment step from my exact one. That step is the coin for as
-   few bank riders as can settle with the cash riders, and a cent for the others.
+   few bank riders as can cover the cash riders' exact total, and a cent for the others.
 3. I never pay toward an expense that I didn't share.
 4. I never both send and receive a repayment.
 5. The repayments settle my final balance exactly, and in whole coins if I settle in cash.
@@ -28,13 +28,15 @@
   total but no more, and all are priced at the receipt's average rate.
 - A bill that two riders paid is entered as two receipts. There are no refunds or negative amounts:
   the guide lowers the receipt instead.
-- Rounding is by largest remainder, and a tie favors the rider who is listed first.
-- The bank riders who settle with cash riders are one whose balance is just what's needed, or else
-  those with the largest balances, and of equals the first listed. The last of them may have both
-  cash and bank repayments, or may only absorb the cash riders' odd cents and handle no cash.
+- Rounding is by largest remainder, apart for what's settled in coins and what's settled in cents.
+  A tie favors the rider who is listed first.
+- The bank riders who settle with cash riders are one whose balance is less than a cent from what's
+  needed, or else those with the largest balances, and of equals the first listed. The last of them
+  may have both cash and bank repayments, or may only absorb the cash riders' odd cents and handle
+  no cash.
 - Costs and exact balances are printed to four decimals, so a printed column may not quite add up.
 - An amount has at most two decimals, or three in BHD, IQD, JOD, KWD, LYD, OMR and TND. So "1.200"
-  is otherwise refused, and not taken for 1.20. A balance beyond 10^16 euros is refused.
+  is otherwise refused, and not taken for 1.20. A final balance beyond 10^16 euros is refused.
 - Names match whatever their case. They can't have a comma, a colon, or the word "pays",
   "exchanges" or "hands". A `rider` line may stand anywhere in the file.
 - Text after a colon on an exchange or a handover is a remark, which isn't printed.

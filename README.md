@@ -84,8 +84,9 @@ How that's settled:
 
 - The final balances add up to exactly zero.
 - Each is less than one payment step from its exact value. A step is a cent or the coin. It's the
-  coin for as few bank riders as can cover what the cash riders owe or are owed together, counted in
-  whole cents. So it's always a cent if nobody settles in cash.
+  coin for as few bank riders as can cover, to less than a cent, exactly what the cash riders owe or
+  are owed together. So every bank rider's step is a cent if nobody settles in cash, or if those who
+  do are even among themselves.
 - The repayments settle every final balance, and there are fewer of them than riders. They aren't
   always the fewest possible.
 - No rider both sends and receives, and rounding never makes a rider pay who owes nothing.

@@ -173,11 +173,7 @@ spec fn Books.is_settled(self, tour: Tour) -> Bool {
       (@exact.numerators[rider].value() - @settlement.balances[rider] * denominator).abs()
         < @settlement.steps[rider] * denominator
     })
-    and @settlement.spares_bank_riders(
-      @exact.numerators.map(balance => balance.value()),
-      denominator,
-      in_cash,
-    )
+    and @settlement.spares_bank_riders(settlement.values(@exact.numerators), denominator, in_cash)
 }
 
 spec fn can_post_all(entries: [Entry], riders: [Rider]) -> Bool {

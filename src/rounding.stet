@@ -1,13 +1,13 @@
-// Rounds a list of balances without breaking their sum of zero.
+// Rounds a list of balances so that they add up to zero.
 import big { Integer }
 
 pub spec fn total(amounts: [Integer]) -> Int { amounts.sum(amount => amount.value()) }
 
 // Returns each amount as a whole number of units, by the largest remainder method: all are rounded
-// down, and then those that lost the most are rounded up, until the sum is zero again. Of amounts
-// that lost the same, the first goes up.
+// down, and then those that lost the most are rounded up, until the sum is zero. Of amounts that
+// lost the same, the first goes up.
 pub fn round_to_units(amounts: [Integer], unit: Integer) -> List<Integer> {
-  proved require unit.value() > 0 and total(amounts) == 0
+  proved require total(amounts).abs() < unit.value()
   claim never panics except ["deep recursion"]  // Division recurses by halves, so it stays shallow.
   claim terminates
   claim result.size == amounts.size and total(result) == 0
@@ -32,7 +32,7 @@ pub fn round_to_units(amounts: [Integer], unit: Integer) -> List<Integer> {
 
   while not count_sum.is_zero() {
     invariant count_sum.value() == total(counts) and total(counts) <= 0
-    invariant total(counts) * unit.value() + total(remainders) == 0
+    invariant total(counts) * unit.value() + total(remainders) == total(amounts)
     invariant every i in 0..amounts.size {
       counts[i].value() * unit.value() + remainders[i].value() == amounts[i].value()
         and remainders[i].value().abs() < unit.value()
@@ -50,7 +50,8 @@ pub fn round_to_units(amounts: [Integer], unit: Integer) -> List<Integer> {
   counts
 }
 
-fn find_largest(amounts: [Integer]) -> Int {
+// Of equal amounts, it finds the first.
+pub fn find_largest(amounts: [Integer]) -> Int {
   proved require amounts.size > 0
   claim 0 <= result < amounts.size
   claim every amount in amounts { amount.value() <= amounts[result].value() }

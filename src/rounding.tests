@@ -13,6 +13,11 @@ test "otherwise the amount that is nearest to halfway gives way" {
   expect rounded([140, 130, 135, -405], 100) == [2, 1, 1, -4]
 }
 
+test "amounts that are less than a unit from adding up to zero are brought to it" {
+  expect rounded([160, -100, 39], 100) == [1, -1, 0]
+  expect rounded([-160, 100, -39], 100) == [-1, 1, 0]
+}
+
 test "a tie favors the first amount" { expect rounded([200, -100, -100], 3) == [67, -33, -34] }
 
 test "no rounding with a sum of zero is closer" (a: i16, b: i16, c: i16) {

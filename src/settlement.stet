@@ -2,7 +2,7 @@
 //
 // Rounding each rider to their own step wouldn't do: a five-cent coin can't be paid out to two bank
 // riders who are owed two and three cents, unless one of them passes money on. So the balances are
-// split into a cash pool and a bank pool, each of which adds up to zero and is settled by itself.
+// split into a cash pool and a bank pool, each of which is rounded and settled by itself.
 part proofs/settlement
 
 import big { Integer }
@@ -93,7 +93,7 @@ pub fn settle(exact: [Integer], denominator: Integer, in_cash: [Bool], coin: Coi
   }
 
   claim if succeeds {
-    result.spares_bank_riders(exact.map(balance => balance.value()), denominator.value(), in_cash)
+    result.spares_bank_riders(values(exact), denominator.value(), in_cash)
   }
 
   claim if coin <= modest and exact.all(e => e.value().abs() <= modest * denominator.value()) {
@@ -112,7 +112,7 @@ pub fn settle(exact: [Integer], denominator: Integer, in_cash: [Bool], coin: Coi
   }
 
   // If the cash riders are even among themselves, no bank rider is rounded by as much as a cent.
-  claim if succeeds and cash_total(exact.map(balance => balance.value()), in_cash) == 0 {
+  claim if succeeds and cash_total(values(exact), in_cash) == 0 {
     every rider in 0..exact.size { in_cash[rider] or result.steps[rider] == 1 }
   }
 
@@ -123,160 +123,202 @@ pub fn settle(exact: [Integer], denominator: Integer, in_cash: [Bool], coin: Coi
     }
   }
 
-  rounded = rounding.round_to_units(exact, denominator)
+  pools = split_into_pools(exact, denominator, in_cash)
+  cash = round_to_steps(pools.cash, denominator, coin)
+  bank = round_to_steps(pools.bank, denominator, 1)
+  steps: List<Coin> = pools.cash.map(part => if part.is_zero() { 1 } else { coin })
   prove every rider in 0..exact.size {
-    (if rounded[rider].value() < 0 { exact[rider].value() < 0 })
-      and (if exact[rider].value().abs() <= modest * denominator.value() {
-        rounded[rider].value().abs() <= modest
-      })
+    (exact[rider].value() - (cash[rider] + bank[rider]) * denominator.value()).abs()
+      < steps[rider] * denominator.value()
+  } by {
+    both_parts_within_a_step(
+      pools.cash[rider].value(),
+      pools.bank[rider].value(),
+      cash[rider],
+      bank[rider],
+      coin,
+      denominator.value(),
+    )
   }
 
-  // Rounding twice stays within one step: the first moves a balance by less than a cent, and the
-  // second by whole cents, so by at most a step less a cent.
-  settle_cents(to_cents(rounded), in_cash, coin)
-}
-
-fn settle_cents(cents: [Cents], in_cash: [Bool], coin: Coin) -> Settlement {
-  proved require cents.sum() == 0 and in_cash.size == cents.size
-  claim if succeeds { result.is_sound(in_cash, coin) }
-  claim if succeeds {
-    every rider in 0..cents.size {
-      (result.balances[rider] - cents[rider]).abs() < result.steps[rider]
-        and (if result.balances[rider] < 0 { cents[rider] < 0 })
-        and (if result.balances[rider] > 0 { cents[rider] > 0 })
-    }
-  }
-
-  claim if succeeds { result.spares_bank_riders(cents, 1, in_cash) }
-  claim if coin <= modest and cents.all(balance => balance.abs() <= modest) { succeeds }
-
-  pools = split_into_pools(cents, in_cash)
-  cash = round_to_coins(pools.cash, coin)
+  proof fewer_are_fewest(
+    steps.map(step => step != 1),
+    members(pools.cash),
+    values(exact),
+    denominator.value(),
+    in_cash,
+  )
   Settlement {
-    balances: add_pools(cash, pools.bank),
-    steps: pools.cash.map(part => if part == 0 { 1 } else { coin }),
-    payments: repayments.plan(cash, coin) + repayments.plan(pools.bank, 1),
+    balances: add_pools(cash, bank),
+    steps,
+    payments: repayments.plan(cash, coin) + repayments.plan(bank, 1),
   }
 }
 
-data Pools { cash: List<Cents>, bank: List<Cents> }
+data Pools { cash: List<Integer>, bank: List<Integer> }
 
-// The cash pool starts with the riders who settle in cash. Bank riders join it until it adds up to
-// zero, the last of them with only as much of their balance as that takes.
-fn split_into_pools(balances: [Cents], in_cash: [Bool]) -> Pools {
-  proved require balances.sum() == 0 and in_cash.size == balances.size
-  claim never panics
+pub spec fn values(amounts: [Integer]) -> [Int] { amounts.map(amount => amount.value()) }
+
+spec fn members(amounts: [Integer]) -> [Bool] { amounts.map(amount => amount.value() != 0) }
+
+spec fn member_count(pool: [Integer]) -> Int { pool.count(part => part.value() != 0) }
+
+// The cash pool starts with the riders who settle in cash. Bank riders join it until it's less than
+// a cent from zero, the last of them with only as much of their balance as that takes.
+fn split_into_pools(exact: [Integer], cent: Integer, in_cash: [Bool]) -> Pools {
+  proved require total(exact) == 0 and cent.value() > 0 and in_cash.size == exact.size
+  claim never panics except ["deep recursion"]  // Division recurses by halves, so it stays shallow.
   claim terminates
-  claim result.cash.sum() == 0 and result.bank.sum() == 0
-  claim is_split(balances, in_cash, result.cash, result.bank)
-  claim open_count(result.cash) + open_count(result.bank) <= balances.size + 1
+  claim total(result.cash).abs() < cent.value() and total(result.bank).abs() < cent.value()
+  claim is_split(exact, cent.value(), in_cash, result.cash, result.bank)
+  claim member_count(result.cash) + member_count(result.bank) <= exact.size + 1
   claim if not in_cash.has(true) {
-    every part in result.cash { part == 0 }
+    every part in result.cash { part.value() == 0 }
   }
 
-  claim is_fewest(result.cash.map(part => part != 0), balances, 1, in_cash)
+  claim is_fewest(members(result.cash), values(exact), cent.value(), in_cash)
+  claim if cash_total(values(exact), in_cash) == 0 {
+    every rider in 0..exact.size { in_cash[rider] or result.cash[rider].value() == 0 }
+  }
 
-  var cash = List<Cents>(), bank = List<Cents>(), surplus: i128 = 0
-  for rider, balance in balances {
-    invariant is_split(balances[..rider], in_cash[..rider], cash, bank)
-    invariant surplus == cash.sum() and surplus + bank.sum() == balances[..rider].sum()
-    invariant open_count(cash) + open_count(bank) <= rider
+  zero = Integer.from_int(0)
+  var cash = List<Integer>(), bank = List<Integer>(), needed = zero
+  for rider, balance in exact {
+    invariant is_split(exact[..rider], cent.value(), in_cash[..rider], cash, bank)
+    invariant needed.value() == -total(cash) and total(cash) + total(bank) == total(exact[..rider])
+    invariant every done in 0..rider { in_cash[done] or cash[done].value() == 0 }
+    invariant member_count(cash) + member_count(bank) <= rider
 
-    cash.push(if in_cash[rider] { balance } else { 0 })
-    bank.push(if in_cash[rider] { 0 } else { balance })
-    surplus += cash[rider]
+    cash.push(if in_cash[rider] { balance } else { zero })
+    bank.push(if in_cash[rider] { zero } else { balance })
+    needed = needed.sub(cash[rider])
   }
 
   // Until the last of them, the bank riders who have joined are the largest, down to `smallest`.
-  spec sign = if surplus < 0 { 1 } else { -1 }
-  spec var smallest = max_cents
-  prove surplus == cash_total(balances, in_cash)
-  while surplus != 0 {
-    spec joined = cash.map(part => part != 0)
+  spec balances = values(exact)
+  spec sign = if needed.value() > 0 { 1 } else { -1 }
+  spec var smallest = exact.sum(balance => balance.value().abs())
+  prove needed.value() == -cash_total(balances, in_cash)
+  while not is_under_a_cent(needed, cent) {
+    spec joined = members(cash)
 
-    invariant is_fewest(joined, balances, 1, in_cash)
-    invariant if surplus != 0 {
-      sign * surplus < 0
-        and sign * cash_total(balances, in_cash) < 0
-        and surplus == cash_total(balances, in_cash) + bank_total(joined, balances, in_cash)
+    invariant is_fewest(joined, balances, cent.value(), in_cash)
+    invariant if needed.value().abs() >= cent.value() {
+      sign * needed.value() > 0
+        and sign * cash_total(balances, in_cash) <= -cent.value()
+        and -needed.value() == cash_total(balances, in_cash) + bank_total(joined, balances, in_cash)
         and are_largest(joined, balances, in_cash, sign, smallest)
-        and every rider in 0..balances.size { cash[rider] == 0 or bank[rider] == 0 }
+        and every rider in 0..exact.size { cash[rider].value() == 0 or bank[rider].value() == 0 }
     }
 
-    invariant is_split(balances, in_cash, cash, bank)
-    invariant surplus == cash.sum() and surplus + bank.sum() == 0
-    invariant open_count(cash) + open_count(bank)
-      <= balances.size + (if surplus == 0 { 1 } else { 0 })
+    invariant is_split(exact, cent.value(), in_cash, cash, bank)
+    invariant needed.value() == -total(cash) and needed.value() == total(bank)
+    invariant member_count(cash) + member_count(bank)
+      <= exact.size + (if needed.value().abs() < cent.value() { 1 } else { 0 })
 
-    decreases surplus.abs()
+    decreases needed.value().abs()
 
-    rider = next_to_join(bank, -surplus)
-    moved = Int(
-      if surplus > 0 { max(i128(bank[rider]), -surplus) } else { min(i128(bank[rider]), -surplus) }
-    )
+    rider = next_to_join(bank, needed, cent)
+    moved = part_to_move(bank[rider], needed, cent)
     spec smallest_before = smallest
-    spec smallest = sign * bank[rider]
-    cash[rider] += moved
-    bank[rider] -= moved
-    surplus += moved
-    prove cash.map(part => part != 0) == joined.with_item_at(rider, true)
+    spec smallest = sign * bank[rider].value()
+    bank[rider] = bank[rider].sub(moved)
+    needed = needed.sub(moved)
+    cash[rider] = moved
+    prove members(cash) == joined.with_item_at(rider, true)
     proof one_more_joins(joined, rider, balances, in_cash)
-    proof one_more_is_needed(joined, balances, 1, in_cash, sign, smallest_before)
+    proof one_more_is_needed(joined, balances, cent.value(), in_cash, sign, smallest_before)
   }
 
   Pools { cash, bank }
 }
 
-// Both parts of a balance have its sign, and a cash rider has nothing in the bank pool.
-spec fn is_split(balances: [Cents], in_cash: [Bool], cash: [Cents], bank: [Cents]) -> Bool {
-  in_cash.size == balances.size
-    and cash.size == balances.size
-    and bank.size == balances.size
-    and every rider in 0..balances.size {
-      cash[rider] + bank[rider] == balances[rider]
-        and min(balances[rider], 0) <= cash[rider] <= max(balances[rider], 0)
-        and (if in_cash[rider] { bank[rider] == 0 })
+// Both parts of a balance have its sign, and a cash rider has nothing in the bank pool. A rider who
+// is in both pools has whole cents in the cash pool, which keeps them within one step: that part is
+// rounded by at most the coin less a cent, and the other by less than a cent.
+spec fn is_split(
+  exact: [Integer],
+  cent: Int,
+  in_cash: [Bool],
+  cash: [Integer],
+  bank: [Integer],
+) -> Bool {
+  cent > 0
+    and in_cash.size == exact.size
+    and cash.size == exact.size
+    and bank.size == exact.size
+    and every rider in 0..exact.size {
+      balance = exact[rider].value()
+      cash[rider].value() + bank[rider].value() == balance
+        and min(balance, 0) <= cash[rider].value() <= max(balance, 0)
+        and (bank[rider].value() == 0 or (not in_cash[rider] and cash[rider].value() % cent == 0))
     }
 }
 
-// Picks the rider whose balance is just what's needed, or else the largest of that sign, so that
-// few bank riders have to deal in coins.
-fn next_to_join(bank: [Cents], needed: i128) -> Int {
-  proved require needed != 0 and bank.sum() == needed
-  claim 0 <= result < bank.size and bank[result] != 0 and (bank[result] > 0) == (needed > 0)
-  claim bank[result] == needed or every balance in bank {
-    if needed > 0 { balance <= bank[result] } else { balance >= bank[result] }
+fn is_under_a_cent(amount: Integer, cent: Integer) -> Bool { amount.abs().compare(cent) < 0 }
+
+// Picks a rider whose balance is less than a cent from what's needed, or else the largest of that
+// sign, so that few bank riders have to deal in coins.
+fn next_to_join(bank: [Integer], needed: Integer, cent: Integer) -> Int {
+  proved require needed.value().abs() >= cent.value() > 0 and total(bank) == needed.value()
+  claim 0 <= result < bank.size
+  claim if needed.value() > 0 { bank[result].value() > 0 } else { bank[result].value() < 0 }
+  claim (bank[result].value() - needed.value()).abs() < cent.value() or every balance in bank {
+    if needed.value() > 0 {
+      balance.value() <= bank[result].value()
+    } else {
+      balance.value() >= bank[result].value()
+    }
   }
 
-  if bank.find_where(balance => balance == needed) is some(rider) { return rider }
-  largest = if needed > 0 {
-    bank.find_max_by(balance => balance)
-  } else {
-    bank.find_min_by(balance => balance)
-  }
-
-  largest else panic("the bank pool isn't empty")
+  bank.find_where(balance => is_under_a_cent(balance.sub(needed), cent))
+    else rounding.find_largest(bank.map(balance => balance.mul_int(needed.sign())))
 }
 
-fn round_to_coins(balances: [Cents], coin: Coin) -> List<Cents> {
-  proved require balances.sum() == 0
-  claim if coin <= modest and balances.all(balance => balance.abs() <= modest) { succeeds }
-  claim if succeeds { result.size == balances.size and result.sum() == 0 }
-  claim if succeeds { open_count(result) <= open_count(balances) }
+// All of the balance, unless that's a cent or more too much. Then the whole cents that are needed.
+fn part_to_move(balance: Integer, needed: Integer, cent: Integer) -> Integer {
+  proved require cent.value() > 0
+
+  if balance.abs().compare(needed.abs().add(cent)) < 0 { return balance }
+  division = needed.div_rem_truncated(cent) else panic("a cent isn't zero")
+  division.quotient.mul(cent)
+}
+
+// `cents` is a multiple of `step` that's less than a step from `part / cent`, on its side of zero.
+spec fn is_rounded(part: Int, cents: Int, step: Int, cent: Int) -> Bool {
+  step > 0
+    and cents % step == 0
+    and (part - cents * cent).abs() < step * cent
+    and (if cents < 0 { part < 0 })
+    and (if cents > 0 { part > 0 })
+    and (if part.abs() <= modest * cent { cents.abs() < modest + step })
+}
+
+// Rounds a pool to multiples of `step` cents that add up to zero.
+fn round_to_steps(pool: [Integer], cent: Integer, step: Coin) -> List<Cents> {
+  proved require total(pool).abs() < cent.value()
+  claim if step <= modest and pool.all(part => part.value().abs() <= modest * cent.value()) {
+    succeeds
+  }
+
+  claim if succeeds { result.size == pool.size and result.sum() == 0 }
+  claim if succeeds { open_count(result) <= member_count(pool) }
   claim if succeeds {
-    every rider in 0..balances.size {
-      result[rider] % coin == 0
-        and (result[rider] - balances[rider]).abs() < coin
-        and (if result[rider] < 0 { balances[rider] < 0 })
-        and (if result[rider] > 0 { balances[rider] > 0 })
+    every rider in 0..pool.size {
+      is_rounded(pool[rider].value(), result[rider], step, cent.value())
     }
   }
 
-  coins =
-    rounding.round_to_units(balances.map(cents => Integer.from_int(cents)), Integer.from_int(coin))
-  proof sum_scaled(coins, coin, count => count.value(), count => count.value() * coin)
-  rounded = coins.map(count => count.mul_int(coin))
-  prove total(rounded) == coins.sum(count => count.value() * coin)
+  counts = rounding.round_to_units(pool, cent.mul_int(step))
+  proof sum_scaled(counts, step, count => count.value(), count => count.value() * step)
+  rounded = counts.map(count => count.mul_int(step))
+  prove total(rounded) == counts.sum(count => count.value() * step)
+  prove every rider in 0..pool.size {
+    is_rounded(pool[rider].value(), rounded[rider].value(), step, cent.value())
+  } by {
+    near_count_is_rounded(pool[rider].value(), counts[rider].value(), step, cent.value())
+  }
+
   to_cents(rounded)
 }
 

@@ -3,6 +3,10 @@ fn settled(tenths: [Int], in_cash: [Bool], coin: Coin) -> Settlement {
   settle(tenths.map(n => Integer.from_int(n)), Integer.from_int(10), in_cash, coin)
 }
 
+fn settled_pair(cents: Int, in_cash: [Bool]) -> Settlement {
+  settle([Integer.from_int(cents), Integer.from_int(-cents)], Integer.from_int(1), in_cash, 5)
+}
+
 fn Settlement.transfers(self) -> List<(Int, Int, Int)> {
   @payments.map(payment => (payment.sender, payment.receiver, Int(payment.cents)))
 }
@@ -44,15 +48,23 @@ test "cash riders who are even among themselves need no bank rider" {
   expect settled([-120, 120, -330, 330], [true, true, false, false], 5).steps == [5, 5, 1, 1]
 }
 
+test "a shortfall of less than a cent needs no further bank rider" {
+  in_cash = [true, false, false, false]
+  sign = each(1, -1)
+  expect settled([-10009, 10000, 5009, -5000].map(n => sign * n), in_cash, 5).steps == [5, 5, 1, 1]
+  expect settled([-10010, 10000, 5010, -5000].map(n => sign * n), in_cash, 5).steps == [5, 5, 5, 1]
+}
+
 test "a bank rider may absorb the cash riders' odd cents without handling any cash" {
   settlement = settled([-10020, 10000, 50020, -50000], [true, true, false, false], 5)
   expect settlement.steps == [5, 5, 5, 1]
   expect settlement.transfers() == [(0, 1, 1000), (3, 2, 5000)]
 }
 
-test "a balance is refused only beyond the range of Cents" {
-  limit = Integer.from_int(1_000_000_000_000_000_000)
-  one = Integer.from_int(1)
-  expect settle([limit, limit.neg()], one, [true, false], 5).payments.size == 1
-  expect settle([limit.add(one), limit.add(one).neg()], one, [true, false], 5) fails TooLarge {}
+test "a final balance is refused only beyond the range of Cents" {
+  limit = 1_000_000_000_000_000_000
+  expect settled_pair(limit, [true, false]).payments.size == 1
+  expect settled_pair(limit + 1, [false, false]) fails TooLarge {}
+  expect settled_pair(limit + 1, [true, false]).balances == [limit, -limit]
+  expect settled_pair(limit + 3, [true, false]) fails TooLarge {}
 }

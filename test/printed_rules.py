@@ -53,22 +53,21 @@ def round_by_largest_remainder(amounts, step):
 
 def settle_as_noted(tour):
     """Returns each rider's final balance and step, by the rules in NOTES.md."""
-    cents = round_by_largest_remainder({name: tour.exact[name] for name in tour.names}, 1)
-    cash = {name: cents[name] * (name in tour.in_cash) for name in tour.names}
-    while needed := -sum(cash.values()):
-        free = [name for name in tour.names if not cash[name] and cents[name] * needed > 0]
-        name = max(free, key=lambda name: (cents[name] == needed, abs(cents[name])))
-        cash[name] = min(cents[name], needed, key=abs)
+    exact = {name: Fraction(tour.exact[name]) for name in tour.names}
+    cash = {name: exact[name] * (name in tour.in_cash) for name in tour.names}
+    while abs(needed := -sum(cash.values())) >= 1:
+        free = [name for name in tour.names if not cash[name] and exact[name] * needed > 0]
+        matches = [name for name in free if abs(exact[name] - needed) < 1]
+        name = matches[0] if matches else max(free, key=lambda name: abs(exact[name]))
+        cash[name] = exact[name] if abs(exact[name]) < abs(needed) + 1 else int(needed)
     coins = round_by_largest_remainder(cash, tour.coin)
+    cents = round_by_largest_remainder({name: exact[name] - cash[name] for name in tour.names}, 1)
 
-    bank_riders = [name for name in tour.names if cents[name] and name not in tour.in_cash]
+    bank_riders = [name for name in tour.names if exact[name] and name not in tour.in_cash]
     picked = sum(cash[name] != 0 for name in bank_riders)
     tour.features["several bank riders are picked"] += picked > 1
     tour.features["some bank riders aren't picked"] += 0 < picked < len(bank_riders)
-    return [
-        (cents[name] - cash[name] + coins[name], tour.coin if cash[name] else 1)
-        for name in tour.names
-    ]
+    return [(coins[name] + cents[name], tour.coin if cash[name] else 1) for name in tour.names]
 
 
 def four_places(cents):

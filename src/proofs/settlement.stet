@@ -1,4 +1,4 @@
-// Why picking the largest bank riders first picks the fewest.
+// Why picking the largest bank riders first picks the fewest, and why rounding stays within a step.
 part of settlement
 
 // The group has the bank riders whose balances go furthest in the direction of `sign`.
@@ -109,4 +109,39 @@ proof fn count_beyond(
     }) - smallest * riders.count(rider => is_bank_rider_in(group, in_cash, rider))
 
   if n > 0 { count_beyond(group, exact, in_cash, sign, smallest, n - 1) }
+}
+
+proof fn fewer_are_fewest(fewer: [Bool], picked: [Bool], exact: [Int], cent: Int, in_cash: [Bool]) {
+  require is_fewest(picked, exact, cent, in_cash) and fewer.size == picked.size
+  require every rider in 0..fewer.size {
+    if fewer[rider] { picked[rider] }
+  }
+
+  claim is_fewest(fewer, exact, cent, in_cash)
+
+  prove bank_rider_count(fewer, in_cash) <= bank_rider_count(picked, in_cash)
+}
+
+proof fn near_count_is_rounded(part: Int, count: Int, step: Int, cent: Int) {
+  require step > 0 and cent > 0 and (part - count * (cent * step)).abs() < cent * step
+  claim is_rounded(part, count * step, step, cent)
+}
+
+proof fn both_parts_within_a_step(
+  cash_part: Int,
+  bank_part: Int,
+  cash: Int,
+  bank: Int,
+  coin: Int,
+  cent: Int,
+) {
+  require cent > 0 and (bank_part == 0 or cash_part % cent == 0)
+  require is_rounded(cash_part, cash, coin, cent) and is_rounded(bank_part, bank, 1, cent)
+  claim (cash_part + bank_part - (cash + bank) * cent).abs()
+    < (if cash_part == 0 { 1 } else { coin }) * cent
+
+  if bank_part != 0 and cash_part != 0 {
+    prove (cash_part / cent - cash).abs() <= coin - 1
+    prove (cash_part - cash * cent).abs() <= (coin - 1) * cent
+  }
 }
