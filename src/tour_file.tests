@@ -101,3 +101,8 @@ test "a handover goes to another rider" {
   expect complaint("2027-06-01 Anna hands Jan 5 EUR")
     == "3: expected 'hands AMOUNT CURRENCY to NAME'"
 }
+
+test "a rider's line that lacks its colon is refused" {
+  expect complaint("rider Zoë joins 2027-06-03")
+    == "3: a name can't have 'joins': write options after a colon, as in 'rider Anna: cash'"
+}
