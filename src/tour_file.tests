@@ -106,3 +106,36 @@ test "a rider's line that lacks its colon is refused" {
   expect complaint("rider Zoë joins 2027-06-03")
     == "3: a name can't have 'joins': write options after a colon, as in 'rider Anna: cash'"
 }
+
+test "a rider's options are obeyed or refused, however they're set off from the name" {
+  (before, after) = each(
+    (": ", ""),
+    (" ", ""),
+    ("; ", ""),
+    (" - ", ""),
+    (" (", ")"),
+    (" # ", ""),
+    ("：", ""),
+    ("/", ""),
+  )
+  options = each(
+    "cash",
+    "joins 2027-06-03",
+    "leaves 2027-06-05",
+    "Joins 2027-06-03",
+    "from 2027-06-03",
+    "joins 3 June",
+    "cash: joins 2027-06-03",
+  )
+  read = parse("rider Zoë{before}{options}{after}") catch problem {
+    expect problem.line == 1
+    return
+  }
+
+  expect read.riders == parse("rider Zoë: {options}").riders
+}
+
+test "a name may look a little like an option" {
+  name = each("Johnny Cash", "Anna Leaves", "Jan 2", "Jan (guide)", "Anne-Marie O'Neill", "cashew")
+  expect parse("rider {name}").riders == [Rider { name }]
+}
