@@ -37,7 +37,8 @@
 - Costs and exact balances are printed to four decimals, so a printed column may not quite add up.
 - An amount has at most two decimals, or three in BHD, IQD, JOD, KWD, LYD, OMR and TND. So "1.200"
   is otherwise refused, and not taken for 1.20. A final balance beyond 10^16 euros is refused.
-- Names match whatever their case. They can't have a comma, a colon, or the word "pays",
-  "exchanges" or "hands". A `rider` line may stand anywhere in the file.
+- Names match whatever their case. They can't have a comma, a colon, a date, or in lower case the
+  word "pays", "exchanges", "hands", "cash", "joins" or "leaves". A `rider` line may stand anywhere
+  in the file.
 - Text after a colon on an exchange or a handover is a remark, which isn't printed.
 - The first mistake stops the run, and no report is printed.

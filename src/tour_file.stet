@@ -112,6 +112,12 @@ fn Reader.read_rider(edit self, words: [Text], options: Text?) {
     fail mistake("a name can't have the word '{verb.name}'")
   }
 
+  if find_option_word(name) is some(word) {
+    fail mistake(
+      "a name can't have '{word}': write options after a colon, as in 'rider Anna: cash'"
+    )
+  }
+
   if @rider_numbers.has(name_key(name)) { fail mistake("there's already a rider named {name}") }
 
   var rider = Rider { name }
@@ -125,6 +131,19 @@ fn Reader.read_rider(edit self, words: [Text], options: Text?) {
 
   @rider_numbers[name_key(name)] = @riders.size
   @riders.push(rider)
+}
+
+// Finds what belongs after the colon of a `rider` line. With a capital, "Cash" is a surname.
+fn find_option_word(name: Str) -> Text? {
+  for word in unicode.split_where(name, char => not unicode.is_letter(char)) {
+    if word is "cash" | "joins" | "leaves" { return word }
+  }
+
+  for word in unicode.split_where(name, char => char is not '0'..='9' | '-') {
+    if Date.parse(word) is not none { return word }
+  }
+
+  none
 }
 
 fn read_option(edit rider: Rider, option: Str) {
