@@ -139,3 +139,8 @@ test "a name may look a little like an option" {
   name = each("Johnny Cash", "Anna Leaves", "Jan 2", "Jan (guide)", "Anne-Marie O'Neill", "cashew")
   expect parse("rider {name}").riders == [Rider { name }]
 }
+
+test "a comment that ends in a lone carriage return doesn't hide the next receipt" {
+  expect complaint("# Day 1\r2027-06-01 Anna pays 90 EUR: Hotel")
+    == "3: the comment has an unusual line break: type it again"
+}
