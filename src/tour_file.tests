@@ -144,3 +144,26 @@ test "a comment that ends in a lone carriage return doesn't hide the next receip
   expect complaint("# Day 1\r2027-06-01 Anna pays 90 EUR: Hotel")
     == "3: the comment has an unusual line break: type it again"
 }
+
+test "no kind of line break loses an entry, whatever it follows" {
+  line_break = each("\n", "\r\n", "\r", "\u{b}", "\u{c}", "\u{85}", "\u{2028}", "\u{2029}")
+  above = each(
+    "",
+    "#",
+    "# Day 1",
+    "tour Texel",
+    "rider Bo",
+    "2027-06-01 Anna pays 3 EUR: Tea",
+    "2027-06-01 Anna hands 3 EUR to Jan de Vries: a loan",
+  )
+  read = parse("{riders}{above}{line_break}2027-06-02 Anna pays 90 EUR: Hotel") catch problem {
+    expect problem.line == 3 and not line_break.has('\n')
+    return
+  }
+
+  expect read.entries.any(entry => entry.outgoing().units == 9000)
+}
+
+test "a comment may have any other character" {
+  expect complaint("# \u{200e}Day 1\u{1b}\r\r\n") == "accepted"
+}
