@@ -41,4 +41,5 @@
   word "pays", "exchanges", "hands", "cash", "joins" or "leaves". A `rider` line may stand anywhere
   in the file.
 - Text after a colon on an exchange or a handover is a remark, which isn't printed.
+- Lines end in LF or CR LF. Any other line break inside a line is refused, even in a comment.
 - The first mistake stops the run, and no report is printed.

@@ -55,7 +55,19 @@ fn split_lines(text: Str) -> List<Line> {
   for index, raw in text.trim_prefix("\u{feff}").lines() {
     number = index + 1
     line = unicode.trim(raw).replace("\t", " ").replace("\u{a0}", " ")
-    if line.is_empty() or line.starts_with("#") { continue }
+    if line.is_empty() { continue }
+    if line.starts_with("#") {
+      // An editor may show the rest as a line of its own, which the guide would expect to count.
+      if line.chars.any(char => is_line_break(char)) {
+        fail Problem {
+          line: number,
+          message: "the comment has an unusual line break: type it again",
+        }
+      }
+
+      continue
+    }
+
     if line.chars.any(char => char.is_unsafe_to_print()) {
       fail Problem { line: number, message: "the line has a control character" }
     }
@@ -71,6 +83,8 @@ fn split_lines(text: Str) -> List<Line> {
 
   lines
 }
+
+fn is_line_break(char: Char) -> Bool { char is '\n'..='\r' | '\u{85}' | '\u{2028}' | '\u{2029}' }
 
 fn Reader.read(edit self, line: Line) {
   match line.words {
