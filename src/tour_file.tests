@@ -167,3 +167,8 @@ test "no kind of line break loses an entry, whatever it follows" {
 test "a comment may have any other character" {
   expect complaint("# \u{200e}Day 1\u{1b}\r\r\n") == "accepted"
 }
+
+test "a rider who is pasted in again with an invisible difference is refused" {
+  expect complaint("rider Anna\u{200b}").starts_with("3: there's already a rider named Anna")
+  expect complaint("rider Jan de\u{202f}Vries").starts_with("3: there's already a rider named Jan")
+}
