@@ -172,3 +172,14 @@ test "a rider who is pasted in again with an invisible difference is refused" {
   expect complaint("rider Anna\u{200b}").starts_with("3: there's already a rider named Anna")
   expect complaint("rider Jan de\u{202f}Vries").starts_with("3: there's already a rider named Jan")
 }
+
+test "a name is the same everywhere, whatever spaces or invisible characters it's typed with" {
+  space = each(" ", "  ", "\u{a0}", "\u{2009}", "\u{202f}", "\u{3000}")
+  unseen = each("", "\u{ad}", "\u{200b}", "\u{2060}", "\u{feff}")
+  name = "{unseen}Jan{space}{unseen}{space}de Vr{unseen}ies{space}{unseen}"
+  expect parse(riders).find_rider(name) == 1
+  expect complaint("rider {name}").starts_with("3: there's already a rider named")
+  expect only_receipt("2027-06-01 {name} pays 3 EUR: Tea\nwithout {name}").company
+    == :everyone_except([1])
+  expect complaint("rider {unseen}{space}{unseen}") == "3: expected a line such as 'rider Anna'"
+}
