@@ -37,9 +37,9 @@
 - Costs and exact balances are printed to four decimals, so a printed column may not quite add up.
 - An amount has at most two decimals, or three in BHD, IQD, JOD, KWD, LYD, OMR and TND. So "1.200"
   is otherwise refused, and not taken for 1.20. A final balance beyond 10^16 euros is refused.
-- Names match whatever their case. They can't have a comma, a colon, a date, or in lower case the
-  word "pays", "exchanges", "hands", "cash", "joins" or "leaves". A `rider` line may stand anywhere
-  in the file.
+- Names match whatever their case, spacing and invisible characters. They can't have a comma, a
+  colon, a date, or in lower case the word "pays", "exchanges", "hands", "cash", "joins" or
+  "leaves". A `rider` line may stand anywhere in the file.
 - Text after a colon on an exchange or a handover is a remark, which isn't printed.
 - Lines end in LF or CR LF. Any other line break inside a line is refused, even in a comment.
 - The first mistake stops the run, and no report is printed.

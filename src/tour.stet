@@ -57,5 +57,8 @@ pub fn Tour.find_rider(self, name: Str) -> Int? {
   @riders.find_where(rider => name_key(rider.name) == name_key(name))
 }
 
-// Names match whatever their case and spacing.
-pub fn name_key(name: Str) -> Text { unicode.name_key(name.words().list().join(" ")) }
+// Names match whatever their case and spacing, and any invisible characters that came with a paste.
+pub fn name_key(name: Str) -> Text {
+  visible = unicode.split_where(name, char => unicode.is_default_ignorable(char)).join("")
+  unicode.name_key(unicode.words(visible).join(" "))
+}
