@@ -87,9 +87,10 @@ How that's settled:
   coin for as few bank riders as can cover, to less than a cent, exactly what the cash riders owe or
   are owed together. So every bank rider's step is a cent if nobody settles in cash, or if those who
   do are even among themselves.
-- The repayments settle every final balance, and there are fewer of them than riders. They aren't
-  always the fewest possible.
-- No rider both sends and receives, and rounding never makes a rider pay who owes nothing.
+- The repayments settle every final balance. If there are any, they're fewer than the riders whose
+  final balance isn't zero. They aren't always the fewest possible.
+- No rider both sends and receives. Only a rider whose exact balance is a debt sends a repayment,
+  and only one whose exact balance is a credit receives one.
 - Every repayment to or from a cash rider is a whole number of coins.
 - Settling refuses nothing as too large while the coin and the balances are within 10^15 euros.
 

@@ -54,10 +54,11 @@ pub fn close(tour: Tour) -> Books {
     }
   }
 
-  // Rounding never makes a rider pay who owes nothing.
+  // Rounding never makes a rider pay who owes nothing, or be paid who is owed nothing.
   claim if succeeds {
     every payment in result.settlement.payments {
       result.exact.numerators[payment.sender].value() < 0
+        and result.exact.numerators[payment.receiver].value() > 0
     }
   }
 

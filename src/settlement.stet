@@ -24,13 +24,14 @@ pub data Settlement {
   payments: List<Payment>,
 }
 
-// The balances add up to zero, and the payments settle each of them.
+// The balances add up to zero, and the payments settle each of them. There are fewer payments than
+// riders who have something to settle.
 pub spec fn Settlement.is_sound(self, in_cash: [Bool], coin: Coin) -> Bool {
   @balances.size == in_cash.size
     and @steps.size == in_cash.size
     and @balances.sum() == 0
     and @steps.all(step => step == 1 or (step == coin and in_cash.has(true)))
-    and @payments.size <= max(in_cash.size - 1, 0)
+    and @payments.size <= max(open_count(@balances) - 1, 0)
     and (every rider in 0..in_cash.size { net_received(@payments, rider) == @balances[rider] })
     and every payment in @payments {
       goes_from_debtor_to_creditor(payment, @balances)
@@ -100,7 +101,7 @@ pub fn settle(exact: [Integer], denominator: Integer, in_cash: [Bool], coin: Coi
     succeeds
   }
 
-  // Nobody both sends and receives, and rounding never makes a rider pay who doesn't owe anything.
+  // Nobody both sends and receives, and only those who owe pay, to those who are owed.
   claim if succeeds {
     every a in result.payments {
       every b in result.payments { a.sender != b.receiver }
@@ -108,7 +109,9 @@ pub fn settle(exact: [Integer], denominator: Integer, in_cash: [Bool], coin: Coi
   }
 
   claim if succeeds {
-    every payment in result.payments { exact[payment.sender].value() < 0 }
+    every payment in result.payments {
+      exact[payment.sender].value() < 0 and exact[payment.receiver].value() > 0
+    }
   }
 
   // If the cash riders are even among themselves, no bank rider is rounded by as much as a cent.
@@ -148,11 +151,9 @@ pub fn settle(exact: [Integer], denominator: Integer, in_cash: [Bool], coin: Coi
     denominator.value(),
     in_cash,
   )
-  Settlement {
-    balances: add_pools(cash, bank),
-    steps,
-    payments: repayments.plan(cash, coin) + repayments.plan(bank, 1),
-  }
+  balances = add_pools(cash, bank)
+  proof pools_share_one_rider(cash, bank, balances, balances.size)
+  Settlement { balances, steps, payments: repayments.plan(cash, coin) + repayments.plan(bank, 1) }
 }
 
 data Pools { cash: List<Integer>, bank: List<Integer> }
@@ -161,7 +162,13 @@ pub spec fn values(amounts: [Integer]) -> [Int] { amounts.map(amount => amount.v
 
 spec fn members(amounts: [Integer]) -> [Bool] { amounts.map(amount => amount.value() != 0) }
 
-spec fn member_count(pool: [Integer]) -> Int { pool.count(part => part.value() != 0) }
+spec fn at_most_one_in_both(cash: [Integer], bank: [Integer]) -> Bool {
+  cash.size == bank.size and every a in 0..cash.size {
+    every b in 0..a {
+      cash[a].value() == 0 or bank[a].value() == 0 or cash[b].value() == 0 or bank[b].value() == 0
+    }
+  }
+}
 
 // The cash pool starts with the riders who settle in cash. Bank riders join it until it's less than
 // a cent from zero, the last of them with only as much of their balance as that takes.
@@ -171,7 +178,7 @@ fn split_into_pools(exact: [Integer], cent: Integer, in_cash: [Bool]) -> Pools {
   claim terminates
   claim total(result.cash).abs() < cent.value() and total(result.bank).abs() < cent.value()
   claim is_split(exact, cent.value(), in_cash, result.cash, result.bank)
-  claim member_count(result.cash) + member_count(result.bank) <= exact.size + 1
+  claim at_most_one_in_both(result.cash, result.bank)
   claim if not in_cash.has(true) {
     every part in result.cash { part.value() == 0 }
   }
@@ -187,7 +194,6 @@ fn split_into_pools(exact: [Integer], cent: Integer, in_cash: [Bool]) -> Pools {
     invariant is_split(exact[..rider], cent.value(), in_cash[..rider], cash, bank)
     invariant needed.value() == -total(cash) and total(cash) + total(bank) == total(exact[..rider])
     invariant every done in 0..rider { in_cash[done] or cash[done].value() == 0 }
-    invariant member_count(cash) + member_count(bank) <= rider
 
     cash.push(if in_cash[rider] { balance } else { zero })
     bank.push(if in_cash[rider] { zero } else { balance })
@@ -213,8 +219,7 @@ fn split_into_pools(exact: [Integer], cent: Integer, in_cash: [Bool]) -> Pools {
 
     invariant is_split(exact, cent.value(), in_cash, cash, bank)
     invariant needed.value() == -total(cash) and needed.value() == total(bank)
-    invariant member_count(cash) + member_count(bank)
-      <= exact.size + (if needed.value().abs() < cent.value() { 1 } else { 0 })
+    invariant at_most_one_in_both(cash, bank)
 
     decreases needed.value().abs()
 
@@ -302,7 +307,6 @@ fn round_to_steps(pool: [Integer], cent: Integer, step: Coin) -> List<Cents> {
   }
 
   claim if succeeds { result.size == pool.size and result.sum() == 0 }
-  claim if succeeds { open_count(result) <= member_count(pool) }
   claim if succeeds {
     every rider in 0..pool.size {
       is_rounded(pool[rider].value(), result[rider], step, cent.value())

@@ -145,3 +145,21 @@ proof fn both_parts_within_a_step(
     prove (cash_part - cash * cent).abs() <= (coin - 1) * cent
   }
 }
+
+// Among the first `n` riders, only one can have something to settle in both pools.
+proof fn pools_share_one_rider(cash: [Cents], bank: [Cents], balances: [Cents], n: Int) {
+  require cash.size == balances.size and bank.size == balances.size and 0 <= n <= balances.size
+  require every rider in 0..n {
+    (balances[rider] == 0) == (cash[rider] == 0 and bank[rider] == 0)
+  }
+
+  require every a in 0..n {
+    every b in 0..a { cash[a] == 0 or bank[a] == 0 or cash[b] == 0 or bank[b] == 0 }
+  }
+
+  claim open_count(cash[..n]) + open_count(bank[..n])
+    <= open_count(balances[..n])
+      + (if any rider in 0..n { cash[rider] != 0 and bank[rider] != 0 } { 1 } else { 0 })
+
+  if n > 0 { pools_share_one_rider(cash, bank, balances, n - 1) }
+}
