@@ -200,6 +200,11 @@ fn split_into_pools(exact: [Integer], cent: Integer, in_cash: [Bool]) -> Pools {
     needed = needed.sub(cash[rider])
   }
 
+  // Without cash riders, nobody has to join.
+  prove if not in_cash.has(true) {
+    needed.value() == 0 and every part in cash { part.value() == 0 }
+  }
+
   // Until the last of them, the bank riders who have joined are the largest, down to `smallest`.
   spec balances = values(exact)
   spec sign = if needed.value() > 0 { 1 } else { -1 }
@@ -314,7 +319,6 @@ fn round_to_steps(pool: [Integer], cent: Integer, step: Coin) -> List<Cents> {
   }
 
   counts = rounding.round_to_units(pool, cent.mul_int(step))
-  proof sum_scaled(counts, step, count => count.value(), count => count.value() * step)
   rounded = counts.map(count => count.mul_int(step))
   prove total(rounded) == counts.sum(count => count.value() * step)
   prove every rider in 0..pool.size {

@@ -118,8 +118,6 @@ proof fn fewer_are_fewest(fewer: [Bool], picked: [Bool], exact: [Int], cent: Int
   }
 
   claim is_fewest(fewer, exact, cent, in_cash)
-
-  prove bank_rider_count(fewer, in_cash) <= bank_rider_count(picked, in_cash)
 }
 
 proof fn near_count_is_rounded(part: Int, count: Int, step: Int, cent: Int) {
@@ -140,10 +138,7 @@ proof fn both_parts_within_a_step(
   claim (cash_part + bank_part - (cash + bank) * cent).abs()
     < (if cash_part == 0 { 1 } else { coin }) * cent
 
-  if bank_part != 0 and cash_part != 0 {
-    prove (cash_part / cent - cash).abs() <= coin - 1
-    prove (cash_part - cash * cent).abs() <= (coin - 1) * cent
-  }
+  if bank_part != 0 and cash_part != 0 { prove (cash_part / cent - cash).abs() <= coin - 1 }
 }
 
 // Among the first `n` riders, only one can have something to settle in both pools.
