@@ -4,7 +4,18 @@
 - **Whose "payment step" bounds a balance when cash and bank riders mix?** It can't always be the
   rider's own. If a cash rider owes a bank rider 10.02 and the coin is 0.05, the bank rider has to
   give up two cents. So the step is the coin for those who settle in cash, and for the few bank
-  riders who are picked to settle with them. For everyone else it's one cent.
+  riders who are picked to settle with them. For everyone else it's one cent. Such a bank rider may
+  handle no cash at all: with a coin of 5.00, if one cash rider owes 12.40, another is owed 10.00
+  and a bank rider is owed 52.40, the bank rider gets 50.00 by bank. The alternative is to allow odd
+  cents between cash and bank riders, which keeps every bank rider to the cent.
+- **May rounding cost a rider who shared nothing?** They never send a repayment, but if they paid
+  for others, they can get back less than they paid, by less than their step. A guide who lays out
+  12.40 for a cash rider gets 10.00 if the coin is 5.00. The alternative is to round in such a
+  rider's favor wherever that can be done, at the others' cost.
+- **What should happen to the lines under a receipt that's commented out?** Its `extra`, `shared by`
+  and `without` lines go to the receipt before it, with no warning, unless they get a `#` too. The
+  alternative is to refuse them after a comment that reads like an entry. That would also refuse a
+  receipt whose old wording is kept under it as a comment.
 - **Who bears foreign cash that's left over, or changed back at a loss?** The spec doesn't say. It
   stays with the rider who holds it, since nobody shared it.
 

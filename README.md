@@ -11,7 +11,7 @@ euros.
     out/kitty examples/danube.tour --rider Zoë      # one rider's statement
 
 It exits with 1 for a mistake in the tour, whose line it names, with 2 for a wrong command line or
-a file that it can't read, and with 3 if output was lost.
+a file that it can't read, and with 3 if output was lost. A closed pipe ends it quietly with 141.
 
 ## The tour file
 
@@ -48,8 +48,9 @@ That ends with:
 | `exchanges` | What was given and got, fees included. Also for a cash machine, or cash bought at home. Either side may be foreign. |
 | `hands` | Money passed to another rider, who then owes what it cost. Also for an early repayment. |
 
-Amounts take a decimal point or comma, and no separators for thousands. Entries count in order of
-date, and within a day in the order that they're written.
+The file is UTF-8. Amounts take a decimal point or comma, and no separators for thousands. Entries
+count in order of date, and within a day in the order that they're written. To comment out a
+receipt, put a `#` before each of its lines, or the rest will go to the receipt above.
 
 Bank riders are settled to the cent, except the few who are picked to settle with cash riders. The
 report gives each rider's payment step.
@@ -78,7 +79,7 @@ Who pays for them:
   receipts that they shared and the cost of what they were handed. No other entry moves it, and
   nothing is rounded.
 - A rider who shared nothing and was handed nothing sends no repayment. If they have no entry of
-  their own either, they end at zero.
+  their own either, they end at zero. If they paid for others, they're rounded like anyone else.
 
 How that's settled:
 
