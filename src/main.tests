@@ -129,3 +129,89 @@ test "a damaged tour gives a report or names a line" {
     expect report.full(tour, closed).contains("Balances")
   })
 }
+
+const lunch_for_three = "rider Anna\nrider Bram\nrider Els\n2027-06-01 Anna pays 90 EUR: Lunch\n"
+
+test "a line that's left under a struck-out entry is refused" with scenarios {
+  (lines, refused, struck_out) = each(
+    ("# 2027-06-01 Anna pays 25 EUR: New chain\n  shared by Bram\n", 6, 5),
+    ("# 2027-06-02 Bram pays 30 EUR: Ferry\n#  extra 6 for Anna: Trailer\n  without Els\n", 7, 5),
+    ("# 2027-06-01 Bram hands 10 EUR to Anna\n  without Els\n", 6, 5),
+    (
+      """
+          extra 6 for Els: Cake
+          ##2027-06-01\tKees pays ?? EUR: Dinner
+
+        # lost the receipt
+        rider Femke
+          extra 12 for Bram: Wine
+        """,
+      10,
+      6,
+    ),
+  )
+  message = "line {refused}: the entry on line {struck_out} is commented out: comment out this line too, or move that comment"
+  with_tour("{lunch_for_three}{lines}", () => {
+    expect run_command("tour --summary") == refusal(1, message)
+  })
+}
+
+test "a receipt that's wholly commented out is ignored, like old wording above one" with scenarios {
+  text = """
+    rider Anna
+    rider Bram
+    rider Els
+    # 2027-06-01 Anna pays 80 EUR: Lunch
+    2027-06-01 Anna pays 90 EUR: Lunch
+      without Els
+    # 2027-06-01 Anna pays 25 EUR: New chain
+    #  shared by Bram
+    2027-06-02 Anna pays 20 EUR: Ferry
+      shared by Els
+    """
+  expected = """
+    Tour kitty
+    Amounts are in euros, unless they name a currency.
+
+    Balances (below zero: owes money)
+      Rider     Exact   Final  Step
+      Anna    65.0000   65.00  0.01
+      Bram   -45.0000  -45.00  0.01
+      Els    -20.0000  -20.00  0.01
+
+    Repayments
+      Bram pays Anna  45.00  by bank
+      Els pays Anna   20.00  by bank
+
+    """
+  with_tour(text, () => {
+    expect run_command("tour --summary") == CommandResult { stdout: expected }
+  })
+}
+
+test "other comments may stand between a receipt and its lines" with scenarios {
+  lines = """
+    # 2027-06-01 Vienna: Bram pays tomorrow
+    # Els pays for her own cake
+    #  extra 6 for Els: Cake
+      extra 12 for Bram: Wine
+    """
+  expected = """
+    Tour kitty
+    Amounts are in euros, unless they name a currency.
+
+    Balances (below zero: owes money)
+      Rider     Exact   Final  Step
+      Anna    64.0000   64.00  0.01
+      Bram   -38.0000  -38.00  0.01
+      Els    -26.0000  -26.00  0.01
+
+    Repayments
+      Bram pays Anna  38.00  by bank
+      Els pays Anna   26.00  by bank
+
+    """
+  with_tour("{lunch_for_three}{lines}", () => {
+    expect run_command("tour --summary") == CommandResult { stdout: expected }
+  })
+}
