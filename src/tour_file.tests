@@ -183,3 +183,126 @@ test "a name is the same everywhere, whatever spaces or invisible characters it'
     == :everyone_except([1])
   expect complaint("rider {unseen}{space}{unseen}") == "3: expected a line such as 'rider Anna'"
 }
+
+// Ways to turn a line into a comment.
+table Strike | prefix: Str {
+  tight      | "#"
+  spaced     | "# "
+  doubled    | "  ##\t"
+  twice      | "# # "
+  pasted     | "\u{a0}#\u{2009}#\u{3000}"
+}
+
+// What may stand between a receipt and its lines.
+table Filler | text: Str {
+  nothing    | ""
+  blank      | "\n"
+  remark     | "# 2027-06-02 Vienna: Anna pays tomorrow\n"
+  old_extra  | "#  extra 1 for Anna: Cake\n"
+}
+
+table Detail | text: Str {
+  extra      | "  extra 1 for Anna: Wine"
+  shared_by  | "  shared by Jan de Vries"
+  without    | "without Anna"
+}
+
+table Heading | text: Str {
+  euros       | "2027-06-01 Anna pays 90 EUR: Lunch"
+  cash        | "2027-06-03 Jan de Vries pays 540 CZK in cash: Ferry: #2"
+  pasted      | "\u{202f}2027-06-02\tANNA\u{a0}pays  540 czk by card for 22,13 EUR:Tea"
+}
+
+data WrittenReceipt { heading: Heading, details: List<(Filler, Detail)> }
+
+// Keeps only the first `shared by` or `without`, so that the receipt is valid.
+fn WrittenReceipt.lines(self) -> Text {
+  var text = "{@heading.text}\n"
+  company_at = @details.find_where(((_, detail)) => detail != :extra)
+  for at, (filler, detail) in @details {
+    if detail == :extra or at == company_at { text.add("{filler.text}{detail.text}\n") }
+  }
+
+  text
+}
+
+test "commenting out a receipt's first line removes it or is refused, and changes no other" (
+  above: List<WrittenReceipt>,
+  struck: WrittenReceipt,
+  below: List<WrittenReceipt>,
+  strike: Strike,
+) {
+  before = riders + above.map(receipt => receipt.lines()).join("")
+  after = below.map(receipt => receipt.lines()).join("")
+  var others = parse("{before}{struck.lines()}{after}").entries
+  others.remove(above.size)
+
+  read = parse("{before}{strike.prefix}{struck.lines()}{after}") catch _ {
+    expect not struck.details.is_empty()
+    return
+  }
+
+  expect read.entries == others
+}
+
+fn left_behind(line: Int, struck_out: Int) -> Text {
+  "{line}: the entry on line {struck_out} is commented out: comment out this line too, or move that comment"
+}
+
+const tea_on_line_3 = "2027-06-01 Anna pays 3 EUR: Tea\n"
+
+test "a struck-out entry needs only a date, and a verb before any colon" {
+  comment = each(Strike.all).prefix + each(
+    "2027-06-01 Anna pays 2 EUR: Tea",
+    "2027-06-01 Anna exchanges 5 EUR for 120 CZK",
+    "2027-06-01 Jan de Vries hands 5 EUR to Anna",
+    "2027-06-01 pays",
+    "2027-06-01 who pays: nobody",
+    "2027-06-01\u{a0}Kees\u{1b}\tpays ??",
+  )
+  expect complaint("{tea_on_line_3}{comment}\n{each(Detail.all).text}") == left_behind(5, 4)
+}
+
+test "any other comment counts for no more than a blank line" {
+  comment = each(Strike.all).prefix + each(
+    "",
+    ": 2027-06-01 Anna pays 2 EUR",
+    "2027-06-02",
+    "2027-06-02 Vienna",
+    "2027-06-02: Anna pays",
+    "2027-06-02 Vienna: Anna pays",
+    "2027-02-30 Anna pays 2 EUR: Tea",
+    "2027-6-1 Anna pays 2 EUR: Tea",
+    "2027-06-01, Anna pays 2 EUR: Tea",
+    "2027-06-01 Anna Pays 2 EUR: Tea",
+    "2027-06-01 Anna repays 2 EUR",
+    "2027-06-01 Anna pays#",
+    "On 2027-06-01 Anna pays 2 EUR: Tea",
+    "shared by Anna",
+  )
+  detail = each(Detail.all).text
+  expect only_receipt("{tea_on_line_3}{comment}\n{detail}")
+    == only_receipt("{tea_on_line_3}\n{detail}")
+}
+
+test "the nearest struck-out entry is named, whatever else stands between" {
+  struck = "# 2027-06-01 Anna pays 2 EUR: Tea\n"
+  between = each("", "# lost", "#  without Anna", "rider Bo", "tour Texel", "coin 1")
+  detail = each(Detail.all).text
+  expect complaint("{tea_on_line_3}{struck}{between}\n{detail}\n{struck}") == left_behind(6, 4)
+  expect complaint("{tea_on_line_3}{struck}{between}\n{struck}{detail}") == left_behind(7, 6)
+  expect complaint("{struck}{tea_on_line_3}{between}\n{detail}\n{struck}") == "accepted"
+  expect complaint("{tea_on_line_3}{struck}{between}") == "accepted"
+}
+
+test "a line that was left behind is refused for that, whatever else is wrong with it" {
+  above = "{tea_on_line_3}without Anna\n# 2027-06-01 Anna pays 9 TND in cash: Dates\n"
+  line = each("shared by Anna", "without Kees", "extra 1.250 for Anna: Figs", "extra")
+  expect complaint("{above}{line}") == left_behind(6, 5)
+}
+
+test "a line that would go to no receipt is refused for that, even under a struck-out entry" {
+  entry = each("", "2027-06-01 Anna exchanges 5 EUR for 120 CZK")
+  expect complaint("{entry}\n# 2027-06-01 Anna pays 2 EUR: Tea\n{each(Detail.all).text}")
+    == "5: this line has to follow a receipt"
+}
