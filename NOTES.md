@@ -12,10 +12,6 @@
   for others, they can get back less than they paid, by less than their step. A guide who lays out
   12.40 for a cash rider gets 10.00 if the coin is 5.00. The alternative is to round in such a
   rider's favor wherever that can be done, at the others' cost.
-- **What should happen to the lines under a receipt that's commented out?** Its `extra`, `shared by`
-  and `without` lines go to the receipt before it, with no warning, unless they get a `#` too. The
-  alternative is to refuse them after a comment that reads like an entry. That would also refuse a
-  receipt whose old wording is kept under it as a comment.
 - **Who bears foreign cash that's left over, or changed back at a loss?** The spec doesn't say. It
   stays with the rider who holds it, since nobody shared it.
 
@@ -28,6 +24,8 @@
 5. The repayments settle my final balance exactly, and in whole coins if I settle in cash.
 6. Foreign cash counts for what it cost at the exchange that it came from, and is spent only once,
    oldest first.
+7. Commenting out a receipt's first line never changes who shares another receipt, or its extras.
+   The tour is refused instead.
 
 ## Other rules that a user would notice
 - Cash that its payer doesn't hold by then is refused. No rate is ever guessed or borrowed.
@@ -53,4 +51,6 @@
   "leaves". A `rider` line may stand anywhere in the file.
 - Text after a colon on an exchange or a handover is a remark, which isn't printed.
 - Lines end in LF or CR LF. Any other line break inside a line is refused, even in a comment.
+- A line that a struck-out entry cuts off from its receipt is refused for that, even if it has
+  another mistake in its words. With no receipt to go to, it's refused for lacking one.
 - The first mistake stops the run, and no report is printed.

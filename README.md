@@ -49,8 +49,14 @@ That ends with:
 | `hands` | Money passed to another rider, who then owes what it cost. Also for an early repayment. |
 
 The file is UTF-8. Amounts take a decimal point or comma, and no separators for thousands. Entries
-count in order of date, and within a day in the order that they're written. To comment out a
-receipt, put a `#` before each of its lines, or the rest will go to the receipt above.
+count in order of date, and within a day in the order that they're written.
+
+To comment out a receipt, put a `#` before each of its lines. A comment is a *struck-out entry* if,
+after any `#` signs and white space, its first word is a date, and a later word, before any colon,
+is `pays`, `exchanges` or `hands`. An `extra`, `shared by` or `without` line is refused if a
+struck-out entry stands anywhere between it and the receipt that it would go to, and the message
+names the nearest one. So to keep a receipt's old wording as a comment, put it above the receipt.
+Other comments are ignored.
 
 Bank riders are settled to the cent, except the few who are picked to settle with cash riders. The
 report gives each rider's payment step.
@@ -107,6 +113,7 @@ The proofs cover the runs that finish, and a run stops unless these hold:
 ## What's only tested
 
 - Reading the file and the command line, and that nobody is listed twice for one item.
+- That commenting out a receipt's first line never changes another receipt.
 - Printing the report, and the wording of errors.
 - Which way a balance is rounded within its step, which bank riders are picked when several would
   do, and who is paired with whom.

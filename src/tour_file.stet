@@ -13,7 +13,12 @@ const dutch_coin: Coin = 5  // Dutch shops round cash to five cents.
 type Verb = pays | exchanges | hands
 
 // A line's words up to its first colon, and the free text after that.
-data Line { number: Int, words: List<Text>, note: Text? }
+data Line {
+  number: Int,
+  words: List<Text>,
+  note: Text?,
+  struck_out_above: Int?,  // The line of the nearest entry above that's commented out.
+}
 
 // What's wrong with the line that's being read.
 data Mistake { message: Text }
@@ -51,7 +56,7 @@ pub fn parse(text: Str) -> Tour {
 
 // Leaves out blank lines and comments. Every line that's returned has a word.
 fn split_lines(text: Str) -> List<Line> {
-  var lines = List<Line>()
+  var lines = List<Line>(), struck_out_above: Int? = none
   for index, raw in text.trim_prefix("\u{feff}").lines() {
     number = index + 1
     line = unicode.trim(raw).replace("\t", " ").replace("\u{a0}", " ")
@@ -65,6 +70,7 @@ fn split_lines(text: Str) -> List<Line> {
         }
       }
 
+      if is_struck_out_entry(line) { struck_out_above = number }
       continue
     }
 
@@ -72,21 +78,37 @@ fn split_lines(text: Str) -> List<Line> {
       fail Problem { line: number, message: "the line has a control character" }
     }
 
-    (head, note) = line.cut(':')
-    words: List<Text> = head.words().map(word => copy word)
+    (words, note) = split_words(line)
     if words.is_empty() {
       fail Problem { line: number, message: "the line begins with a colon" }
     }
 
-    lines.push(Line { number, words, note: note.map(rest => copy rest.trim()) })
+    lines.push(Line { number, words, note, struck_out_above })
   }
 
   lines
 }
 
+// Returns the words up to the first colon, and the note after it.
+fn split_words(line: Str) -> (List<Text>, Text?) {
+  (head, note) = line.cut(':')
+  (head.words().map(word => copy word), note.map(rest => copy rest.trim()))
+}
+
+// A date and a verb are enough, since an entry may have been struck out for a mistake in the rest.
+fn is_struck_out_entry(comment: Str) -> Bool {
+  (_, entry) = unicode.split_prefix_where(comment, char => char == '#' or char.is_space())
+  (words, _) = split_words(entry)
+  words is [date, ..] and Date.parse(date) is not none and find_verb(words[1..]) is not none
+}
+
 fn is_line_break(char: Char) -> Bool { char is '\n'..='\r' | '\u{85}' | '\u{2028}' | '\u{2029}' }
 
 fn Reader.read(edit self, line: Line) {
+  if line.words is ["extra", ..] | ["shared", "by", ..] | ["without", ..] {
+    @refuse_if_left_behind(line)
+  }
+
   match line.words {
     ["rider", ..] => @read_rider(line.words[1..], line.note)
     ["tour", ..] => @read_title(line.words[1..], line.note)
@@ -98,6 +120,17 @@ fn Reader.read(edit self, line: Line) {
     ["extra", amount, "for", ..] => @read_extra(amount, line.words[3..], line.note)
     ["extra", ..] => fail mistake("expected 'extra AMOUNT for NAMES: WHAT'")
     else => @entries.push(@read_entry(line))
+  }
+}
+
+// If a struck-out entry stands between a line and its receipt, the line could belong to either.
+fn Reader.refuse_if_left_behind(self, line: Line) {
+  struck_out = line.struck_out_above else return
+  entry = @entries.last() else return
+  if entry.event is :receipt(_) and entry.line < struck_out {
+    fail mistake(
+      "the entry on line {struck_out} is commented out: comment out this line too, or move that comment"
+    )
   }
 }
 

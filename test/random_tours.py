@@ -219,9 +219,13 @@ class Tour:
         for queue in turns:
             item = queue.pop(0)
             if isinstance(item, Entry):
-                item.line = len(lines) + 1
                 first, *details = item.text
-                lines += [f"{item.day} {self.typed_names(item.rider)} {first}", *details]
+                written = [f"{item.day} {self.typed_names(item.rider)} {first}", *details]
+                if self.rng.random() < 0.1:
+                    self.features["a struck-out entry"] += 1
+                    lines += [f"# {line}" for line in written]
+                item.line = len(lines) + 1
+                lines += written
             else:
                 lines.append(item)
         return "\n".join(lines)
