@@ -100,9 +100,24 @@ test "a missing file or a wrong command line exits with 2" with scenarios {
   })
 }
 
+test "the help lists the options" with scenarios {
+  expected = """
+    usage: kitty [options] TOUR
+    Settles a cycling tour's shared costs, and ends with a short list of repayments.
+      TOUR          the tour file
+      --summary     print only the balances and the repayments
+      --rider NAME  print only this rider's statement
+      -h, --help
+
+    """
+  with_tour(day_trip, () => {
+    expect run_command(each("--help", "-h", "tour --help")) == CommandResult { stdout: expected }
+  })
+}
+
 test "a reader that goes away ends the tool with 141" with scenarios {
   with_tour(day_trip, () => {
-    process = start_command("tour")
+    process = start_command(each("tour", "--help"))
     process.close_output()
     expect process.wait_for_exit(1m) == 141
   })

@@ -29,6 +29,13 @@ expect_exit 0 "$PROGRAM" --help
 expect_text out usage
 
 to_full_disk() { "$@" > /dev/full; }
+to_closed_output() { "$@" >&-; }
+to_read_only_output() { "$@" 1< /dev/null; }
 
-expect_exit 3 to_full_disk "$PROGRAM" --help
-expect_text err 'kitty: the output is incomplete'
+# Whatever is printed, and however it's lost, the tool says so and exits with 3.
+for arguments in --help -h 'tour --help' tour 'tour --summary' 'tour --rider Anna'; do
+  for lose in to_full_disk to_closed_output to_read_only_output; do
+    expect_exit 3 "$lose" "$PROGRAM" $arguments
+    expect_text err 'kitty: the output is incomplete'
+  done
+done
