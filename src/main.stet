@@ -24,6 +24,15 @@ fn report_error(exit_code: u8, message: Str) -> u8 {
   io.report(exit_code, "kitty: {system.unquoted_line(message)}")
 }
 
+// Returns the exit code, which says whether all of the output was written.
+fn print_output(output: Str) -> u8 {
+  io.with_stdout(add => add(output)) catch e {
+    return report_error(3, "the output is incomplete: {e}")
+  }
+
+  0
+}
+
 fn report_for(text: Str, options: Options) -> Text {
   tour = tour_file.parse(text)
   closed = books.close(tour)
@@ -36,7 +45,11 @@ fn report_for(text: Str, options: Options) -> Text {
 }
 
 fn main() -> u8 {
-  options = cli.read<Options>("kitty") catch e { return cli.report(e) }
+  options = cli.read<Options>("kitty", prints_help: false) catch e {
+    if e.reason != :help { return cli.report(e) }
+    return print_output(e.help.map(line => "{line}\n").join(""))
+  }
+
   text = io.read_text(options.file.path()) catch e { return report_error(2, "{e}") }
   output = report_for(text, options) catch e {
     return match e {
@@ -46,9 +59,5 @@ fn main() -> u8 {
     }
   }
 
-  io.with_stdout(add => add(output)) catch e {
-    return report_error(3, "the output is incomplete: {e}")
-  }
-
-  0
+  print_output(output)
 }
