@@ -26,6 +26,7 @@
    oldest first.
 7. Commenting out a receipt's first line never changes who shares another receipt, or its extras.
    The tour is refused instead.
+8. No tour is refused as too large while its coin and exact balances are within 10^15 euros.
 
 ## Other rules that a user would notice
 - Cash that its payer doesn't hold by then is refused. No rate is ever guessed or borrowed.

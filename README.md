@@ -99,7 +99,8 @@ How that's settled:
 - No rider both sends and receives. Only a rider whose exact balance is a debt sends a repayment,
   and only one whose exact balance is a credit receives one.
 - Every repayment to or from a cash rider is a whole number of coins.
-- Settling refuses nothing as too large while the coin and the balances are within 10^15 euros.
+- No tour that has been read is refused as too large while its coin and its exact balances are
+  within 10^15 euros.
 
 ## What's checked on every run
 

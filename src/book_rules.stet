@@ -1,6 +1,20 @@
 // What the claims on the books mean. None of this is built into the program.
 part of books
 
+// The postings keep every rule below, so `exact` is the tour's exact balances. A claim needs this
+// to speak of those when `close` fails, and returns no books.
+spec fn are_books_of(
+  postings: [Posting],
+  leftovers: [Wallets],
+  exact: Balances,
+  tour: Tour,
+) -> Bool {
+  is_in_order(postings.map(posting => posting.entry), tour.entries)
+    and (every posting in postings { posting.is_priced() and posting.is_shared(tour.riders) })
+    and is_traced(postings, leftovers)
+    and are_balances_of(exact, postings, tour.riders)
+}
+
 // Each entry counts once: in order of date, and within a day in the order that it was written.
 spec fn is_in_order(entries: [Entry], written: [Entry]) -> Bool {
   is_permutation(entries, written)

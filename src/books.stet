@@ -84,6 +84,18 @@ pub fn close(tour: Tour) -> Books {
     }
   }
 
+  // A tour is refused as too large only if its coin or an exact balance is beyond 10^15 euros.
+  claim if fails TooLarge(_) {
+    any postings: List<Posting> {
+      any leftovers: List<Wallets> {
+        any exact: Balances {
+          are_books_of(postings, leftovers, exact, tour)
+            and not settlement.is_modest(exact.numerators, exact.denominator, tour.coin)
+        }
+      }
+    }
+  }
+
   var keeper = Bookkeeper { riders: tour.riders, wallets: List.filled(tour.riders.size, Map()) }
   var postings = List<Posting>()
 
@@ -101,6 +113,7 @@ pub fn close(tour: Tour) -> Books {
   }
 
   exact = add_up(postings, tour.riders)
+  prove are_books_of(postings, keeper.wallets, exact, tour)
   proof bystanders_owe_nothing(exact, postings, tour)
   in_cash = tour.riders.map(rider => rider.settles_in_cash)
   settled = settlement.settle(exact.numerators, exact.denominator, in_cash, tour.coin)

@@ -92,6 +92,42 @@ test "a balance that's too large is refused" with scenarios {
   })
 }
 
+test "balances of 10^15 euros are settled" with scenarios {
+  text = "rider Anna\nrider Bram\n2027-06-01 Anna pays 2000000000000000 EUR: Everything\n"
+  expected = """
+    Tour kitty
+    Amounts are in euros, unless they name a currency.
+
+    Balances (below zero: owes money)
+      Rider                   Exact                 Final  Step
+      Anna    1000000000000000.0000   1000000000000000.00  0.01
+      Bram   -1000000000000000.0000  -1000000000000000.00  0.01
+
+    Repayments
+      Bram pays Anna  1000000000000000.00  by bank
+
+    """
+  with_tour(text, () => {
+    expect run_command("tour --summary") == CommandResult { stdout: expected }
+  })
+}
+
+test "a coin of 10^15 euros is settled, and so are larger sums that cancel out" with scenarios {
+  text = """
+    coin 1000000000000000
+    rider Anna
+    rider Bram: cash
+    2027-06-01 Anna exchanges 90000000000000000 EUR for 90000000000000000 CZK
+    2027-06-01 Anna exchanges 90000000000000000 EUR for 90000000000000000 CZK
+    2027-06-01 Anna pays 90000000000000000 CZK in cash: The moon
+    2027-06-02 Bram pays 88000000000000000 EUR: The way back
+    """
+  with_tour(text, () => {
+    run = run_command(each("tour", "tour --summary", "tour --rider Bram"))
+    expect run.exit_code == 0 and run.stdout.contains(" -1000000000000000.00")
+  })
+}
+
 test "a missing file or a wrong command line exits with 2" with scenarios {
   with_tour(day_trip, () => {
     expect run_command("x") == refusal(2, "\"x\": no such file or folder")

@@ -18,6 +18,11 @@ pub data TooLarge {}
 
 const modest = 100_000_000_000_000_000  // Up to this many cents, nothing is ever too large.
 
+// The coin and the exact balances, of `exact[r] / denominator` cents, are within 10^15 euros.
+pub spec fn is_modest(exact: [Integer], denominator: Integer, coin: Coin) -> Bool {
+  coin <= modest and exact.all(e => e.value().abs() <= modest * denominator.value())
+}
+
 pub data Settlement {
   balances: List<Cents>,
   steps: List<Coin>,  // Each rider's payment step: the coin in the cash pool, and otherwise a cent.
@@ -97,9 +102,7 @@ pub fn settle(exact: [Integer], denominator: Integer, in_cash: [Bool], coin: Coi
     result.spares_bank_riders(values(exact), denominator.value(), in_cash)
   }
 
-  claim if coin <= modest and exact.all(e => e.value().abs() <= modest * denominator.value()) {
-    succeeds
-  }
+  claim if is_modest(exact, denominator, coin) { succeeds }
 
   // Nobody both sends and receives, and only those who owe pay, to those who are owed.
   claim if succeeds {
