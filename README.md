@@ -58,8 +58,12 @@ struck-out entry stands anywhere between it and the receipt that it would go to,
 names the nearest one. So to keep a receipt's old wording as a comment, put it above the receipt.
 Other comments are ignored.
 
-Bank riders are settled to the cent, except the few who are picked to settle with cash riders. The
-report gives each rider's payment step.
+Bank riders are settled to the cent, except the few who are picked to settle with cash riders. Those
+are rounded to the coin, and may handle no cash at all: with a coin of 5.00, one who is owed 52.40
+can get 50.00 by bank. Cash repayments never have odd cents. The report gives each rider's payment
+step.
+
+Foreign cash that's left over, or changed back at a loss or a gain, is its holder's own.
 
 ## What's proved
 
@@ -115,7 +119,7 @@ The proofs cover the runs that finish, and a run stops unless these hold:
 
 - Reading the file and the command line, and that nobody is listed twice for one item.
 - That commenting out a receipt's first line never changes another receipt.
-- Printing the report, and the wording of errors.
+- Printing the report and the help, the exit codes, and the wording of errors.
 - Which way a balance is rounded within its step, which bank riders are picked when several would
   do, and who is paired with whom.
 
