@@ -113,6 +113,8 @@ pub fn close(tour: Tour) -> Books {
   }
 
   exact = add_up(postings, tour.riders)
+
+  // These are the books that the claim on `TooLarge` asks for.
   prove are_books_of(postings, keeper.wallets, exact, tour)
   proof bystanders_owe_nothing(exact, postings, tour)
   in_cash = tour.riders.map(rider => rider.settles_in_cash)
