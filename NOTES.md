@@ -1,7 +1,9 @@
 # Notes
 
 ## Open questions
-None.
+- **Does rule 8 cover a single amount that's too long to read?** An amount above
+  92,233,720,368,547,758.07 (a tenth of that with three decimals) is refused on its line as not an
+  amount, even if the balances would be small. The alternative is to read amounts of any size.
 
 ## Rules that must always hold
 1. The final balances add up to exactly zero.
