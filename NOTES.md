@@ -1,9 +1,7 @@
 # Notes
 
 ## Open questions
-- **Does rule 8 cover a single amount that's too long to read?** An amount above
-  92,233,720,368,547,758.07 (a tenth of that with three decimals) is refused on its line as not an
-  amount, even if the balances would be small. The alternative is to read amounts of any size.
+None.
 
 ## Rules that must always hold
 1. The final balances add up to exactly zero.
@@ -15,15 +13,27 @@
    repayment never has odd cents.
 6. Foreign cash counts for what it cost at the exchange that it came from, and is spent only once,
    oldest first.
-7. Commenting out a receipt's first line never changes who shares another receipt, or its extras.
-   The tour is refused instead.
-8. No tour is refused as too large while its coin and exact balances are within 10^15 euros.
+7. Commenting out the first line of a receipt or a sale never changes who shares another receipt, or
+   its extras, or who is named under another sale. The tour is refused instead.
+8. No tour is refused as too large while its coin and exact balances are within 10^15 euros. The
+   limit on a single amount isn't such a refusal.
+9. A sale credits its seller with exactly what it charges its bearers. Sold cash can't be spent
+   again.
+10. Unless `shared by` names me, I bear nothing of a sale if I shared no earlier cash receipt in its
+    currency.
 
 ## Other rules that a user would notice
 - Cash that its payer doesn't hold by then is refused. No rate is ever guessed or borrowed.
 - Euros always count at face value, and need no exchange before they're spent.
 - Cash that's handed over keeps its rate, and goes behind what the receiver already holds.
-- Foreign cash that's left over, or changed back at a loss or a gain, is its holder's own.
+- Foreign cash that's unsold, or changed back with `exchanges`, is its holder's own. The loss or the
+  gain on cash that's sold goes to those who used the currency, in proportion to their use.
+- A sale doesn't reset anyone's use: a second sale counts the receipts before the first one too.
+- `without` under a sale may name a rider who has no use, which changes nothing.
+- A sale for no euros is written `for nothing`. "0 EUR" is refused, like any amount of zero.
+- A sale that lacks both its cash and a bearer is refused for the cash.
+- A seller's statement shows the sale even if its loss is zero. A bearer's shows any other loss,
+  even if their part prints as 0.00%.
 - A rider who is named in `shared by` or `extra` shares even outside their dates, as for a hotel
   that's paid in advance. Anyone may pay on any date.
 - A rider can have an extra without sharing the rest of the receipt. Extras may make up the whole
@@ -42,10 +52,11 @@
 - An amount has at most two decimals, or three in BHD, IQD, JOD, KWD, LYD, OMR and TND. So "1.200"
   is otherwise refused, and not taken for 1.20. A final balance beyond 10^16 euros is refused.
 - Names match whatever their case, spacing and invisible characters. They can't have a comma, a
-  colon, a date, or in lower case the word "pays", "exchanges", "hands", "cash", "joins" or
+  colon, a date, or in lower case the word "pays", "exchanges", "hands", "sells", "cash", "joins" or
   "leaves". A `rider` line may stand anywhere in the file.
-- Text after a colon on an exchange or a handover is a remark, which isn't printed.
+- Text after a colon on an exchange, a handover or a sale is a remark, which isn't printed.
 - Lines end in LF or CR LF. Any other line break inside a line is refused, even in a comment.
-- A line that a struck-out entry cuts off from its receipt is refused for that, even if it has
-  another mistake in its words. With no receipt to go to, it's refused for lacking one.
+- A line that a struck-out entry cuts off from its receipt or sale is refused for that, even if it
+  has another mistake in its words, or is an `extra` under a sale. With neither to go to, it's
+  refused for lacking one.
 - The first mistake stops the run, and no report is printed.
