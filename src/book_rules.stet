@@ -35,6 +35,7 @@ pub spec fn Posting.is_priced(self) -> Bool {
       and @bought is some(lot)
       and lot.is_bought(@entry.line, exchange.got.units, @outlay.cents)
     :handover(handover) => @outlay.is_cash_for(handover.amount)
+    :sale(sale) => @outlay.is_cash_for(sale.amount)
   }
 }
 
@@ -56,7 +57,7 @@ pub spec fn Posting.is_shared(self, riders: [Rider]) -> Bool {
       @entry.date,
       riders,
     ) and @parts_make_up(receipt.amount)
-    :exchange(_) => @parts.size == 0
+    :exchange(_) | :sale(_) => @parts.size == 0
     :handover(handover) => @parts.size == 1
       and @parts[0].item.sharers == [handover.receiver]
       and @parts_make_up(handover.amount)
@@ -125,7 +126,7 @@ spec fn Posting.spent(self, rider: Int, currency: Currency) -> [Source] {
 spec fn Posting.received(self, rider: Int, currency: Currency) -> [Source] {
   if currency == euro { return [] }
   match @entry.event {
-    :receipt(_) => []
+    :receipt(_) | :sale(_) => []
     :exchange(exchange) => {
       lot = @bought else return []
       row_if(@entry.rider == rider and exchange.got.currency == currency, [lot])
@@ -173,6 +174,7 @@ spec fn shares(rider: Int, entry: Entry, riders: [Rider]) -> Bool {
         and sharing.is_in_company(rider, receipt.company, entry.date, riders))
     :exchange(_) => false
     :handover(handover) => handover.receiver == rider
+    :sale(sale) => sale.company is :only(named) and named.has(rider)
   }
 }
 

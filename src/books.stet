@@ -4,16 +4,18 @@ part book_rules, proofs/books
 import ./cash { Lot, Source, Wallet, laid_out, units_in }
 import ./fraction { Fraction, Ratio }
 import ./ledger { Balances, Charge }
+import ./losses { Loss }
 import ./money { Currency, Money, euro }
 import ./settlement { Settlement, TooLarge }
 import ./sharing
-import ./tour { Entry, Item, Problem, Receipt, Rider, Tour }
+import ./tour { Entry, Item, Problem, Receipt, Rider, Sale, Tour }
 
 // An entry, with what it cost its rider and who shares that.
 pub data Posting {
   entry: Entry,
   outlay: Outlay,
   parts: List<Part>,
+  loss: Loss? = none,                          // Only a sale has one.
   bought: ProofOnly<Lot?> = proof_only(none),  // The cash that an exchange gave.
 }
 
@@ -133,10 +135,15 @@ fn add_up(postings: [Posting], riders: [Rider]) -> Balances {
   proved require every posting in postings { posting.is_priced() and posting.is_shared(riders) }
   claim are_balances_of(result, postings, riders)
 
-  charges = postings.flat_map(posting => posting.parts.map(part => part.charge))
+  charges = postings.flat_map(posting => posting.charges())
   exact = ledger.add_up(charges, riders.size)
   proof charges_give_balances(charges, exact, postings, riders)
   exact
+}
+
+fn Posting.charges(self) -> List<Charge> {
+  if @loss is some(loss) { return loss.burdens.map(burden => burden.charge) }
+  @parts.map(part => part.charge)
 }
 
 type Bookkeeper { riders: List<Rider>, wallets: List<Wallets> }
@@ -183,6 +190,10 @@ fn Bookkeeper.post(edit self, entry: Entry) -> Posting {
       }
 
       Posting { entry, outlay, parts: [price(item, entry.rider, outlay.cents, handover.amount)] }
+    }
+    :sale(sale) => {
+      outlay = @spend(entry, sale.amount)
+      Posting { entry, outlay, parts: [], loss: @share_loss(entry, sale, outlay.cents) }
     }
   }
 }
@@ -244,6 +255,14 @@ fn Bookkeeper.share_out(self, entry: Entry, receipt: Receipt, cents: Fraction) -
   }
 
   items.map(item => price(item, entry.rider, cents, receipt.amount))
+}
+
+fn Bookkeeper.share_loss(self, entry: Entry, sale: Sale, cost: Fraction) -> Loss {
+  cents = cost.add(Fraction.whole(-(sale.received_cents else 0)))
+  losses.split(cents, entry.rider, losses.weigh(sale.company, @riders.size)) catch _ {
+    message = "nobody is left to bear this sale: name its bearers with 'shared by', or write 'exchanges' to leave it to the seller"
+    fail Problem { line: entry.line, message }
+  }
 }
 
 // Prices an item of a `total` that cost `cents`. So every item of a receipt has the same rate, even

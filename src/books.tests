@@ -89,6 +89,29 @@ test "an early repayment counts toward the balances" {
     == "0.0000 0.0000 0.0000"
 }
 
+const crowns = "2027-06-01 Anna exchanges 100 EUR for 2500 CZK\n"
+
+test "the riders who are named bear a sale equally, even if they're away" {
+  (proceeds, balances) = each(
+    ("70 EUR", "30.0000 -15.0000 -15.0000"),
+    ("nothing", "100.0000 -50.0000 -50.0000"),
+    ("100 EUR", "0.0000 0.0000 0.0000"),
+    ("100.01 EUR", "-0.0100 0.0050 0.0050"),
+  )
+  sale = "2027-06-02 Anna sells 2500 CZK for {proceeds}\nshared by Bram, Carla"
+  expect exact_balances("{crowns}{sale}") == balances
+}
+
+test "a sale takes the oldest cash, and only what's held by then" {
+  more = "2027-06-02 Anna exchanges 50 EUR for 1000 CZK\n"
+  sale = "2027-06-02 Anna sells 3000 CZK for 100 EUR\nshared by Anna, Bram\n"
+  expect exact_balances("{crowns}{more}{sale}") == "12.5000 -12.5000 0.0000"
+  expect exact_balances("{crowns}{sale}{more}") fails Problem {
+    line: 5,
+    message: "Anna needs 3000.00 CZK in cash, but has 2500.00 CZK by then: is an exchange missing, or listed too late?",
+  }
+}
+
 // Returns the riders who settle by bank, but are rounded to the coin or by a cent or more.
 fn bank_riders_off_the_cent(text: Str) -> List<Text> {
   read = tour_file.parse(text)

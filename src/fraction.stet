@@ -50,6 +50,14 @@ pub fn Fraction.portion(self, part: Int, whole: Int) -> Fraction {
   lowest_terms(@numerator.mul_int(part), @denominator.mul_int(whole))
 }
 
+// The same as `portion`, for numbers of any size.
+pub fn Fraction.big_portion(self, part: Integer, whole: Integer) -> Fraction {
+  proved require whole.value() > 0
+  claim result.is_worth(@ratio().times(part.value(), whole.value()))
+
+  lowest_terms(@numerator.mul(part), @denominator.mul(whole))
+}
+
 // Returns the numerator that this fraction has over a multiple of its own denominator.
 pub fn Fraction.numerator_over(self, common: Integer) -> Integer {
   claim result.value() * @denominator.value() == @numerator.value() * common.value()

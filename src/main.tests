@@ -266,3 +266,68 @@ test "other comments may stand between a receipt and its lines" with scenarios {
     expect run_command("tour --summary") == CommandResult { stdout: expected }
   })
 }
+
+test "a seller who shared nothing repays a gain" with scenarios {
+  text = """
+    rider Anna
+    rider Bram
+    rider Gijs
+    2027-06-01 Gijs exchanges 100 EUR for 2500 CZK
+    2027-06-02 Gijs sells 2500 CZK for 104 EUR
+      shared by Anna, Bram
+    """
+  expected = """
+    Tour kitty
+    Amounts are in euros, unless they name a currency.
+
+    Balances (below zero: owes money)
+      Rider    Exact  Final  Step
+      Anna    2.0000   2.00  0.01
+      Bram    2.0000   2.00  0.01
+      Gijs   -4.0000  -4.00  0.01
+
+    Repayments
+      Gijs pays Anna  2.00  by bank
+      Gijs pays Bram  2.00  by bank
+
+    """
+  with_tour(text, () => {
+    expect run_command("tour --summary") == CommandResult { stdout: expected }
+  })
+}
+
+test "a statement shows a rider's own sales, and their part of any loss or gain" with scenarios {
+  text = """
+    rider Anna
+    rider Bram
+    2027-06-01 Anna exchanges 100 EUR for 2500 CZK
+    2027-06-02 Anna sells 1000 CZK for 40 EUR
+      shared by Anna, Bram
+    2027-06-03 Anna sells 1400 CZK for 57 EUR
+      shared by Anna, Bram
+    2027-06-04 Anna sells 65 CZK for 2 EUR
+      shared by Bram
+    2027-06-05 Anna sells 35 CZK for nothing
+      shared by Anna
+    """
+  expected = """
+    Tour kitty
+    Amounts are in euros, unless they name a currency.
+
+    Statement for Anna
+      2027-06-02  You sold 1000.00 CZK for 40.00 EUR         0.0000
+      2027-06-03  You sold 1400.00 CZK for 57.00 EUR        -1.0000
+      2027-06-03  Gain on 1400.00 CZK sold by Anna: 50.00%   0.5000
+      2027-06-04  You sold 65.00 CZK for 2.00 EUR            0.6000
+      2027-06-05  You sold 35.00 CZK for nothing             1.4000
+      2027-06-05  Loss on 35.00 CZK sold by Anna: 100.00%   -1.4000
+                  Exact balance                              0.1000
+                  Rounding, by less than 0.01                0.0000
+                  Final balance                              0.10
+      Bram pays you 0.10 by bank.
+
+    """
+  with_tour(text, () => {
+    expect run_command("tour --rider Anna") == CommandResult { stdout: expected }
+  })
+}

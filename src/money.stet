@@ -47,6 +47,13 @@ pub fn format_exact(numerator: Integer, denominator: Integer) -> Text {
 
 pub fn format_cost(cents: Fraction) -> Text { format_exact(cents.numerator, cents.denominator) }
 
+// Prints a part of a whole to the nearest hundredth of a percent.
+pub fn format_percent(part: Fraction) -> Text {
+  nearest = part.numerator.mul_int(10_000).div_rounded(part.denominator, :half_even)
+    else panic("a denominator isn't zero")
+  "{with_point(nearest, 2)}%"
+}
+
 fn with_point(number: Integer, places: Size) -> Text {
   digits = number.magnitude.decimal().pad_start(places + 1, '0')
   point = digits.size - places

@@ -39,3 +39,11 @@ test "amounts print with their currency's decimals, and exact costs with four" {
   expect format_cost(Fraction.whole(-200).portion(1, 3)) == "-0.6667"
   expect format_cost(Fraction.whole(-1).portion(1, 1000)) == "0.0000"
 }
+
+test "a percentage has two decimals, and a half goes to the even digit" {
+  expect format_percent(Fraction.whole(1)) == "100.00%"
+  expect format_percent(Fraction.whole(2).portion(1, 3)) == "66.67%"
+  expect format_percent(Fraction.whole(1).portion(1, 32)) == "3.12%"
+  expect format_percent(Fraction.whole(3).portion(1, 32)) == "9.38%"
+  expect format_percent(Fraction.whole(1).portion(1, 20_000)) == "0.00%"
+}

@@ -1,9 +1,10 @@
 // The text that the command prints.
 import unicode { Align }
 import ./books { Books, Part, Posting }
-import ./money { format_amount, format_cost, format_euros, format_exact }
+import ./losses { Loss }
+import ./money { format_amount, format_cost, format_euros, format_exact, format_percent }
 import ./repayments { Payment }
-import ./tour { Entry, Tour }
+import ./tour { Entry, Sale, Tour }
 
 pub fn full(tour: Tour, books: Books) -> Text {
   var sections: List<Text> = [heading(tour), journal(tour, books)]
@@ -58,7 +59,13 @@ fn describe(tour: Tour, entry: Entry) -> Text {
     }
     :exchange(exchange) => "{name} exchanges {exchange.gave} for {exchange.got}"
     :handover(handover) => "{name} hands {handover.amount} to {tour.riders[handover.receiver].name}"
+    :sale(sale) => "{name} sells {sale.amount} for {proceeds(sale)}"
   }
+}
+
+fn proceeds(sale: Sale) -> Text {
+  cents = sale.received_cents else return "nothing"
+  format_amount(cents, money.euro)
 }
 
 fn statement(tour: Tour, books: Books, rider: Int) -> Text {
@@ -77,12 +84,13 @@ fn statement(tour: Tour, books: Books, rider: Int) -> Text {
   text
 }
 
-// What a rider paid for an entry, and their share of each of its parts.
+// What a rider paid for an entry or lost on it, and their share of each of its parts or of its
+// loss.
 fn statement_rows(tour: Tour, posting: Posting, rider: Int) -> List<List<Text>> {
   entry = posting.entry
   var rows = List<List<Text>>()
   if entry.rider == rider and describe_credit(tour, entry) is some(credit) {
-    rows.push(["{entry.date}", credit, format_cost(posting.outlay.cents)])
+    rows.push(["{entry.date}", credit, format_cost(posting.loss?.cents else posting.outlay.cents)])
   }
 
   for part in posting.parts {
@@ -91,7 +99,24 @@ fn statement_rows(tour: Tour, posting: Posting, rider: Int) -> List<List<Text>> 
     rows.push(["{entry.date}", describe_debit(tour, entry, part), debit])
   }
 
+  if posting.loss is some(loss) and burden_row(tour, entry, loss, rider) is some(row) {
+    rows.push(row)
+  }
+
   rows
+}
+
+// A rider has no such row if they bear nothing, or if there's nothing to bear.
+fn burden_row(tour: Tour, entry: Entry, loss: Loss, rider: Int) -> List<Text>? {
+  burden = loss.burdens[rider]
+  if burden.charge.each.numerator.is_zero() { return none }
+  outcome = if loss.cents.numerator.negative { "Gain" } else { "Loss" }
+  seller = tour.riders[entry.rider].name
+  [
+    "{entry.date}",
+    "{outcome} on {entry.outgoing()} sold by {seller}: {format_percent(burden.part)}",
+    format_cost(burden.charge.each.portion(-1, 1)),
+  ]
 }
 
 // An exchange earns no credit: its cash only counts once it's spent.
@@ -99,6 +124,7 @@ fn describe_credit(tour: Tour, entry: Entry) -> Text? {
   match entry.event {
     :receipt(receipt) => "{receipt.description}: you paid {receipt.amount}"
     :handover(handover) => "You handed {handover.amount} to {tour.riders[handover.receiver].name}"
+    :sale(sale) => "You sold {sale.amount} for {proceeds(sale)}"
     :exchange(_) => none
   }
 }

@@ -23,10 +23,11 @@ pub fn Entry.outgoing(self) -> Money {
     :receipt(receipt) => receipt.amount
     :exchange(exchange) => exchange.gave
     :handover(handover) => handover.amount
+    :sale(sale) => sale.amount
   }
 }
 
-pub type Event = receipt(Receipt) | exchange(Exchange) | handover(Handover)
+pub type Event = receipt(Receipt) | exchange(Exchange) | handover(Handover) | sale(Sale)
 
 // The two currencies differ. The amounts include any fee, so they give the rate that was obtained.
 pub data Exchange { gave: Money, got: Money }
@@ -34,6 +35,9 @@ pub data Exchange { gave: Money, got: Money }
 // Money that passes from one rider to another during the tour, such as a loan or an early
 // repayment.
 pub data Handover { amount: Money, receiver: Int }
+
+// Foreign cash that's given up for euros or for nothing. The company bears the loss on it.
+pub data Sale { amount: Money, received_cents: Units?, company: Company = :everyone_except([]) }
 
 // The amount includes the extras, and the company shares what's left of it.
 pub data Receipt {
@@ -47,7 +51,8 @@ pub data Receipt {
 // A part of a receipt, in the receipt's currency, that some riders share equally.
 pub data Item { description: Text, units: Units, sharers: List<Int> }
 
-// Who shares a receipt. "Everyone" means the riders who are on tour that day.
+// Who shares a receipt or bears a sale. "Everyone" means the riders who are on tour on the day of
+// the receipt, or who used the sale's currency before it.
 pub type Company = everyone_except(List<Int>) | only(List<Int>)
 
 // A mistake in the tour file.

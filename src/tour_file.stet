@@ -4,13 +4,15 @@ import unicode
 import ./money { Currency, Money, Units, euro }
 import ./settlement { Coin }
 import ./tour {
-  Company, Entry, Event, Exchange, Handover, Item, Problem, Receipt, Rider, Tour, name_key,
+  Company, Entry, Event, Exchange, Handover, Item, Problem, Receipt, Rider, Sale, Tour, name_key,
 }
 
 const dutch_coin: Coin = 5  // Dutch shops round cash to five cents.
 
+const sale_form = "expected 'sells AMOUNT CURRENCY' and then 'for AMOUNT EUR' or 'for nothing'"
+
 // In an entry, a verb marks the end of the rider's name.
-type Verb = pays | exchanges | hands
+type Verb = pays | exchanges | hands | sells
 
 // A line's words up to its first colon, and the free text after that.
 data Line {
@@ -212,14 +214,16 @@ fn Reader.read_entry(self, line: Line) -> Entry {
 
   date = read_date(line.words[0])
   words = line.words[1..]
-  (verb_at, verb) = find_verb(words)
-    else fail mistake("after the date, expected a name and then 'pays', 'exchanges' or 'hands'")
+  (verb_at, verb) = find_verb(words) else fail mistake(
+    "after the date, expected a name and then 'pays', 'exchanges', 'hands' or 'sells'"
+  )
   rider = @find_rider(words[..verb_at].join(" "))
   details = words[verb_at + 1..]
   event: Event = match verb {
     :pays => :receipt(read_receipt(details, line.note))
     :exchanges => :exchange(read_exchange(details))
     :hands => :handover(@read_handover(details, rider))
+    :sells => :sale(read_sale(details))
   }
 
   Entry { line: line.number, date, rider, event }
@@ -270,10 +274,38 @@ fn Reader.read_handover(self, words: [Text], giver: Int) -> Handover {
   Handover { amount: read_money(number, code), receiver }
 }
 
+fn read_sale(words: [Text]) -> Sale {
+  [number, code, "for", ..] = words else fail mistake(sale_form)
+  amount = read_money(number, code)
+  if amount.currency == euro { fail mistake("only foreign cash can be sold") }
+  Sale { amount, received_cents: read_proceeds(words[3..]) }
+}
+
+fn read_proceeds(words: [Text]) -> Units? {
+  if words is ["nothing"] { return none }
+  [number, code] = words else fail mistake(sale_form)
+  received = read_money(number, code)
+  if received.currency != euro {
+    fail mistake("cash is sold for euros or for nothing: for another currency, write 'exchanges'")
+  }
+
+  received.units
+}
+
 fn Reader.last_receipt(self) -> edit Receipt? {
   edit entry = @entries.last() else return none
   :receipt(receipt) = edit entry.event else return none
   receipt
+}
+
+// The company of the last entry, if that's a receipt or a sale.
+fn Reader.last_company(self) -> edit Company? {
+  edit entry = @entries.last() else return none
+  match edit entry.event {
+    :receipt(receipt) => receipt.company
+    :sale(sale) => sale.company
+    :exchange(_) | :handover(_) => none
+  }
 }
 
 fn Reader.read_extra(edit self, amount: Str, names: [Text], note: Text?) {
@@ -284,12 +316,13 @@ fn Reader.read_extra(edit self, amount: Str, names: [Text], note: Text?) {
 }
 
 fn Reader.set_company(edit self, take company: Company) {
-  edit receipt = @last_receipt() else fail mistake("this line has to follow a receipt")
-  if receipt.company != :everyone_except([]) {
-    fail mistake("the receipt already has a 'shared by' or a 'without'")
+  kind = if @last_receipt() is none { "sale" } else { "receipt" }
+  edit current = @last_company() else fail mistake("this line has to follow a receipt or a sale")
+  if current != :everyone_except([]) {
+    fail mistake("the {kind} already has a 'shared by' or a 'without'")
   }
 
-  receipt.company = company
+  current = company
 }
 
 // Reads names with commas between them.

@@ -61,7 +61,7 @@ test "mistakes in a receipt are refused" {
   expect complaint("2027-06-01 Anna pays 3 €: Tea") == "3: '€' isn't a currency code such as EUR"
   expect complaint("2027-06-01 Anna pays 1.200 EUR: Tea").starts_with("3: '1.200' isn't an amount")
   expect complaint("2027-06-01 Anna pays 3 EUR") == "3: say what it was for, after a colon"
-  expect complaint("shared by Anna") == "3: this line has to follow a receipt"
+  expect complaint("shared by Anna") == "3: this line has to follow a receipt or a sale"
   expect complaint("{tea}shared by Anna, anna") == "4: Anna is listed twice"
   expect complaint("{tea}shared by") == "4: a name is missing"
   expect complaint("{tea}without Anna\nshared by Anna")
@@ -91,7 +91,7 @@ test "mistakes in an exchange are refused" {
     == "3: an exchange needs two different currencies"
   expect complaint("2027-06-01 Anna exchanges 5 EUR").starts_with("3: expected 'exchanges AMOUNT")
   expect complaint("2027-06-01 Anna exchanges 5 EUR for 120 CZK\nwithout Anna")
-    == "4: this line has to follow a receipt"
+    == "4: this line has to follow a receipt or a sale"
 }
 
 test "a handover goes to another rider" {
@@ -100,6 +100,49 @@ test "a handover goes to another rider" {
     == "3: a rider can only hand money to someone else"
   expect complaint("2027-06-01 Anna hands Jan 5 EUR")
     == "3: expected 'hands AMOUNT CURRENCY to NAME'"
+}
+
+fn only_sale(lines: Str) -> Sale {
+  [entry] = parse("{riders}{lines}").entries else panic("the test has one entry")
+  :sale(sale) = entry.event else panic("the entry is a sale")
+  sale
+}
+
+const sale_on_line_3 = "2027-06-03 Anna sells 35 CZK for nothing\n"
+
+test "a sale is for euros or for nothing, and may say who bears it" {
+  amount = Money { units: 3500, currency: "CZK" }
+  expect only_sale(sale_on_line_3) == Sale { amount, received_cents: none }
+  expect only_sale("2027-06-03 Anna sells 35 czk for 1,20 eur: At the station")
+    == Sale { amount, received_cents: 120 }
+  expect only_sale("{sale_on_line_3}  shared by Jan de Vries, Anna").company == :only([1, 0])
+  expect only_sale("{sale_on_line_3}  without Anna").company == :everyone_except([0])
+}
+
+test "mistakes in a sale are refused" {
+  sells = "2027-06-03 Anna sells"
+  expect complaint("{sells} 5 eur for {each("nothing", "4 EUR", "120 CZK")}")
+    == "3: only foreign cash can be sold"
+  expect complaint("{sells} 35 CZK for 500 {each("HUF", "CZK")}")
+    == "3: cash is sold for euros or for nothing: for another currency, write 'exchanges'"
+  expect complaint("{sells} 35 CZK for 0 EUR").starts_with("3: '0' isn't an amount")
+  expect complaint("rider Bo sells") == "3: a name can't have the word 'sells'"
+  expect complaint("2027-06-03 Anna sold 35 CZK for nothing")
+    == "3: after the date, expected a name and then 'pays', 'exchanges', 'hands' or 'sells'"
+}
+
+test "a sale has to say what it brought, and no more" {
+  rest = each("", "for", "for 1", "for 1 EUR cash", "for nothing at all", "to Jan de Vries")
+  expect complaint("2027-06-03 Anna sells 35 CZK {rest}")
+    == "3: expected 'sells AMOUNT CURRENCY' and then 'for AMOUNT EUR' or 'for nothing'"
+}
+
+test "a sale takes one line on who bears it, and no extra" {
+  lines = ["shared by Anna", "without Anna"]
+  expect complaint("{sale_on_line_3}{each(lines)}\n{each(lines)}")
+    == "5: the sale already has a 'shared by' or a 'without'"
+  expect complaint("2027-06-01 Anna pays 3 EUR: Tea\n{sale_on_line_3}extra 1 for Anna: Wine")
+    == "5: this line has to follow a receipt"
 }
 
 test "a rider's line that lacks its colon is refused" {
@@ -303,6 +346,8 @@ test "a line that was left behind is refused for that, whatever else is wrong wi
 
 test "a line that would go to no receipt is refused for that, even under a struck-out entry" {
   entry = each("", "2027-06-01 Anna exchanges 5 EUR for 120 CZK")
-  expect complaint("{entry}\n# 2027-06-01 Anna pays 2 EUR: Tea\n{each(Detail.all).text}")
-    == "5: this line has to follow a receipt"
+  detail = each(Detail.all)
+  needed = if detail == :extra { "a receipt" } else { "a receipt or a sale" }
+  expect complaint("{entry}\n# 2027-06-01 Anna pays 2 EUR: Tea\n{detail.text}")
+    == "5: this line has to follow {needed}"
 }
