@@ -331,3 +331,18 @@ test "a statement shows a rider's own sales, and their part of any loss or gain"
     expect run_command("tour --rider Anna") == CommandResult { stdout: expected }
   })
 }
+
+const crowns_for_two = "rider Anna\nrider Bram\n2027-06-01 Anna exchanges 100 EUR for 2400 CZK\n"
+
+test "a line that's left under a struck-out sale is refused" with scenarios {
+  lines = """
+    2027-06-01 Anna pays 600 CZK in cash: Lunch
+    # 2027-06-02 Anna sells 1800 CZK for 60 EUR
+      without Bram
+    """
+  message =
+    "line 6: the entry on line 5 is commented out: comment out this line too, or move that comment"
+  with_tour("{crowns_for_two}{lines}", () => {
+    expect run_command("tour --summary") == refusal(1, message)
+  })
+}

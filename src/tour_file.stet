@@ -125,11 +125,11 @@ fn Reader.read(edit self, line: Line) {
   }
 }
 
-// If a struck-out entry stands between a line and its receipt, the line could belong to either.
+// If a struck-out entry stands between a line and its receipt or sale, it could belong to either.
 fn Reader.refuse_if_left_behind(self, line: Line) {
   struck_out = line.struck_out_above else return
   entry = @entries.last() else return
-  if entry.event is :receipt(_) and entry.line < struck_out {
+  if entry.event is :receipt(_) | :sale(_) and entry.line < struck_out {
     fail mistake(
       "the entry on line {struck_out} is commented out: comment out this line too, or move that comment"
     )

@@ -254,29 +254,32 @@ table Heading | text: Str {
   euros       | "2027-06-01 Anna pays 90 EUR: Lunch"
   cash        | "2027-06-03 Jan de Vries pays 540 CZK in cash: Ferry: #2"
   pasted      | "\u{202f}2027-06-02\tANNA\u{a0}pays  540 czk by card for 22,13 EUR:Tea"
+  sale        | "2027-06-04 Anna sells 1800 CZK for 60 EUR: At the station"
 }
 
-data WrittenReceipt { heading: Heading, details: List<(Filler, Detail)> }
+data WrittenEntry { heading: Heading, details: List<(Filler, Detail)> }
 
-// Keeps only the first `shared by` or `without`, so that the receipt is valid.
-fn WrittenReceipt.lines(self) -> Text {
+// Keeps only the first `shared by` or `without`, and a receipt's extras, so that the entry is
+// valid.
+fn WrittenEntry.lines(self) -> Text {
   var text = "{@heading.text}\n"
   company_at = @details.find_where(((_, detail)) => detail != :extra)
   for at, (filler, detail) in @details {
-    if detail == :extra or at == company_at { text.add("{filler.text}{detail.text}\n") }
+    is_allowed = if detail == :extra { @heading != :sale } else { at == company_at }
+    if is_allowed { text.add("{filler.text}{detail.text}\n") }
   }
 
   text
 }
 
-test "commenting out a receipt's first line removes it or is refused, and changes no other" (
-  above: List<WrittenReceipt>,
-  struck: WrittenReceipt,
-  below: List<WrittenReceipt>,
+test "commenting out an entry's first line removes it or is refused, and changes no other" (
+  above: List<WrittenEntry>,
+  struck: WrittenEntry,
+  below: List<WrittenEntry>,
   strike: Strike,
 ) {
-  before = riders + above.map(receipt => receipt.lines()).join("")
-  after = below.map(receipt => receipt.lines()).join("")
+  before = riders + above.map(entry => entry.lines()).join("")
+  after = below.map(entry => entry.lines()).join("")
   var others = parse("{before}{struck.lines()}{after}").entries
   others.remove(above.size)
 
@@ -299,6 +302,7 @@ test "a struck-out entry needs only a date, and a verb before any colon" {
     "2027-06-01 Anna pays 2 EUR: Tea",
     "2027-06-01 Anna exchanges 5 EUR for 120 CZK",
     "2027-06-01 Jan de Vries hands 5 EUR to Anna",
+    "2027-06-01 Anna sells 35 CZK for nothing",
     "2027-06-01 pays",
     "2027-06-01 who pays: nobody",
     "2027-06-01\u{a0}Kees\u{1b}\tpays ??",
@@ -342,6 +346,12 @@ test "a line that was left behind is refused for that, whatever else is wrong wi
   above = "{tea_on_line_3}without Anna\n# 2027-06-01 Anna pays 9 TND in cash: Dates\n"
   line = each("shared by Anna", "without Kees", "extra 1.250 for Anna: Figs", "extra")
   expect complaint("{above}{line}") == left_behind(6, 5)
+}
+
+test "a line that's cut off from a sale is refused, as from a receipt" {
+  struck = each("# {tea_on_line_3}", "# {sale_on_line_3}")
+  expect complaint("{sale_on_line_3}{struck}{each(Detail.all).text}") == left_behind(5, 4)
+  expect complaint("{struck}{sale_on_line_3}without Anna\n{struck}") == "accepted"
 }
 
 test "a line that would go to no receipt is refused for that, even under a struck-out entry" {
