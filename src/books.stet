@@ -9,6 +9,7 @@ import ./money { Currency, Money, euro }
 import ./settlement { Settlement, TooLarge }
 import ./sharing
 import ./tour { Entry, Item, Problem, Receipt, Rider, Sale, Tour }
+import ./usage { Usage }
 
 // An entry, with what it cost its rider and who shares that.
 pub data Posting {
@@ -27,6 +28,8 @@ pub data Part { item: Item, charge: Charge }
 
 // One rider's foreign cash.
 pub type Wallets = Map<Currency, Wallet>
+
+type Usages = Map<Currency, Usage>
 
 pub data Books {
   postings: List<Posting>,
@@ -98,7 +101,12 @@ pub fn close(tour: Tour) -> Books {
     }
   }
 
-  var keeper = Bookkeeper { riders: tour.riders, wallets: List.filled(tour.riders.size, Map()) }
+  var keeper = Bookkeeper {
+    riders: tour.riders,
+    wallets: List.filled(tour.riders.size, Map()),
+    usages: empty_usages(tour),
+  }
+
   var postings = List<Posting>()
 
   entries = in_order(tour.entries)
@@ -111,6 +119,7 @@ pub fn close(tour: Tour) -> Books {
     spec wallets_before = keeper.wallets
     posting = keeper.post(entry)
     proof stays_traced(postings, posting, wallets_before, keeper.wallets)
+    keeper.count_use(posting)
     postings.push(posting)
   }
 
@@ -146,7 +155,17 @@ fn Posting.charges(self) -> List<Charge> {
   @parts.map(part => part.charge)
 }
 
-type Bookkeeper { riders: List<Rider>, wallets: List<Wallets> }
+// Only a sale asks about use, so it's counted just for the currencies that are sold at some time.
+fn empty_usages(tour: Tour) -> Usages {
+  var usages = Usages()
+  for entry in tour.entries {
+    if entry.event is :sale(sale) { usages[sale.amount.currency] = Usage(tour.riders.size) }
+  }
+
+  usages
+}
+
+type Bookkeeper { riders: List<Rider>, wallets: List<Wallets>, usages: Usages }
 
 fn Bookkeeper.post(edit self, entry: Entry) -> Posting {
   claim @riders == old @riders
@@ -257,9 +276,18 @@ fn Bookkeeper.share_out(self, entry: Entry, receipt: Receipt, cents: Fraction) -
   items.map(item => price(item, entry.rider, cents, receipt.amount))
 }
 
+// Only a receipt that's paid in cash adds to anyone's use.
+fn Bookkeeper.count_use(edit self, posting: Posting) {
+  :receipt(receipt) = posting.entry.event else return
+  if receipt.card_cents is not none { return }
+  edit usage = @usages.get(receipt.amount.currency) else return
+  for part in posting.parts { usage.add(part.item) }
+}
+
 fn Bookkeeper.share_loss(self, entry: Entry, sale: Sale, cost: Fraction) -> Loss {
   cents = cost.add(Fraction.whole(-(sale.received_cents else 0)))
-  losses.split(cents, entry.rider, losses.weigh(sale.company, @riders.size)) catch _ {
+  usage = @usages.get(sale.amount.currency) else panic("every sold currency's use is counted")
+  losses.split(cents, entry.rider, losses.weigh(sale.company, usage)) catch _ {
     message = "nobody is left to bear this sale: name its bearers with 'shared by', or write 'exchanges' to leave it to the seller"
     fail Problem { line: entry.line, message }
   }

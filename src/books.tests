@@ -112,6 +112,54 @@ test "a sale takes the oldest cash, and only what's held by then" {
   }
 }
 
+test "a loss goes by each rider's use before the sale, with extras, whoever paid" {
+  entries = """
+    2027-06-01 Bram exchanges 10 EUR for 400 CZK
+    2027-06-03 Anna sells 1000 CZK for 32 EUR
+    2027-06-03 Anna pays 300 CZK in cash: Ferry
+    2027-06-02 Bram pays 400 CZK in cash: Lunch
+      extra 200 for Bram: Beer
+    """
+  expect exact_balances("{crowns}{entries}") == "11.5000 -7.5000 -4.0000"
+}
+
+test "only a cash receipt in the sold currency is a use of it" {
+  other = each(
+    "pays 100 CZK by card for 4 EUR: Lunch",
+    "pays 4 EUR in cash: Lunch",
+    "exchanges 100 CZK for 1500 HUF\n2027-06-01 Anna pays 1500 HUF in cash: Lunch",
+    "hands 100 CZK to Bram",
+    "sells 100 CZK for nothing\nshared by Bram",
+  )
+  before = "{crowns}2027-06-01 Anna {other}\n"
+  expect exact_balances("{before}2027-06-02 Anna sells 100 CZK for 3 EUR") fails Problem { .. }
+
+  mine = "{before}2027-06-01 Anna pays 1 CZK in cash: Tea\nshared by Anna\n"
+  expect exact_balances("{mine}2027-06-02 Anna sells 100 CZK for 3 EUR") == exact_balances(mine)
+}
+
+test "a second sale counts the receipts before the first one too" {
+  entries = """
+    2027-06-01 Anna pays 100 CZK in cash: Tea
+      shared by Bram
+    2027-06-01 Anna sells 100 CZK for nothing
+    2027-06-01 Anna pays 300 CZK in cash: Cake
+      shared by Carla
+    2027-06-01 Anna sells 100 CZK for nothing
+    """
+  expect exact_balances("{crowns}{entries}") == "24.0000 -9.0000 -15.0000"
+}
+
+test "'without' leaves a sale to the other users, and is refused if there are none" {
+  entries = """
+    2027-06-01 Anna pays 100 CZK in cash: Tea
+    2027-06-03 Anna sells 100 CZK for nothing
+    """
+  expect exact_balances("{crowns}{entries}\nwithout Anna") == "6.0000 -6.0000 0.0000"
+  expect exact_balances("{crowns}{entries}\nwithout Carla") == "4.0000 -4.0000 0.0000"
+  expect exact_balances("{crowns}{entries}\nwithout Anna, Bram") fails Problem { line: 6, .. }
+}
+
 // Returns the riders who settle by bank, but are rounded to the coin or by a cent or more.
 fn bank_riders_off_the_cent(text: Str) -> List<Text> {
   read = tour_file.parse(text)

@@ -3,6 +3,7 @@ import big { Integer }
 import ./fraction { Fraction }
 import ./ledger { Charge }
 import ./tour { Company }
+import ./usage { Usage }
 
 // What the sold cash cost, less the euros received, so a gain is negative. Every rider has a
 // burden, which is zero unless they're a bearer.
@@ -14,10 +15,14 @@ pub data Burden { part: Fraction, charge: Charge }
 pub data NoBearer {}
 
 // Returns a number for each rider, in proportion to which they bear a sale.
-pub fn weigh(company: Company, rider_count: Size) -> List<Integer> {
-  List.filled_by(rider_count, rider => match company {
+pub fn weigh(company: Company, usage: Usage) -> List<Integer> {
+  List.filled_by(usage.amounts.size, rider => match company {
     :only(named) => Integer.from_int(if named.has(rider) { 1 } else { 0 })
-    :everyone_except(_) => Integer.from_int(0)
+    :everyone_except(absent) => if absent.has(rider) {
+      Integer.from_int(0)
+    } else {
+      usage.amounts[rider]
+    }
   })
 }
 

@@ -346,3 +346,198 @@ test "a line that's left under a struck-out sale is refused" with scenarios {
     expect run_command("tour --summary") == refusal(1, message)
   })
 }
+
+test "a sale's whole report" with scenarios {
+  text = """
+    rider Anna
+    rider Bram
+    rider Zoë: joins 2027-06-02
+    2027-06-01 Anna exchanges 100 EUR for 2400 CZK
+    2027-06-01 Anna pays 240 CZK in cash: Coffee
+    2027-06-02 Anna pays 360 CZK in cash: Ferry
+    2027-06-03 Anna sells 1800 CZK for 60 EUR: At the station
+    """
+  expected = """
+    Tour kitty
+    Amounts are in euros, unless they name a currency.
+
+    Journal
+      Line  Date        Entry                                                         Cost
+         4  2027-06-01  Anna exchanges 100.00 EUR for 2400.00 CZK                 100.0000
+         5  2027-06-01  Anna pays 240.00 CZK: Coffee                               10.0000
+                          240.00 CZK from the exchange on line 4, worth 10.0000
+         6  2027-06-02  Anna pays 360.00 CZK: Ferry                                15.0000
+                          360.00 CZK from the exchange on line 4, worth 15.0000
+         7  2027-06-03  Anna sells 1800.00 CZK for 60.00 EUR                       75.0000
+                          1800.00 CZK from the exchange on line 4, worth 75.0000
+
+    Statement for Anna
+      2027-06-01  Coffee: you paid 240.00 CZK               10.0000
+      2027-06-01  Coffee: 1/2 of 240.00 CZK                 -5.0000
+      2027-06-02  Ferry: you paid 360.00 CZK                15.0000
+      2027-06-02  Ferry: 1/3 of 360.00 CZK                  -5.0000
+      2027-06-03  You sold 1800.00 CZK for 60.00 EUR        15.0000
+      2027-06-03  Loss on 1800.00 CZK sold by Anna: 40.00%  -6.0000
+                  Exact balance                             24.0000
+                  Rounding, by less than 0.01                0.0000
+                  Final balance                             24.00
+      Bram pays you 16.00 by bank.
+      Zoë pays you 8.00 by bank.
+
+    Statement for Bram
+      2027-06-01  Coffee: 1/2 of 240.00 CZK                  -5.0000
+      2027-06-02  Ferry: 1/3 of 360.00 CZK                   -5.0000
+      2027-06-03  Loss on 1800.00 CZK sold by Anna: 40.00%   -6.0000
+                  Exact balance                             -16.0000
+                  Rounding, by less than 0.01                 0.0000
+                  Final balance                             -16.00
+      You pay Anna 16.00 by bank.
+
+    Statement for Zoë
+      2027-06-02  Ferry: 1/3 of 360.00 CZK                  -5.0000
+      2027-06-03  Loss on 1800.00 CZK sold by Anna: 20.00%  -3.0000
+                  Exact balance                             -8.0000
+                  Rounding, by less than 0.01                0.0000
+                  Final balance                             -8.00
+      You pay Anna 8.00 by bank.
+
+    Balances (below zero: owes money)
+      Rider     Exact   Final  Step
+      Anna    24.0000   24.00  0.01
+      Bram   -16.0000  -16.00  0.01
+      Zoë     -8.0000   -8.00  0.01
+
+    Repayments
+      Bram pays Anna  16.00  by bank
+      Zoë pays Anna    8.00  by bank
+
+    """
+  with_tour(text, () => {
+    expect run_command("tour") == CommandResult { stdout: expected }
+  })
+}
+
+test "a rider who has left bears a sale, and one who has used nothing yet doesn't" with scenarios {
+  text = """
+    rider Anna
+    rider Bram
+    rider Els: leaves 2027-06-01
+    rider Zoë: joins 2027-06-03
+    2027-06-01 Anna exchanges 200 EUR for 5000 CZK
+    2027-06-01 Anna hands 1000 CZK to Bram
+    2027-06-01 Bram pays 900 CZK in cash: Lunch
+      extra 300 for Els: Wine
+    2027-06-02 Anna pays 2000 CZK by card for 82 EUR: Hotel
+    2027-06-03 Anna sells 3000 CZK for 100 EUR
+    2027-06-03 Anna pays 300 CZK in cash: Ferry
+    2027-06-02 Anna pays 100 CZK in cash: Coffee
+    """
+  expected = """
+    Tour kitty
+    Amounts are in euros, unless they name a currency.
+
+    Balances (below zero: owes money)
+      Rider     Exact   Final  Step
+      Anna    98.0000   98.00  0.01
+      Bram   -64.0000  -64.00  0.01
+      Els    -30.0000  -30.00  0.01
+      Zoë     -4.0000   -4.00  0.01
+
+    Repayments
+      Bram pays Anna  64.00  by bank
+      Els pays Anna   30.00  by bank
+      Zoë pays Anna    4.00  by bank
+
+    """
+  with_tour(text, () => {
+    expect run_command("tour --summary") == CommandResult { stdout: expected }
+  })
+}
+
+test "a gain on cash from several exchanges is shared by use" with scenarios {
+  text = """
+    rider Anna
+    rider Bram
+    2027-06-01 Anna exchanges 40 EUR for 1000 CZK
+    2027-06-01 Anna exchanges 1000 CZK for 16000 HUF
+    2027-06-01 Anna exchanges 30 EUR for 10000 HUF
+    2027-06-02 Anna pays 6000 HUF in cash: Lunch
+      extra 2000 for Bram: Beer
+    2027-06-03 Anna sells 15000 HUF for 43 EUR
+    """
+  expected = """
+    Tour kitty
+    Amounts are in euros, unless they name a currency.
+
+    Statement for Anna
+      2027-06-02  Lunch: you paid 6000.00 HUF                15.0000
+      2027-06-02  Lunch: 1/2 of 4000.00 HUF                  -5.0000
+      2027-06-03  You sold 15000.00 HUF for 43.00 EUR        -3.0000
+      2027-06-03  Gain on 15000.00 HUF sold by Anna: 33.33%   1.0000
+                  Exact balance                               8.0000
+                  Rounding, by less than 0.01                 0.0000
+                  Final balance                               8.00
+      Bram pays you 8.00 by bank.
+      You keep 5000.00 HUF from the exchange on line 5, worth 15.0000.
+
+    """
+  with_tour(text, () => {
+    expect run_command("tour --rider Anna") == CommandResult { stdout: expected }
+  })
+}
+
+test "coins that are sold for nothing are borne by the users who aren't left out" with scenarios {
+  text = """
+    coin 0.50
+    rider Anna
+    rider Bram
+    rider Els: cash
+    2027-06-01 Anna exchanges 50 EUR for 1200 CZK
+    2027-06-01 Anna pays 1130 CZK in cash: Lunch
+      extra 230 for Els: Cake
+    2027-06-02 Anna sells 70 CZK for nothing
+      without Bram
+    """
+  expected = """
+    Tour kitty
+    Amounts are in euros, unless they name a currency.
+
+    Balances (below zero: owes money)
+      Rider     Exact   Final  Step
+      Anna    36.4458   36.50  0.50
+      Bram   -12.5000  -12.50  0.01
+      Els    -23.9458  -24.00  0.50
+
+    Repayments
+      Bram pays Anna  12.50  by bank
+      Els pays Anna   24.00  in cash
+
+    """
+  with_tour(text, () => {
+    expect run_command("tour --summary") == CommandResult { stdout: expected }
+  })
+}
+
+test "a sale with no bearer is refused, even if nothing is lost" with scenarios {
+  lines = """
+    2027-06-01 Anna pays 480 CZK by card for 20 EUR: Lunch
+    2027-06-01 Anna hands 1200 CZK to Bram
+    2027-06-02 Bram sells 1200 CZK for 50 EUR
+    """
+  message = "line 6: nobody is left to bear this sale: name its bearers with 'shared by', or write 'exchanges' to leave it to the seller"
+  with_tour("{crowns_for_two}{lines}", () => {
+    expect run_command("tour --summary") == refusal(1, message)
+  })
+}
+
+test "sold cash can't be spent again" with scenarios {
+  lines = """
+    2027-06-01 Anna pays 600 CZK in cash: Lunch
+    2027-06-02 Anna sells 1800 CZK for 60 EUR
+    2027-06-03 Anna pays 50 CZK in cash: Coffee
+    """
+  message = "line 6: Anna needs 50.00 CZK in cash, but has 0.00 CZK by then: is an exchange missing, or listed too late?"
+  with_tour("{crowns_for_two}{lines}", () => {
+    expect run_command("tour --summary") == refusal(1, message)
+  })
+}
