@@ -14,6 +14,7 @@ type Action =
   | exchange(gave: Notes, from: Kind, got: Notes, to: Kind)
   | hand(amount: Notes, kind: Kind, receiver: Who)
   | pay(Bill)
+  | sell(amount: Notes, kind: Kind, euros: Notes?, sharing: Sharing)
 
 data Bill { amount: Notes, kind: Kind, card: Notes?, sharing: Sharing, extra: (Notes, Group)? }
 data Step { day: Day, who: Who, action: Action }
@@ -30,6 +31,14 @@ fn members(group: Group) -> List<Int> { [0, 1, 2, 3].filter(who => ((group >> wh
 
 fn names(group: Group) -> Text { members(group).map(who => "R{who}").join(", ") }
 
+fn Sharing.line(self) -> Text {
+  match self {
+    :everyone => ""
+    :only(group) => "\nshared by {names(group)}"
+    :without(group) => "\nwithout {names(group)}"
+  }
+}
+
 fn Step.lines(self) -> Text {
   start = "\n2027-06-0{@day} R{@who}"
   match @action {
@@ -37,23 +46,27 @@ fn Step.lines(self) -> Text {
     :hand(amount, kind, receiver) => "{start} hands {amount} {kind.name} to R{receiver}"
     :pay(bill) => {
       how = if bill.card is some(euros) { "by card for {euros} EUR" } else { "in cash" }
-      var text = "{start} pays {bill.amount} {bill.kind.name} {how}: Lunch"
-      if bill.sharing is :only(group) { text.add("\nshared by {names(group)}") }
-      if bill.sharing is :without(group) { text.add("\nwithout {names(group)}") }
+      var text = "{start} pays {bill.amount} {bill.kind.name} {how}: Lunch{bill.sharing.line()}"
       if bill.extra is some((amount, group)) {
         text.add("\nextra {amount} for {names(group)}: Wine")
       }
 
       text
     }
+    :sell(amount, kind, euros, sharing) => {
+      proceeds = euros.map(number => "{number} EUR") else "nothing"
+      "{start} sells {amount} {kind.name} for {proceeds}{sharing.line()}"
+    }
   }
 }
 
-// Values are in parts of a euro. The model only divides by 1 to 4, so a power of 12 keeps it exact.
+// Values are in parts of a euro. The model only divides by 1 to 4, so a power of 12 keeps it exact,
+// until a sale makes the parts smaller.
 data Model {
   parts_per_euro: Integer,
   balances: List<Integer>,
   banknotes: Map<(Int, Kind), List<Integer>> = Map(),
+  twelfths_used: Map<(Int, Kind), Int> = Map(),
 }
 
 data Impossible {}
@@ -85,6 +98,15 @@ fn Model.charge(edit self, payer: Who, sharers: [Int], value: Integer) {
   for who in sharers { @balances[who] = @balances[who].sub(each) }
 }
 
+fn Model.share(edit self, payer: Who, bill: Bill, notes: Int, sharers: [Int], per_note: Integer) {
+  @charge(payer, sharers, per_note.mul_int(notes))
+  if bill.card is none {
+    for who in sharers {
+      @twelfths_used.get_or_insert((who, bill.kind), 0) += 12 * notes / sharers.size
+    }
+  }
+}
+
 fn Model.pay(edit self, step: Step, bill: Bill) {
   if bill.kind == :eur and bill.card is not none { fail Impossible {} }
   cost = if bill.card is some(euros) {
@@ -98,7 +120,7 @@ fn Model.pay(edit self, step: Step, bill: Bill) {
   var rest: Int = bill.amount
   if bill.extra is some((amount, group)) {
     rest -= amount
-    @charge(step.who, members(group), per_note.mul_int(amount))
+    @share(step.who, bill, amount, members(group), per_note)
   }
 
   present = members(match step.day {
@@ -114,12 +136,36 @@ fn Model.pay(edit self, step: Step, bill: Bill) {
   }
 
   if rest < 0 { fail Impossible {} }
-  if rest > 0 { @charge(step.who, sharers, per_note.mul_int(rest)) }
+  if rest > 0 { @share(step.who, bill, rest, sharers, per_note) }
+}
+
+// Each twelfth of a note that a rider used is a ticket, and the loss is split equally among those.
+fn Model.sell(edit self, seller: Who, amount: Notes, kind: Kind, euros: Notes?, sharing: Sharing) {
+  users = [0, 1, 2, 3].flat_map(who => List.filled(@twelfths_used.get((who, kind)) else 0, who))
+  tickets = match sharing {
+    :everyone => users
+    :only(group) => members(group)
+    :without(group) => users.filter(who => not members(group).has(who))
+  }
+
+  if kind == :eur or tickets.is_empty() { fail Impossible {} }
+  @refine(tickets.size)
+  cost = worth(@take_notes(seller, amount, kind))
+  @charge(seller, tickets, cost.sub(@parts_per_euro.mul_int(euros else 0)))
+}
+
+fn Model.refine(edit self, factor: Int) {
+  @parts_per_euro = @parts_per_euro.mul_int(factor)
+  for edit balance in @balances { balance = balance.mul_int(factor) }
+  for _, edit notes in @banknotes {
+    for edit note in notes { note = note.mul_int(factor) }
+  }
 }
 
 fn Model.apply(edit self, step: Step) {
   match step.action {
     :pay(bill) => @pay(step, bill)
+    :sell(amount, kind, euros, sharing) => @sell(step.who, amount, kind, euros, sharing)
     :exchange(gave, from, got, to) => {
       if from == to { fail Impossible {} }
       per_note = divided(worth(@take_notes(step.who, gave, from)), got)

@@ -98,7 +98,13 @@ def statement_entries(tour):
     rows = {name: [] for name in tour.names}
     for entry in tour.entries:
         if entry.credit:
-            rows[entry.rider].append([str(entry.day), entry.credit, four_places(entry.cost)])
+            credit = entry.cost if entry.loss is None else entry.loss
+            rows[entry.rider].append([str(entry.day), entry.credit, four_places(credit)])
+        for name, part in entry.bearers.items() if entry.loss else []:
+            sale = f"{money(entry.units, entry.currency)} sold by {entry.rider}"
+            percent = decimal(round(part * 10000), 2)
+            what = f"{'Loss' if entry.loss > 0 else 'Gain'} on {sale}: {percent}%"
+            rows[name].append([str(entry.day), what, four_places(-entry.loss * part)])
         for part in entry.parts:
             amount = money(part.units, entry.currency)
             share = f"1/{len(part.sharers)}" if len(part.sharers) > 1 else "all"
@@ -174,4 +180,6 @@ for seed in range(300):
 assert min(features.values()) >= 20, f"the tours seldom try something: {features}"
 
 # Far more than any real tour, with thousands of different rates.
-check(Tour(random.Random(1), rider_count=60, entry_count=6000))
+largest = Tour(random.Random(1), rider_count=60, entry_count=6000, sale_chance=0.02)
+assert sum(entry.loss is not None for entry in largest.entries) >= 100
+check(largest)

@@ -27,6 +27,8 @@ class Entry:
     credit: str = ""  # What the rider's own statement calls it.
     text: list = field(default_factory=list)
     parts: list = field(default_factory=list)
+    loss: Fraction = None  # Only a sale has one.
+    bearers: dict = field(default_factory=dict)  # Each one's part of the loss.
     line: int = 0
 
 
@@ -46,7 +48,7 @@ def money(units, currency):
 class Tour:
     """Entries are made in the order that they count, and then written in another."""
 
-    def __init__(self, rng, rider_count, entry_count):
+    def __init__(self, rng, rider_count, entry_count, sale_chance=0.2):
         self.rng = rng
         self.names = [f"{rng.choice(['R', 'Zoë ', 'Jan de R'])}{n}" for n in range(rider_count)]
         self.coin = rng.choice([1, 5, 50, 100, 500])
@@ -56,6 +58,7 @@ class Tour:
         self.entries = []
         self.exact = Counter()
         self.wallets = defaultdict(list)
+        self.used = defaultdict(Counter)
         self.features = Counter()
 
         heading = [f"coin {self.typed(self.coin, 'EUR')}", "# A remark", ""]
@@ -67,6 +70,8 @@ class Tour:
                 self.add_handover(day, rider)
             if rng.random() < 0.2:
                 self.add_exchange(day, rider, *rng.sample(CURRENCIES, 2))
+            if rng.random() < sale_chance:
+                self.add_sale(day, rider)
         self.text = self.write(heading)
 
     def typed(self, units, currency):
@@ -191,6 +196,9 @@ class Tour:
             details.insert(rng.randint(0, len(details)), line)
         if rest:
             self.charge(entry, label, rest, sharers)
+        for part in [] if by_card else entry.parts:
+            for name in part.sharers:
+                self.used[currency][name] += Fraction(part.units, len(part.sharers))
         amount = money(entry.units, currency)
         entry.summary = f"pays {amount}{' by card' * by_card}: {label}"
         entry.credit = f"{label}: you paid {amount}"
@@ -209,6 +217,41 @@ class Tour:
             return sharers, f"  without {self.typed_names(*named)}"
         self.features["a named rider is away"] += bool(set(named) - set(present))
         return named, f"  shared by {self.typed_names(*named)}"
+
+    def add_sale(self, day, rider):
+        rng = self.rng
+        entry = self.spend(day, rider, rng.choice(CURRENCIES[1:]))
+        cents = rng.choice([0, round(entry.cost), round(entry.cost * rng.randint(80, 110) / 100)])
+        weights, lines = self.choose_bearers(entry.currency)
+        entry.loss, whole = entry.cost - cents, sum(weights.values())
+        entry.bearers = {name: Fraction(weight) / whole for name, weight in weights.items()}
+        self.exact[rider] += entry.loss
+        for name, part in entry.bearers.items():
+            self.exact[name] -= entry.loss * part
+            self.features["a bearer is away"] += day not in self.days_on_tour[name]
+        self.features["a gain"] += entry.loss < 0
+        self.features["a sale for nothing"] += cents == 0
+        self.features["unequal bearers"] += len(set(weights.values())) > 1
+
+        terms = f"{money(entry.units, entry.currency)} for "
+        terms += money(cents, "EUR") if cents else "nothing"
+        entry.summary, entry.credit = f"sells {terms}", f"You sold {terms}"
+        typed = f"{self.typed_money(entry.units, entry.currency)} for "
+        typed += self.typed_money(cents, "EUR") if cents else "nothing"
+        entry.text = [f"sells {typed}{rng.choice(['', ': at the border'])}", *lines]
+
+    def choose_bearers(self, currency):
+        """Returns the weight of each bearer of a sale, and any line that it needs to say so."""
+        used = self.used[currency]
+        named, way = self.some_riders(), self.rng.choice(["users", "without", "shared by"])
+        if way == "users" and used:
+            self.features["a rider has no use"] += len(used) < len(self.names)
+            return dict(used), []
+        others = {name: use for name, use in used.items() if name not in named}
+        if way == "without" and others:
+            self.features["a user is left out"] += len(others) < len(used)
+            return others, [f"  without {self.typed_names(*named)}"]
+        return dict.fromkeys(named, 1), [f"  shared by {self.typed_names(*named)}"]
 
     def write(self, heading):
         """Mixes the days and the heading's lines together, keeping the order within each."""
