@@ -11,6 +11,7 @@ spec fn are_books_of(
 ) -> Bool {
   is_in_order(postings.map(posting => posting.entry), tour.entries)
     and (every posting in postings { posting.is_priced() and posting.is_shared(tour.riders) })
+    and are_sales_weighed(postings)
     and is_traced(postings, leftovers)
     and are_balances_of(exact, postings, tour.riders)
 }
@@ -49,18 +50,24 @@ spec fn Outlay.is_cash_for(self, amount: Money) -> Bool {
 }
 
 // A receipt's parts are its items, a handover has one for its receiver, and an exchange has none.
+// Just a sale has a loss instead, which is what its cash cost, less the euros received.
 pub spec fn Posting.is_shared(self, riders: [Rider]) -> Bool {
-  match @entry.event {
+  (@loss is not none) == (@entry.event is :sale(_)) and match @entry.event {
     :receipt(receipt) => sharing.are_items_of(
       @parts.map(part => part.item),
       receipt,
       @entry.date,
       riders,
     ) and @parts_make_up(receipt.amount)
-    :exchange(_) | :sale(_) => @parts.size == 0
+    :exchange(_) => @parts.size == 0
     :handover(handover) => @parts.size == 1
       and @parts[0].item.sharers == [handover.receiver]
       and @parts_make_up(handover.amount)
+    :sale(sale) => @parts.size == 0
+      and @loss is some(loss)
+      and loss.cents.is_worth(loss_on(sale, @outlay.cents))
+      and loss.burdens.size == riders.size
+      and loss.is_split(@entry.rider)
   }
 }
 
@@ -75,6 +82,65 @@ spec fn Part.is_priced(self, payer: Int, cents: Fraction, total: Money) -> Bool 
   @charge.payer == payer
     and @charge.sharers == @item.sharers
     and @charge.each.is_worth(cents.ratio().times(@item.units, total.units * @item.sharers.size))
+}
+
+spec fn loss_on(sale: Sale, cost: Fraction) -> Ratio {
+  cost.ratio().plus(Ratio { top: -(sale.received_cents else 0), bottom: 1 })
+}
+
+// Each sale is split by the use of its currency in the postings before it.
+spec fn are_sales_weighed(postings: [Posting]) -> Bool {
+  every at in 0..postings.size {
+    postings[at].is_weighed(cash_items(postings[..at], postings[at].entry.outgoing().currency))
+  }
+}
+
+spec fn Posting.is_weighed(self, used: [Item]) -> Bool {
+  if @entry.event is :sale(sale) and @loss is some(loss) {
+    losses.are_weights_of(loss.weights, sale.company, used)
+  }
+}
+
+// The extras and the shared rests of the receipts that were paid in cash in this currency.
+spec fn cash_items(postings: [Posting], currency: Currency) -> [Item] {
+  postings.flat_map(posting => posting.cash_items(currency))
+}
+
+spec fn Posting.cash_items(self, currency: Currency) -> [Item] {
+  if is_cash_receipt(@entry, currency) { @parts.map(part => part.item) } else { [] }
+}
+
+spec fn is_cash_receipt(entry: Entry, currency: Currency) -> Bool {
+  entry.event is :receipt(receipt) and receipt.amount.currency == currency and not is_by_card(entry)
+}
+
+// Whether a rider is a bearer of a sale, going only by what the guide wrote.
+spec fn bears(rider: Int, sale: Sale, earlier: [Entry], riders: [Rider]) -> Bool {
+  match sale.company {
+    :only(named) => named.has(rider)
+    :everyone_except(absent) => not absent.has(rider)
+      and earlier.any(
+        entry => is_cash_receipt(entry, sale.amount.currency) and shares(rider, entry, riders)
+      )
+  }
+}
+
+// If it's a sale, each bearer has a part of it, and nobody else has a part or is charged anything.
+spec fn Posting.falls_on_bearers(self, earlier: [Entry], riders: [Rider]) -> Bool {
+  if @entry.event is :sale(sale) {
+    @loss is some(loss) and loss.burdens.size == riders.size and every rider in 0..riders.size {
+      if bears(rider, sale, earlier, riders) {
+        loss.burdens[rider].part.is_positive()
+      } else {
+        loss.burdens[rider].part.numerator.value() == 0
+          and loss.burdens[rider].charge.each.numerator.value() == 0
+      }
+    }
+  }
+}
+
+spec fn Posting.is_gain_of(self, rider: Int) -> Bool {
+  @entry.rider == rider and @loss is some(loss) and loss.cents.numerator.value() < 0
 }
 
 spec fn is_traced(postings: [Posting], wallets: [Wallets]) -> Bool {
@@ -136,8 +202,8 @@ spec fn Posting.received(self, rider: Int, currency: Currency) -> [Source] {
   }
 }
 
-// A rider's exact balance is what their receipts and handovers cost them, less their part of each
-// entry that they shared. Nothing is rounded on the way.
+// A rider's exact balance is what their receipts and handovers cost them and their sales lost, less
+// their part of each entry that they shared or bore. Nothing is rounded on the way.
 spec fn are_balances_of(exact: Balances, postings: [Posting], riders: [Rider]) -> Bool {
   denominator = exact.denominator.value()
   exact.numerators.size == riders.size
@@ -149,12 +215,26 @@ spec fn are_balances_of(exact: Balances, postings: [Posting], riders: [Rider]) -
 }
 
 spec fn Posting.is_exact_over(self, denominator: Int) -> Bool {
+  if @loss is some(loss) {
+    return loss.cents.is_exact_over(denominator)
+      and every burden in loss.burdens { burden.charge.each.is_exact_over(denominator) }
+  }
+
   (@entry.event is :exchange(_) or @outlay.cents.is_exact_over(denominator))
     and every part in @parts { part.charge.each.is_exact_over(denominator) }
 }
 
 // What an entry adds to a rider's balance, in parts of a cent.
 spec fn Posting.effect_on(self, rider: Int, riders: [Rider], denominator: Int) -> Int {
+  if @loss is some(loss) {
+    return (if @entry.rider == rider { loss.cents.over(denominator) } else { 0 })
+      - (if loss.burdens.get(rider) is some(burden) {
+        burden.charge.each.over(denominator)
+      } else {
+        0
+      })
+  }
+
   has_paid = @entry.rider == rider and @entry.event is not :exchange(_)
   (if has_paid { @outlay.cents.over(denominator) } else { 0 })
     - (if shares(rider, @entry, riders) { share_of(@parts, rider, denominator) } else { 0 })
@@ -166,7 +246,13 @@ spec fn share_of(parts: [Part], rider: Int, denominator: Int) -> Int {
   )
 }
 
-// Whether a rider had any part in an entry, going only by what the guide wrote.
+// What a sale charges its bearers together, in parts of a cent.
+spec fn borne(burdens: [Burden], denominator: Int) -> Int {
+  burdens.sum(burden => burden.charge.each.over(denominator))
+}
+
+// Whether a rider had any part in an entry, going only by what the guide wrote. A sale counts just
+// if it names them, since its other bearers have shared a receipt.
 spec fn shares(rider: Int, entry: Entry, riders: [Rider]) -> Bool {
   match entry.event {
     :receipt(receipt) => receipt.extras.any(extra => extra.sharers.has(rider))
@@ -198,6 +284,9 @@ spec fn can_post_all(entries: [Entry], riders: [Rider]) -> Bool {
 
 spec fn can_post(entry: Entry, earlier: [Entry], riders: [Rider]) -> Bool {
   is_allowed(entry, cash_after(earlier, entry.rider, entry.outgoing().currency), riders)
+    and if entry.event is :sale(sale) {
+      any rider in 0..riders.size { bears(rider, sale, earlier, riders) }
+    }
 }
 
 // The rider holds the foreign cash that the entry takes, and a receipt has riders to share it.

@@ -1,11 +1,12 @@
 // Closes a tour's books: prices each entry, shares out the receipts, and settles the balances.
-part book_rules, proofs/books
+part book_rules, proofs/books, proofs/sales
 
 import ./cash { Lot, Source, Wallet, laid_out, units_in }
 import ./fraction { Fraction, Ratio }
 import ./ledger { Balances, Charge }
-import ./losses { Loss }
+import ./losses { Burden, Loss }
 import ./money { Currency, Money, euro }
+import ./rounding { total }
 import ./settlement { Settlement, TooLarge }
 import ./sharing
 import ./tour { Entry, Item, Problem, Receipt, Rider, Sale, Tour }
@@ -48,6 +49,7 @@ pub fn close(tour: Tour) -> Books {
     every posting in result.postings { posting.is_priced() and posting.is_shared(tour.riders) }
   }
 
+  claim if succeeds { are_sales_weighed(result.postings) }
   claim if succeeds { is_traced(result.postings, result.leftovers) }
   claim if succeeds { are_balances_of(result.exact, result.postings, tour.riders) }
   claim if succeeds { result.is_settled(tour) }
@@ -67,11 +69,31 @@ pub fn close(tour: Tour) -> Books {
     }
   }
 
-  // A rider who shared nothing repays nothing, and is even unless they paid for others.
+  // A sale credits its seller with exactly what it charges its bearers.
+  claim if succeeds {
+    every posting in result.postings {
+      if posting.loss is some(loss) {
+        borne(loss.burdens, result.exact.denominator.value())
+          == loss.cents.over(result.exact.denominator.value())
+      }
+    }
+  }
+
+  // Unless a sale names me, I bear none of it if I shared no earlier cash receipt in its currency.
+  spec ordered = in_order(tour.entries)
+  claim if succeeds {
+    every at in 0..ordered.size {
+      result.postings[at].falls_on_bearers(ordered[..at], tour.riders)
+    }
+  }
+
+  // A rider who shared nothing repays nothing unless they sold at a gain, and is even unless they
+  // have an entry of their own.
   claim if succeeds {
     every rider in 0..tour.riders.size {
       if not tour.entries.any(entry => shares(rider, entry, tour.riders)) {
-        result.settlement.payments.all(payment => payment.sender != rider)
+        (result.postings.any(posting => posting.is_gain_of(rider))
+            or result.settlement.payments.all(payment => payment.sender != rider))
           and (tour.entries.any(entry => entry.rider == rider)
             or result.settlement.balances[rider] == 0)
       }
@@ -79,7 +101,6 @@ pub fn close(tour: Tour) -> Books {
   }
 
   // The first entry that can't be posted stops the run, and no other entry does.
-  spec ordered = in_order(tour.entries)
   claim if succeeds or fails TooLarge(_) { can_post_all(ordered, tour.riders) }
   claim if fails Problem(problem) {
     any at in 0..ordered.size {
@@ -114,11 +135,15 @@ pub fn close(tour: Tour) -> Books {
     invariant keeper.riders == tour.riders and postings.map(done => done.entry) == entries[..at]
     invariant every done in postings { done.is_priced() and done.is_shared(tour.riders) }
     invariant is_traced(postings, keeper.wallets) and can_post_all(entries[..at], tour.riders)
+    invariant are_sales_weighed(postings) and keeper.has_counted(postings)
+    invariant every sold in entries { keeper.is_ready_for(sold) }
 
+    proof stakes_match_entries(postings, entry, tour.riders)
     proof wallet_matches_entries(postings, keeper.wallets, entry.rider, entry.outgoing().currency)
     spec wallets_before = keeper.wallets
     posting = keeper.post(entry)
     proof stays_traced(postings, posting, wallets_before, keeper.wallets)
+    proof stays_weighed(postings, posting)
     keeper.count_use(posting)
     postings.push(posting)
   }
@@ -127,6 +152,8 @@ pub fn close(tour: Tour) -> Books {
 
   // These are the books that the claim on `TooLarge` asks for.
   prove are_books_of(postings, keeper.wallets, exact, tour)
+  proof sales_fall_on_bearers(postings, tour.riders)
+  proof sales_add_up(postings, tour.riders, exact.denominator.value())
   proof bystanders_owe_nothing(exact, postings, tour)
   in_cash = tour.riders.map(rider => rider.settles_in_cash)
   settled = settlement.settle(exact.numerators, exact.denominator, in_cash, tour.coin)
@@ -151,12 +178,19 @@ fn add_up(postings: [Posting], riders: [Rider]) -> Balances {
 }
 
 fn Posting.charges(self) -> List<Charge> {
+  claim result == charges_in(self)
+
   if @loss is some(loss) { return loss.burdens.map(burden => burden.charge) }
   @parts.map(part => part.charge)
 }
 
 // Only a sale asks about use, so it's counted just for the currencies that are sold at some time.
 fn empty_usages(tour: Tour) -> Usages {
+  claim every _, usage in result { usage.amounts.size == tour.riders.size and usage.items == [] }
+  claim every entry in tour.entries {
+    if entry.event is :sale(sale) { result.has(sale.amount.currency) }
+  }
+
   var usages = Usages()
   for entry in tour.entries {
     if entry.event is :sale(sale) { usages[sale.amount.currency] = Usage(tour.riders.size) }
@@ -168,17 +202,20 @@ fn empty_usages(tour: Tour) -> Usages {
 type Bookkeeper { riders: List<Rider>, wallets: List<Wallets>, usages: Usages }
 
 fn Bookkeeper.post(edit self, entry: Entry) -> Posting {
-  claim @riders == old @riders
+  proved require @is_ready_for(entry)
+  claim @riders == old @riders and identical(@usages, old @usages)
   claim if succeeds {
     result.entry == entry and result.is_priced() and result.is_shared(@riders)
   }
 
   claim if succeeds { result.moves_cash(old @wallets, @wallets) }
-  claim succeeds == is_allowed(
-    entry,
-    units_in(held(old @wallets, entry.rider, entry.outgoing().currency)),
-    @riders,
-  )
+  claim if succeeds { result.is_weighed(@used(entry.outgoing().currency)) }
+  claim succeeds
+    == (is_allowed(
+      entry,
+      units_in(held(old @wallets, entry.rider, entry.outgoing().currency)),
+      @riders,
+    ) and if entry.event is :sale(sale) { has_stake(sale, @used(sale.amount.currency), @riders) })
   claim if fails problem { problem.line == entry.line }
 
   match entry.event {
@@ -278,6 +315,14 @@ fn Bookkeeper.share_out(self, entry: Entry, receipt: Receipt, cents: Fraction) -
 
 // Only a receipt that's paid in cash adds to anyone's use.
 fn Bookkeeper.count_use(edit self, posting: Posting) {
+  claim every currency: Currency { @usages.has(currency) == (old @usages).has(currency) }
+  claim every currency: Currency {
+    if @usages.get(currency) is some(now) and (old @usages).get(currency) is some(before) {
+      now.items == before.items + posting.cash_items(currency)
+        and now.amounts.size == before.amounts.size
+    }
+  }
+
   :receipt(receipt) = posting.entry.event else return
   if receipt.card_cents is not none { return }
   edit usage = @usages.get(receipt.amount.currency) else return
@@ -285,6 +330,16 @@ fn Bookkeeper.count_use(edit self, posting: Posting) {
 }
 
 fn Bookkeeper.share_loss(self, entry: Entry, sale: Sale, cost: Fraction) -> Loss {
+  proved require @counts(sale.amount.currency)
+  claim succeeds == has_stake(sale, @used(sale.amount.currency), @riders)
+  claim if fails problem { problem.line == entry.line }
+  claim if succeeds {
+    result.cents.is_worth(loss_on(sale, cost))
+      and result.burdens.size == @riders.size
+      and result.is_split(entry.rider)
+      and losses.are_weights_of(result.weights, sale.company, @used(sale.amount.currency))
+  }
+
   cents = cost.add(Fraction.whole(-(sale.received_cents else 0)))
   usage = @usages.get(sale.amount.currency) else panic("every sold currency's use is counted")
   losses.split(cents, entry.rider, losses.weigh(sale.company, usage)) catch _ {

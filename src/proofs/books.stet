@@ -3,13 +3,18 @@
 part of books
 
 spec fn charges_of(postings: [Posting]) -> [Charge] {
-  postings.flat_map(posting => posting.parts.map(part => part.charge))
+  postings.flat_map(posting => charges_in(posting))
+}
+
+spec fn charges_in(posting: Posting) -> [Charge] {
+  if posting.loss is some(loss) { return loss.burdens.map(burden => burden.charge) }
+  posting.parts.map(part => part.charge)
 }
 
 proof fn parts_are_exact(postings: [Posting], denominator: Int) {
   require every charge in charges_of(postings) { charge.each.is_exact_over(denominator) }
   claim every posting in postings {
-    every part in posting.parts { part.charge.each.is_exact_over(denominator) }
+    every charge in charges_in(posting) { charge.each.is_exact_over(denominator) }
   }
 }
 
@@ -42,7 +47,7 @@ proof fn charged_by_units(
 
 // The sharers are charged just what the entry cost.
 proof fn parts_add_up(posting: Posting, riders: [Rider], denominator: Int) {
-  require posting.is_shared(riders)
+  require posting.is_shared(riders) and posting.loss is none
   require every part in posting.parts { part.charge.each.is_exact_over(denominator) }
   claim posting.is_exact_over(denominator)
   claim posting.entry.event is :exchange(_)
@@ -59,6 +64,18 @@ proof fn parts_add_up(posting: Posting, riders: [Rider], denominator: Int) {
     )
     prove charged(posting.parts, denominator) * cents.denominator.value()
       == cents.numerator.value() * denominator
+  }
+}
+
+proof fn posting_is_exact(posting: Posting, riders: [Rider], denominator: Int) {
+  require posting.is_shared(riders)
+  require every charge in charges_in(posting) { charge.each.is_exact_over(denominator) }
+  claim posting.is_exact_over(denominator)
+
+  if posting.loss is some(loss) {
+    burdens_add_up(loss, posting.entry.rider, denominator)
+  } else {
+    parts_add_up(posting, riders, denominator)
   }
 }
 
@@ -94,9 +111,14 @@ proof fn postings_add_up(postings: [Posting], riders: [Rider], rider: Int, denom
 
   if postings.last() is some(last) {
     postings_add_up(postings[..postings.size - 1], riders, rider, denominator)
-    parts_add_up(last, riders, denominator)
-    parts_have_effect(last.parts, last.entry.rider, rider, denominator)
-    if not shares(rider, last.entry, riders) { only_sharers_are_listed(last, riders, rider) }
+    if last.loss is some(loss) {
+      burdens_add_up(loss, last.entry.rider, denominator)
+      burdens_have_effect(loss.burdens, last.entry.rider, rider, denominator)
+    } else {
+      parts_add_up(last, riders, denominator)
+      parts_have_effect(last.parts, last.entry.rider, rider, denominator)
+      if not shares(rider, last.entry, riders) { only_sharers_are_listed(last, riders, rider) }
+    }
   }
 }
 
@@ -119,7 +141,7 @@ proof fn charges_give_balances(
 
   parts_are_exact(postings, denominator)
   prove every posting in postings { posting.is_exact_over(denominator) } by {
-    parts_add_up(posting, riders, denominator)
+    posting_is_exact(posting, riders, denominator)
   }
 
   prove every rider in 0..riders.size {
@@ -132,11 +154,12 @@ proof fn charges_give_balances(
 
 proof fn bystanders_owe_nothing(exact: Balances, postings: [Posting], tour: Tour) {
   require is_permutation(postings.map(posting => posting.entry), tour.entries)
-  require every posting in postings { posting.is_priced() }
+  require every posting in postings { posting.is_priced() and posting.is_shared(tour.riders) }
   require are_balances_of(exact, postings, tour.riders)
+  require fall_on_bearers(postings, tour.riders)
   claim every rider in 0..tour.riders.size {
     if not tour.entries.any(entry => shares(rider, entry, tour.riders)) {
-      exact.numerators[rider].value() >= 0
+      (postings.any(posting => posting.is_gain_of(rider)) or exact.numerators[rider].value() >= 0)
         and (tour.entries.any(entry => entry.rider == rider)
           or exact.numerators[rider].value() == 0)
     }
@@ -147,14 +170,16 @@ proof fn bystanders_owe_nothing(exact: Balances, postings: [Posting], tour: Tour
 
 proof fn bystander_owes_nothing(postings: [Posting], tour: Tour, rider: Int, denominator: Int) {
   require is_permutation(postings.map(posting => posting.entry), tour.entries) and denominator > 0
-  require every posting in postings { posting.is_priced() }
+  require every posting in postings { posting.is_priced() and posting.is_shared(tour.riders) }
+  require fall_on_bearers(postings, tour.riders) and 0 <= rider < tour.riders.size
   require not tour.entries.any(entry => shares(rider, entry, tour.riders))
 
   spec balance = postings.sum(posting => posting.effect_on(rider, tour.riders, denominator))
-  claim balance >= 0
+  claim postings.any(posting => posting.is_gain_of(rider)) or balance >= 0
   claim tour.entries.any(entry => entry.rider == rider) or balance == 0
 
   prove every posting in postings { tour.entries.has(posting.entry) }
+  bystander_bears_nothing(postings, tour.riders, rider)
 }
 
 proof fn stays_traced(postings: [Posting], next: Posting, before: [Wallets], after: [Wallets]) {
