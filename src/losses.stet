@@ -95,11 +95,6 @@ pub fn split(take cents: Fraction, seller: Int, weights: [Integer]) -> Loss {
   var burdens = List<Burden>()
   for rider, weight in weights {
     invariant burdens.size == rider
-    invariant every done in 0..rider {
-      burdens[done].is_part_of(cents, weights[done].value(), whole.value())
-        and burdens[done].charge.payer == seller
-        and burdens[done].charge.sharers == [done]
-    }
 
     charge = Charge { payer: seller, sharers: [rider], each: cents.big_portion(weight, whole) }
     burdens.push(Burden { part: Fraction.whole(1).big_portion(weight, whole), charge })

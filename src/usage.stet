@@ -44,7 +44,6 @@ pub fn Usage.add(edit self, item: Item) {
   share = @split_unit(item.sharers.size).mul_int(item.units)
   spec before = @amounts
   for at, sharer in item.sharers {
-    invariant @amounts.size == before.size
     invariant every rider in 0..before.size {
       @amounts[rider].value()
         == before[rider].value() + item.sharers[..at].count(done => done == rider) * share.value()

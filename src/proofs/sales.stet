@@ -87,6 +87,8 @@ proof fn sales_fall_on_bearers(postings: [Posting], riders: [Rider]) {
     postings[at].falls_on_bearers(postings.map(posting => posting.entry)[..at], riders)
   } by {
     sale_falls_on_bearers(postings[..at], postings[at], riders)
+
+    // That lemma speaks of the earlier postings' entries, which are the earlier entries.
     prove postings[..at].map(posting => posting.entry)
       == postings.map(posting => posting.entry)[..at]
   }
