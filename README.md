@@ -43,27 +43,51 @@ That ends with:
 | `tour`, `coin` | Optional: the report's title, and the step for cash repayments, 0.05 by default. |
 | `rider` | `cash` means that they pay or are repaid in cash. They're on tour from `joins` through `leaves`. |
 | `pays` | A receipt, shared equally by everyone on tour that day. Foreign cash comes out of the payer's own wallet, oldest first. A card costs the euros that the bank charged. |
-| `shared by`, `without` | Just these riders share the receipt above, or everyone on tour but these. |
+| `shared by`, `without` | Just these riders share the receipt above, or everyone on tour but these. One of them may also follow a sale. |
 | `extra` | A part of that receipt's total, in its currency, that only these riders share. |
 | `exchanges` | What was given and got, fees included. Also for a cash machine, or cash bought at home. Either side may be foreign. |
 | `hands` | Money passed to another rider, who then owes what it cost. Also for an early repayment. |
+| `sells` | Leftover foreign cash, given for euros or for nothing. Those who used the currency bear the loss. |
 
-The file is UTF-8. Amounts take a decimal point or comma, and no separators for thousands. Entries
-count in order of date, and within a day in the order that they're written.
+The file is UTF-8. Amounts take a decimal point or comma, and no separators for thousands. A single
+amount is at most 92,233,720,368,547,758.07, or a tenth of that in a currency with three decimals,
+and a larger one is refused on its line as not an amount. Entries count in order of date, and within
+a day in the order that they're written.
 
-To comment out a receipt, put a `#` before each of its lines. A comment is a *struck-out entry* if,
-after any `#` signs and white space, its first word is a date, and a later word, before any colon,
-is `pays`, `exchanges` or `hands`. An `extra`, `shared by` or `without` line is refused if a
-struck-out entry stands anywhere between it and the receipt that it would go to, and the message
-names the nearest one. So to keep a receipt's old wording as a comment, put it above the receipt.
-Other comments are ignored.
+To comment out a receipt or a sale, put a `#` before each of its lines. A comment is a *struck-out
+entry* if, after any `#` signs and white space, its first word is a date, and a later word, before
+any colon, is `pays`, `exchanges`, `hands` or `sells`. An `extra`, `shared by` or `without` line is
+refused if a struck-out entry stands anywhere between it and the receipt or sale above it, and the
+message names the nearest one. So to keep an entry's old wording as a comment, put it above the
+entry. Other comments are ignored.
 
 Bank riders are settled to the cent, except the few who are picked to settle with cash riders. Those
 are rounded to the coin, and may handle no cash at all: with a coin of 5.00, one who is owed 52.40
 can get 50.00 by bank. Cash repayments never have odd cents. The report gives each rider's payment
 step.
 
-Foreign cash that's left over, or changed back at a loss or a gain, is its holder's own.
+## Leftover foreign cash
+
+| The cash | Write | Who bears a loss, or gets a gain |
+|-|-|-|
+| was the group's, and is changed back | `2027-06-03 Anna sells 1800 CZK for 60 EUR` | those who used the currency |
+| was the group's, and no bank takes it | `2027-06-03 Bram sells 35 CZK for nothing` | those who used the currency |
+| is the rider's own, and is changed back | `2027-06-03 Anna exchanges 1800 CZK for 60 EUR` | its holder |
+| is changed into another foreign currency | `2027-06-03 Anna exchanges 600 CZK for 9100 HUF` | nobody yet: the new cash costs what the old did |
+| is kept | no entry | its holder |
+
+A sale takes the seller's oldest cash. Its *loss* is what that cash cost, less the euros received.
+The seller's balance rises by the loss, and the bearers' balances fall by their parts of it. A gain
+works the other way, so the seller then owes it to the bearers.
+
+The bearers are the riders with any *use* of the currency, in proportion to it, even if they've left
+the tour. Your use is the sum of your shares, extras included, of the receipts that were paid in
+cash in that currency and count before the sale, whoever paid them. Card payments, handovers,
+exchanges and other sales add nothing.
+
+Under a sale, `without` leaves some riders out, and the other bearers share it all. `shared by`
+makes just those riders bear it, equally, whatever their use. A sale can't have an `extra`, and is
+refused if nobody would bear it.
 
 ## What's proved
 
@@ -75,21 +99,29 @@ What things cost:
 - Every entry counts once, in order of date, and within a day in the order that it was written.
 - Euros cost their face value, and a card payment what the bank charged. Foreign cash costs what was
   given for it at its exchange, also through further exchanges and handovers.
-- Each rider spends their foreign cash in the order that they got it, over the whole tour. None is
-  spent twice or before it's held, and what isn't spent is what they keep.
-- An entry is refused just if its cash isn't held by then, its extras exceed its total, or nobody is
-  left to share the rest. The first such entry's line is the one that's named.
+- Each rider spends their foreign cash in the order that they got it, over the whole tour. Selling it
+  counts as spending. None is spent twice or before it's held, and what isn't spent is what they
+  keep.
+- An entry is refused just if its cash isn't held by then, its extras exceed its total, nobody is
+  left to share the rest, or it's a sale with no bearer. The first such entry's line is the one
+  that's named.
 
 Who pays for them:
 
 - A receipt's extras and its shared rest add up to its total. The rest goes to just the riders who
   are named, or else to those on tour that day who aren't left out. Each part is split equally, at
   the receipt's rate.
-- A rider's exact balance is what their receipts and handovers cost them, less their part of the
-  receipts that they shared and the cost of what they were handed. No other entry moves it, and
-  nothing is rounded.
-- A rider who shared nothing and was handed nothing sends no repayment. If they have no entry of
-  their own either, they end at zero. If they paid for others, they're rounded like anyone else.
+- A sale's loss is what its cash cost, less the euros received. It's split equally among the riders
+  who are named, or else among those who aren't left out, in exact proportion to their use.
+- A sale credits its seller with exactly what it charges its bearers.
+- Unless `shared by` names them, a rider bears nothing of a sale if they shared no earlier cash
+  receipt in its currency.
+- A rider's exact balance is what their receipts and handovers cost them and what their sales lost,
+  less their part of the receipts that they shared and the sales that they bore, and the cost of
+  what they were handed. No other entry moves it, and nothing is rounded.
+- A rider who shared nothing, was handed nothing and isn't named to bear a sale sends no repayment,
+  unless they sold cash at a gain. If they have no entry of their own either, they end at zero. If
+  they paid for others, they're rounded like anyone else.
 
 How that's settled:
 
@@ -118,12 +150,12 @@ The proofs cover the runs that finish, and a run stops unless these hold:
 ## What's only tested
 
 - Reading the file and the command line, and that nobody is listed twice for one item.
-- That commenting out a receipt's first line never changes another receipt.
+- That commenting out the first line of a receipt or a sale never gives its lines to another entry.
 - Printing the report and the help, the exit codes, and the wording of errors.
 - Which way a balance is rounded within its step, which bank riders are picked when several would
   do, and who is paired with whom.
 
 The exact balances are compared with a model that follows each banknote. A script makes up 300 tours
 with every kind of entry, keeps their books in Python, and checks every row of the printed journal,
-statements and balances, and the rules on the repayments. It does the same for a tour with 60 riders
-and 6,000 receipts, which takes under a second to settle.
+statements and balances, and the rules on the repayments. It does the same for a tour with 60 riders,
+6,000 receipts and over 100 sales, which takes under a second to settle.
