@@ -1,7 +1,11 @@
 # Notes
 
 ## Open questions
-None.
+- What should `repays` do if the named rider isn't owed that much by bank? Say Gijs owes 45.00 and
+  repays Els, who is owed 35.00, or who owes money herself. Sending it all to her would make her both
+  receive and send, against SPEC.md and rule 4. So for now that wish is passed over, and Gijs is
+  paired like anyone else. The report doesn't say so, since it may have no new wording. The other
+  choices are to send Els her 35.00, which always costs Gijs a second transfer, or to refuse the tour.
 
 ## Rules that must always hold
 1. The final balances add up to exactly zero.
@@ -21,6 +25,9 @@ None.
    again.
 10. Unless `shared by` names me, I bear nothing of a sale if I shared no earlier cash receipt in its
     currency.
+11. `repays` never changes anyone's exact balance, final balance or payment step, or any repayment in
+    cash.
+12. A tour without the word `repays` gets the report that it would if there were no such option.
 
 ## Other rules that a user would notice
 - Cash that its payer doesn't hold by then is refused. No rate is ever guessed or borrowed.
@@ -48,12 +55,18 @@ None.
   needed, or else those with the largest balances, and of equals the first listed. The last of them
   may have both cash and bank repayments, or may only absorb the cash riders' odd cents and handle
   no cash.
+- A `repays` wish is granted whole or not at all. Wishes are taken in the order of the `rider` lines,
+  and each is granted if the named rider is still owed that much by bank. One that's passed over
+  doesn't stop a later one that fits.
+- The name after `repays` is checked once all `rider` lines have been read, and before any entry: first
+  that it's known, then that it's someone else, and then that both riders settle by bank. That holds
+  even if the rider has nothing to pay.
 - Costs and exact balances are printed to four decimals, so a printed column may not quite add up.
 - An amount has at most two decimals, or three in BHD, IQD, JOD, KWD, LYD, OMR and TND. So "1.200"
   is otherwise refused, and not taken for 1.20. A final balance beyond 10^16 euros is refused.
 - Names match whatever their case, spacing and invisible characters. They can't have a comma, a
-  colon, a date, or in lower case the word "pays", "exchanges", "hands", "sells", "cash", "joins" or
-  "leaves". A `rider` line may stand anywhere in the file.
+  colon, a date, or in lower case the word "pays", "exchanges", "hands", "sells", "cash", "joins",
+  "leaves" or "repays". A `rider` line may stand anywhere in the file.
 - Text after a colon on an exchange, a handover or a sale is a remark, which isn't printed.
 - Lines end in LF or CR LF. Any other line break inside a line is refused, even in a comment.
 - A line that a struck-out entry cuts off from its receipt or sale is refused for that, even if it
