@@ -27,6 +27,26 @@ pub spec fn goes_from_debtor_to_creditor(payment: Payment, balances: [Cents]) ->
 
 pub spec fn open_count(balances: [Cents]) -> Int { balances.count(balance => balance != 0) }
 
+// Rider r would like to pay their whole debt to `wishes[r]`. Those payments are set first, in the
+// riders' order. A wish is passed over if its receiver isn't owed that much by then, since they'd
+// have to send the rest on, and nobody may both send and receive.
+pub fn plan_with_wishes(balances: [Cents], wishes: [Int?]) -> List<Payment> {
+  proved require balances.sum() == 0
+  require wishes.size == balances.size
+
+  var left = copy balances, granted = List<Payment>()
+  for sender, wish in wishes {
+    cents = -left[sender]
+    if wish is some(receiver) and 0 < cents <= left[receiver] {
+      left[sender] = 0
+      left[receiver] -= cents
+      granted.push(Payment { sender, receiver, cents })
+    }
+  }
+
+  granted + plan(left, 1)
+}
+
 // Each payment settles at least one of its two riders, and the last settles both.
 // The balances are multiples of `step`, which keeps every payment one too.
 pub fn plan(balances: [Cents], step: Int) -> List<Payment> {
