@@ -156,7 +156,8 @@ pub fn close(tour: Tour) -> Books {
   proof sales_add_up(postings, tour.riders, exact.denominator.value())
   proof bystanders_owe_nothing(exact, postings, tour)
   in_cash = tour.riders.map(rider => rider.settles_in_cash)
-  settled = settlement.settle(exact.numerators, exact.denominator, in_cash, tour.coin)
+  wishes = tour.riders.map(rider => rider.repays)
+  settled = settlement.settle(exact.numerators, exact.denominator, in_cash, tour.coin, wishes)
   Books { postings, leftovers: keeper.wallets, exact, settlement: settled }
 }
 

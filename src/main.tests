@@ -541,3 +541,180 @@ test "sold cash can't be spent again" with scenarios {
     expect run_command("tour --summary") == refusal(1, message)
   })
 }
+
+test "a rider repays the one they name, in one transfer" with scenarios {
+  text = """
+    rider Anna
+    rider Bram
+    rider Els
+    rider Gijs: repays Anna
+    2027-06-01 Anna pays 100 EUR: Dinner
+    2027-06-02 Els pays 80 EUR: Lunch
+    """
+  expected = """
+    Tour kitty
+    Amounts are in euros, unless they name a currency.
+
+    Balances (below zero: owes money)
+      Rider     Exact   Final  Step
+      Anna    55.0000   55.00  0.01
+      Bram   -45.0000  -45.00  0.01
+      Els     35.0000   35.00  0.01
+      Gijs   -45.0000  -45.00  0.01
+
+    Repayments
+      Bram pays Anna  10.00  by bank
+      Bram pays Els   35.00  by bank
+      Gijs pays Anna  45.00  by bank
+
+    """
+  statement = """
+    Tour kitty
+    Amounts are in euros, unless they name a currency.
+
+    Statement for Gijs
+      2027-06-01  Dinner: 1/4 of 100.00 EUR    -25.0000
+      2027-06-02  Lunch: 1/4 of 80.00 EUR      -20.0000
+                  Exact balance                -45.0000
+                  Rounding, by less than 0.01    0.0000
+                  Final balance                -45.00
+      You pay Anna 45.00 by bank.
+
+    """
+  with_tour(text, () => {
+    expect run_command("tour --summary") == CommandResult { stdout: expected }
+    expect run_command("tour --rider Gijs") == CommandResult { stdout: statement }
+    expect run_command("tour --rider Anna").stdout.contains("  Gijs pays you 45.00 by bank.\n")
+  })
+}
+
+test "several riders repay one who is listed last" with scenarios {
+  text = """
+    rider Anna
+    rider Bram
+    rider Gijs: repays jan  de VRIES, leaves 2027-06-01
+    rider Zoë: joins 2027-06-02, repays Jan de Vries
+    2027-06-01 Anna pays 80 EUR: Lunch
+    2027-06-02 Jan de Vries pays 2400 CZK by card for 99.16 EUR: Dinner
+    rider Jan de Vries
+    """
+  expected = """
+    Tour kitty
+    Amounts are in euros, unless they name a currency.
+
+    Balances (below zero: owes money)
+      Rider            Exact   Final  Step
+      Anna           35.2100   35.21  0.01
+      Bram          -44.7900  -44.79  0.01
+      Gijs          -20.0000  -20.00  0.01
+      Zoë           -24.7900  -24.79  0.01
+      Jan de Vries   54.3700   54.37  0.01
+
+    Repayments
+      Bram pays Anna          35.21  by bank
+      Bram pays Jan de Vries   9.58  by bank
+      Gijs pays Jan de Vries  20.00  by bank
+      Zoë pays Jan de Vries   24.79  by bank
+
+    """
+  with_tour(text, () => {
+    expect run_command("tour --summary") == CommandResult { stdout: expected }
+  })
+}
+
+test "a wish changes nothing for a rider who has nothing to pay" with scenarios {
+  text = """
+    rider Anna
+    rider Bram
+    rider Els
+    rider Gijs
+    rider Iris: joins 2027-06-03, repays Anna
+    2027-06-01 Anna pays 100 EUR: Dinner
+    2027-06-02 Els pays 80 EUR: Lunch
+    """
+  expected = """
+    Tour kitty
+    Amounts are in euros, unless they name a currency.
+
+    Balances (below zero: owes money)
+      Rider     Exact   Final  Step
+      Anna    55.0000   55.00  0.01
+      Bram   -45.0000  -45.00  0.01
+      Els     35.0000   35.00  0.01
+      Gijs   -45.0000  -45.00  0.01
+      Iris     0.0000    0.00  0.01
+
+    Repayments
+      Bram pays Anna  45.00  by bank
+      Gijs pays Anna  10.00  by bank
+      Gijs pays Els   35.00  by bank
+
+    """
+  with_tour(text, () => {
+    expect run_command("tour --summary") == CommandResult { stdout: expected }
+  })
+}
+
+test "a wish leaves the rider's cash repayment as it is" with scenarios {
+  text = """
+    rider Anna
+    rider Bram: repays Anna
+    rider Els
+    rider Gijs
+    rider Henk: cash
+    2027-06-01 Anna pays 100 EUR: Dinner
+    2027-06-02 Els pays 90 EUR: Lunch
+    2027-06-02 Henk pays 60 EUR: Ferry
+    """
+  expected = """
+    Tour kitty
+    Amounts are in euros, unless they name a currency.
+
+    Balances (below zero: owes money)
+      Rider     Exact   Final  Step
+      Anna    50.0000   50.00  0.01
+      Bram   -50.0000  -50.00  0.05
+      Els     40.0000   40.00  0.01
+      Gijs   -50.0000  -50.00  0.01
+      Henk    10.0000   10.00  0.05
+
+    Repayments
+      Bram pays Anna  40.00  by bank
+      Bram pays Henk  10.00  in cash
+      Gijs pays Anna  10.00  by bank
+      Gijs pays Els   40.00  by bank
+
+    """
+  with_tour(text, () => {
+    expect run_command("tour --summary") == CommandResult { stdout: expected }
+  })
+}
+
+test "a wish for an unknown rider, oneself or a cash rider is refused on its line" with scenarios {
+  (text, message) = each(
+    ("rider Anna\nrider Gijs: repays Piet\n", "line 2: no rider is named Piet"),
+    ("rider Anna\nrider Gijs: repays gijs\n", "line 2: a rider can only repay someone else"),
+    (
+      "rider Gijs: repays Henk\nrider Henk: cash\n",
+      "line 1: 'repays' is only for bank transfers, and Henk settles in cash",
+    ),
+  )
+  with_tour(text, () => { expect run_command("tour") == refusal(1, message) })
+}
+
+// Anna is owed 55.00 and Els 35.00. If Bram settles in cash, Anna is owed only 10.00 by bank.
+test "a wish that would make a rider both receive and send is passed over" with scenarios {
+  (bram, named) = each(("Bram", "Els"), ("Bram", "Bram"), ("Bram: cash", "Anna"))
+  text = """
+    2027-06-01 Anna pays 100 EUR: Dinner
+    2027-06-02 Els pays 80 EUR: Lunch
+    rider Anna
+    rider {bram}
+    rider Els
+    rider Gijs
+    """
+  with_tour(text, () => {
+    scenarios.write_file("wished", "{text}: repays {named}")
+    expect run_command("wished") == CommandResult { stdout: run_command("tour").stdout }
+  })
+}

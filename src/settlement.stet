@@ -86,10 +86,17 @@ spec fn cash_total(exact: [Int], in_cash: [Bool]) -> Int {
     .sum(rider => if in_cash.get(rider) == true { exact.get(rider) else 0 } else { 0 })
 }
 
-// Rider r's exact balance is `exact[r] / denominator` cents.
-pub fn settle(exact: [Integer], denominator: Integer, in_cash: [Bool], coin: Coin) -> Settlement {
+// Rider r's exact balance is `exact[r] / denominator` cents, and they'd like to send what they pay
+// by bank to `wishes[r]`.
+pub fn settle(
+  exact: [Integer],
+  denominator: Integer,
+  in_cash: [Bool],
+  coin: Coin,
+  wishes: [Int?],
+) -> Settlement {
   proved require total(exact) == 0 and denominator.value() > 0
-  require in_cash.size == exact.size
+  require in_cash.size == exact.size and wishes.size == exact.size
   claim if succeeds { result.is_sound(in_cash, coin) }
   claim if succeeds {
     every rider in 0..exact.size {
@@ -156,7 +163,8 @@ pub fn settle(exact: [Integer], denominator: Integer, in_cash: [Bool], coin: Coi
   )
   balances = add_pools(cash, bank)
   proof pools_share_one_rider(cash, bank, balances, balances.size)
-  Settlement { balances, steps, payments: repayments.plan(cash, coin) + repayments.plan(bank, 1) }
+  payments = repayments.plan(cash, coin) + repayments.plan_with_wishes(bank, wishes)
+  Settlement { balances, steps, payments }
 }
 
 data Pools { cash: List<Integer>, bank: List<Integer> }

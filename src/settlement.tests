@@ -1,10 +1,24 @@
+fn no_wishes(rider_count: Size) -> List<Int?> { List.filled(rider_count, none) }
+
 // Settles balances that are given in tenths of a cent.
 fn settled(tenths: [Int], in_cash: [Bool], coin: Coin) -> Settlement {
-  settle(tenths.map(n => Integer.from_int(n)), Integer.from_int(10), in_cash, coin)
+  settle(
+    tenths.map(n => Integer.from_int(n)),
+    Integer.from_int(10),
+    in_cash,
+    coin,
+    no_wishes(tenths.size),
+  )
 }
 
 fn settled_pair(cents: Int, in_cash: [Bool]) -> Settlement {
-  settle([Integer.from_int(cents), Integer.from_int(-cents)], Integer.from_int(1), in_cash, 5)
+  settle(
+    [Integer.from_int(cents), Integer.from_int(-cents)],
+    Integer.from_int(1),
+    in_cash,
+    5,
+    no_wishes(2),
+  )
 }
 
 fn Settlement.transfers(self) -> List<(Int, Int, Int)> {

@@ -12,6 +12,7 @@ pub data Rider {
   settles_in_cash: Bool = false,
   joins: Date? = none,
   leaves: Date? = none,
+  repays: Int? = none,  // The rider whom they'd like to send all that they have to pay by bank.
 }
 
 // Something that a rider did with money. `line` is where the tour file says so.

@@ -27,11 +27,15 @@ data Mistake { message: Text }
 
 fn mistake(take message: Text) -> Mistake { Mistake { message } }
 
+// A rider's `repays` option, whose name can't be looked up until all riders have been read.
+data Wish { line: Int, sender: Int, name: Text }
+
 type Reader {
   title: Text? = none,
   coin: Coin? = none,
   riders: List<Rider> = [],
   rider_numbers: Map<Text, Int> = Map(),
+  wishes: List<Wish> = [],
   entries: List<Entry> = [],
 }
 
@@ -40,10 +44,12 @@ pub fn parse(text: Str) -> Tour {
   var reader = Reader {}
 
   // Riders come first, so that the guide can add one anywhere in the file.
-  for line in lines.sorted_by(line => line.words[0] != "rider") {
-    reader.read(line) catch e { fail Problem { line: line.number, message: e.message } }
+  reader.read_where(lines, line => line.words[0] == "rider")
+  for wish in copy reader.wishes {
+    reader.resolve(wish) catch e { fail Problem { line: wish.line, message: e.message } }
   }
 
+  reader.read_where(lines, line => line.words[0] != "rider")
   if reader.riders.is_empty() {
     fail Problem { line: 1, message: "the tour has no riders: add lines such as 'rider Anna'" }
   }
@@ -106,13 +112,20 @@ fn is_struck_out_entry(comment: Str) -> Bool {
 
 fn is_line_break(char: Char) -> Bool { char is '\n'..='\r' | '\u{85}' | '\u{2028}' | '\u{2029}' }
 
+fn Reader.read_where(edit self, lines: [Line], is_wanted: fn(Line) -> Bool) {
+  for line in lines {
+    if not is_wanted(line) { continue }
+    @read(line) catch e { fail Problem { line: line.number, message: e.message } }
+  }
+}
+
 fn Reader.read(edit self, line: Line) {
   if line.words is ["extra", ..] | ["shared", "by", ..] | ["without", ..] {
     @refuse_if_left_behind(line)
   }
 
   match line.words {
-    ["rider", ..] => @read_rider(line.words[1..], line.note)
+    ["rider", ..] => @read_rider(line.number, line.words[1..], line.note)
     ["tour", ..] => @read_title(line.words[1..], line.note)
     ["coin", amount] if line.note is none => @read_coin(amount)
     ["coin", ..] => fail mistake("expected a line such as 'coin 0.05'")
@@ -150,7 +163,7 @@ fn Reader.read_coin(edit self, amount: Str) {
   @coin = Coin.of(read_units(amount, euro)) else fail mistake("the coin is too large")
 }
 
-fn Reader.read_rider(edit self, words: [Text], options: Text?) {
+fn Reader.read_rider(edit self, line: Int, words: [Text], options: Text?) {
   name = words.join(" ")
   if name_key(name).is_empty() { fail mistake("expected a line such as 'rider Anna'") }
   if name.has(',') {
@@ -169,13 +182,17 @@ fn Reader.read_rider(edit self, words: [Text], options: Text?) {
 
   if @rider_numbers.has(name_key(name)) { fail mistake("there's already a rider named {name}") }
 
-  var rider = Rider { name }
+  var rider = Rider { name }, repays: Text? = none
   if options is some(list) {
-    for option in list.split(',') { read_option(edit rider, option) }
+    for option in list.split(',') { read_option(edit rider, edit repays, option) }
   }
 
   if rider.joins is some(first) and rider.leaves is some(last) and last < first {
     fail mistake("{name} leaves before joining")
+  }
+
+  if repays is some(named) {
+    @wishes.push(Wish { line, sender: @riders.size, name: named })
   }
 
   @rider_numbers[name_key(name)] = @riders.size
@@ -185,7 +202,7 @@ fn Reader.read_rider(edit self, words: [Text], options: Text?) {
 // Finds what belongs after the colon of a `rider` line. With a capital, "Cash" is a surname.
 fn find_option_word(name: Str) -> Text? {
   for word in unicode.split_where(name, char => not unicode.is_letter(char)) {
-    if word is "cash" | "joins" | "leaves" { return word }
+    if word is "cash" | "joins" | "leaves" | "repays" { return word }
   }
 
   for word in unicode.split_where(name, char => char is not '0'..='9' | '-') {
@@ -195,14 +212,30 @@ fn find_option_word(name: Str) -> Text? {
   none
 }
 
-fn read_option(edit rider: Rider, option: Str) {
-  match option.words().list() {
+fn read_option(edit rider: Rider, edit repays: Text?, option: Str) {
+  words = option.words().list()
+  match words {
     ["cash"] if not rider.settles_in_cash => rider.settles_in_cash = true
     ["joins", date] if rider.joins is none => rider.joins = read_date(date)
     ["leaves", date] if rider.leaves is none => rider.leaves = read_date(date)
-    else =>
-      fail mistake("expected 'cash', 'joins DATE' or 'leaves DATE', once each, between commas")
+    ["repays", ..] if repays is none => repays = words[1..].join(" ")
+    else => fail mistake(
+      "expected 'cash', 'joins DATE', 'leaves DATE' or 'repays NAME', once each, between commas"
+    )
   }
+}
+
+fn Reader.resolve(edit self, wish: Wish) {
+  receiver = @find_rider(wish.name)
+  if receiver == wish.sender { fail mistake("a rider can only repay someone else") }
+  for number in [wish.sender, receiver] {
+    rider = @riders[number]
+    if rider.settles_in_cash {
+      fail mistake("'repays' is only for bank transfers, and {rider.name} settles in cash")
+    }
+  }
+
+  @riders[wish.sender].repays = receiver
 }
 
 fn Reader.read_entry(self, line: Line) -> Entry {

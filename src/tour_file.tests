@@ -169,18 +169,57 @@ test "a rider's options are obeyed or refused, however they're set off from the 
     "from 2027-06-03",
     "joins 3 June",
     "cash: joins 2027-06-03",
+    "repays Anna",
   )
-  read = parse("rider Zoë{before}{options}{after}") catch problem {
+  read = parse("rider Zoë{before}{options}{after}\n{riders}") catch problem {
     expect problem.line == 1
     return
   }
 
-  expect read.riders == parse("rider Zoë: {options}").riders
+  expect read.riders == parse("rider Zoë: {options}\n{riders}").riders
 }
 
 test "a name may look a little like an option" {
   name = each("Johnny Cash", "Anna Leaves", "Jan 2", "Jan (guide)", "Anne-Marie O'Neill", "cashew")
   expect parse("rider {name}").riders == [Rider { name }]
+}
+
+test "riders may repay one whose line stands anywhere" {
+  read = parse("rider Bo: repays anna\n{tea_on_line_3}rider Anna\nrider Cy: repays Anna")
+  expect read.riders.map(rider => rider.repays) == [1, none, 1]
+}
+
+test "'repays' goes with the dates, in any order" {
+  var options: List<Text> = ["joins 2027-06-01", "leaves 2027-06-02"]
+  options.insert(each(0..=2), "repays Anna")
+  expect parse("{riders}rider Bo: {options.join(", ")}").riders[2] == Rider {
+    name: "Bo",
+    joins: Date.parse("2027-06-01"),
+    leaves: Date.parse("2027-06-02"),
+    repays: 0,
+  }
+}
+
+test "'repays' has to name one other rider" {
+  expect complaint("rider Bo: repays{each("", " , joins 2027-06-01")}\nrider Cy")
+    == "3: a name is missing"
+  expect complaint("rider Bo: repays Piet\nrider Cy\nlunch 12") == "3: no rider is named Piet"
+  expect complaint("rider Bo: repays BO\nrider Cy") == "3: a rider can only repay someone else"
+  expect complaint("rider Bo: repays {each("Anna", "Cy", "")}, repays Anna\nrider Cy")
+    == "3: expected 'cash', 'joins DATE', 'leaves DATE' or 'repays NAME', once each, between commas"
+}
+
+test "'repays' is refused if either rider settles in cash" {
+  expect complaint("rider Bo: {each("cash, repays Anna", "repays Anna, cash")}")
+    == "3: 'repays' is only for bank transfers, and Bo settles in cash"
+  expect complaint("rider Bo: repays jan de vries")
+    == "3: 'repays' is only for bank transfers, and Jan de Vries settles in cash"
+}
+
+test "a name can't have 'repays' in lower case" {
+  expect complaint("rider Bo repays Anna")
+    == "3: a name can't have 'repays': write options after a colon, as in 'rider Anna: cash'"
+  expect complaint("rider {each("Bo Repays", "prepays")}") == "accepted"
 }
 
 test "a comment that ends in a lone carriage return doesn't hide the next receipt" {
@@ -221,6 +260,7 @@ test "a name is the same everywhere, whatever spaces or invisible characters it'
   unseen = each("", "\u{ad}", "\u{200b}", "\u{2060}", "\u{feff}")
   name = "{unseen}Jan{space}{unseen}{space}de Vr{unseen}ies{space}{unseen}"
   expect parse(riders).find_rider(name) == 1
+  expect parse("rider Bo: repays {name}\nrider Jan de Vries").riders[0].repays == 1
   expect complaint("rider {name}").starts_with("3: there's already a rider named")
   expect only_receipt("2027-06-01 {name} pays 3 EUR: Tea\nwithout {name}").company
     == :everyone_except([1])
