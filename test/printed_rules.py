@@ -70,6 +70,37 @@ def settle_as_noted(tour):
     return [(coins[name] + cents[name], tour.coin if cash[name] else 1) for name in tour.names]
 
 
+def transfers(section, method):
+    rows = [row for row in rows_of(section) if row[2] == method]
+    return sorted((*riders.split(" pays "), cents_of(amount)) for riders, amount, _ in rows)
+
+
+def pair_by_bank(tour, owed):
+    """Returns the bank transfers, given what each rider is owed by bank."""
+    left, payments = {name: owed[name] for name in tour.names}, []
+
+    def pay(sender, receiver):
+        cents = min(-left[sender], left[receiver])
+        left[sender] += cents
+        left[receiver] -= cents
+        payments.append((sender, receiver, cents))
+
+    for sender in tour.names:
+        if receiver := tour.wishes.get(sender):
+            debt = -owed[sender]
+            tour.features["a wish with nothing to pay"] += debt <= 0
+            tour.features["a wish for a debtor"] += owed[receiver] < 0 < debt
+            tour.features["a wish is too large"] += 0 < owed[receiver] < debt
+            tour.features["a wish comes too late"] += 0 <= left[receiver] < debt <= owed[receiver]
+            if 0 < debt <= left[receiver]:
+                tour.features["a wish is granted"] += 1
+                pay(sender, receiver)
+    while any(left.values()):
+        matches = [(a, b) for a in left for b in left if 0 < left[b] == -left[a]]
+        pay(*matches[0] if matches else (min(left, key=left.get), max(left, key=left.get)))
+    return sorted(payments)
+
+
 def four_places(cents):
     return decimal(round(cents * 100), 4)
 
@@ -146,7 +177,8 @@ def check_statement(tour, section, entries, balance, payments):
     expect_rows(sorted(rows[len(advice) :], key=lambda row: row[0].split()[3]), kept)
 
 
-def check(tour):
+def check_report(tour):
+    """Returns the sections with the balances and the repayments."""
     with open("random.tour", "w", encoding="utf-8") as file:
         file.write(tour.text)
     heading, journal, *statements, balances, repayments = run().split("\n\n")
@@ -156,7 +188,6 @@ def check(tour):
     rows, entries = rows_of(balances)[1:], statement_entries(tour)
     assert [row[0] for row in rows] == tour.names and len(statements) == len(rows)
     assert sum(cents_of(row[2]) for row in rows) == 0
-    expect_rows([(cents_of(row[2]), cents_of(row[3])) for row in rows], settle_as_noted(tour))
     for row, statement in zip(rows, statements):
         name, exact, final, step = row
         assert exact == four_places(tour.exact[name])
@@ -168,6 +199,24 @@ def check(tour):
     assert run("--summary") == "\n\n".join([heading, balances, repayments])
     name, statement = tour.rng.choice(list(zip(tour.names, statements)))
     assert run("--rider", name.upper()) == f"{heading}\n\n{statement}\n"
+    return balances, repayments
+
+
+def check(tour):
+    """Checks a tour without wishes, and then that they change just who is paired by bank."""
+    balances, repayments = check_report(tour)
+    rows = rows_of(balances)[1:]
+    expect_rows([(cents_of(row[2]), cents_of(row[3])) for row in rows], settle_as_noted(tour))
+    owed = Counter()
+    for sender, receiver, cents in transfers(repayments, "by bank"):
+        owed.update({sender: -cents, receiver: cents})
+    expect_rows(transfers(repayments, "by bank"), pair_by_bank(tour, owed))
+
+    tour.add_wishes()
+    wished_balances, wished = check_report(tour)
+    assert wished_balances == balances
+    expect_rows(transfers(wished, "in cash"), transfers(repayments, "in cash"))
+    expect_rows(transfers(wished, "by bank"), pair_by_bank(tour, owed))
 
 
 features = Counter()

@@ -55,6 +55,7 @@ class Tour:
         cash_share = rng.choice([0, 0.2, 0.5, 1])
         self.in_cash = {name for name in self.names if rng.random() < cash_share}
         self.days_on_tour = {}
+        self.wishes = {}
         self.entries = []
         self.exact = Counter()
         self.wallets = defaultdict(list)
@@ -105,6 +106,25 @@ class Tour:
         options += [f"joins {first}"] * joins + [f"leaves {last}"] * leaves
         self.rng.shuffle(options)
         return f"rider {name}: {', '.join(options)}" if options else f"rider {name}"
+
+    def add_wishes(self):
+        """Gives some bank riders a `repays`, often for a guide who is owed money."""
+        bank_riders = [name for name in self.names if name not in self.in_cash]
+        guide = self.rng.choice([name for name in bank_riders if self.exact[name] > 0] or [None])
+        lines = self.text.split("\n")
+        for at, line in enumerate(lines):
+            head, _, rest = line.partition(": ")
+            name = head.removeprefix("rider ")
+            if name not in bank_riders or len(bank_riders) == 1 or self.rng.random() < 0.3:
+                continue
+            others = [other for other in bank_riders if other != name]
+            names_guide = guide in others and self.rng.random() < 0.6
+            self.wishes[name] = guide if names_guide else self.rng.choice(others)
+            options = rest.split(", ") if rest else []
+            options.append(f"repays {self.typed_names(self.wishes[name])}")
+            self.rng.shuffle(options)
+            lines[at] = f"{head}: {', '.join(options)}"
+        self.text = "\n".join(lines)
 
     def held(self, rider, currency):
         return sum(lot.units for lot in self.wallets[rider, currency])
