@@ -33,9 +33,21 @@ pub spec fn open_count(balances: [Cents]) -> Int { balances.count(balance => bal
 pub fn plan_with_wishes(balances: [Cents], wishes: [Int?]) -> List<Payment> {
   proved require balances.sum() == 0
   require wishes.size == balances.size
+  claim every rider in 0..balances.size { net_received(result, rider) == balances[rider] }
+  claim every payment in result { goes_from_debtor_to_creditor(payment, balances) }
+  claim result.size <= max(open_count(balances) - 1, 0)
 
   var left = copy balances, granted = List<Payment>()
   for sender, wish in wishes {
+    invariant left.size == balances.size and left.sum() == 0
+    invariant every rider in 0..left.size {
+      net_received(granted, rider) + left[rider] == balances[rider]
+        and min(balances[rider], 0) <= left[rider] <= max(balances[rider], 0)
+    }
+
+    invariant every payment in granted { goes_from_debtor_to_creditor(payment, balances) }
+    invariant granted.size + max(open_count(left) - 1, 0) <= max(open_count(balances) - 1, 0)
+
     cents = -left[sender]
     if wish is some(receiver) and 0 < cents <= left[receiver] {
       left[sender] = 0
