@@ -265,7 +265,8 @@ spec fn shares(rider: Int, entry: Entry, riders: [Rider]) -> Bool {
 }
 
 // The final balances add up to zero, the repayments settle them, and each is less than a step from
-// the exact one. That step is a cent for as many bank riders as it can be.
+// the exact one. That step is a cent for as many bank riders as it can be. Wishes that fit are
+// granted.
 spec fn Books.is_settled(self, tour: Tour) -> Bool {
   in_cash = tour.riders.map(rider => rider.settles_in_cash)
   denominator = @exact.denominator.value()
@@ -276,6 +277,7 @@ spec fn Books.is_settled(self, tour: Tour) -> Bool {
         < @settlement.steps[rider] * denominator
     })
     and @settlement.spares_bank_riders(settlement.values(@exact.numerators), denominator, in_cash)
+    and @settlement.grants_wishes(in_cash, tour.riders.map(rider => rider.repays))
 }
 
 spec fn can_post_all(entries: [Entry], riders: [Rider]) -> Bool {

@@ -27,6 +27,32 @@ pub spec fn goes_from_debtor_to_creditor(payment: Payment, balances: [Cents]) ->
 
 pub spec fn open_count(balances: [Cents]) -> Int { balances.count(balance => balance != 0) }
 
+// A debtor sends just one payment, to the rider of their wish, if that rider is owed enough for
+// them and for all earlier riders who have the same wish.
+pub spec fn grants_wishes(payments: [Payment], balances: [Int], wishes: [Int?]) -> Bool {
+  wishes.size == balances.size
+    and every sender in 0..balances.size { grants_wish(payments, balances, wishes, sender) }
+}
+
+spec fn grants_wish(payments: [Payment], balances: [Int], wishes: [Int?], sender: Int) -> Bool {
+  if wishes.get(sender) is some(some(receiver))
+      and (balances.get(sender) else 0) < 0
+      and wished_on(receiver, balances, wishes, sender + 1) <= (balances.get(receiver) else 0) {
+    payments.count(payment => payment.sender == sender) == 1 and every payment in payments {
+      if payment.sender == sender { payment.receiver == receiver }
+    }
+  }
+}
+
+// The debts of those among the first `n` riders who'd like to repay `receiver`.
+spec fn wished_on(receiver: Int, balances: [Int], wishes: [Int?], n: Int) -> Int {
+  range_list(0, n).sum(rider => if wishes.get(rider) is some(some(named)) and named == receiver {
+    max(-(balances.get(rider) else 0), 0)
+  } else {
+    0
+  })
+}
+
 // Rider r would like to pay their whole debt to `wishes[r]`. Those payments are set first, in the
 // riders' order. A wish is passed over if its receiver isn't owed that much by then, since they'd
 // have to send the rest on, and nobody may both send and receive.
@@ -36,6 +62,12 @@ pub fn plan_with_wishes(balances: [Cents], wishes: [Int?]) -> List<Payment> {
   claim every rider in 0..balances.size { net_received(result, rider) == balances[rider] }
   claim every payment in result { goes_from_debtor_to_creditor(payment, balances) }
   claim result.size <= max(open_count(balances) - 1, 0)
+  claim grants_wishes(result, balances, wishes)
+
+  // Only a debtor's wish changes anything.
+  claim if every rider in 0..balances.size { wishes[rider] is none or balances[rider] >= 0 } {
+    result == plan(balances, 1)
+  }
 
   var left = copy balances, granted = List<Payment>()
   for sender, wish in wishes {
@@ -47,6 +79,19 @@ pub fn plan_with_wishes(balances: [Cents], wishes: [Int?]) -> List<Payment> {
 
     invariant every payment in granted { goes_from_debtor_to_creditor(payment, balances) }
     invariant granted.size + max(open_count(left) - 1, 0) <= max(open_count(balances) - 1, 0)
+    invariant every rider in 0..left.size {
+      left[rider] >= balances[rider] - wished_on(rider, balances, wishes, sender)
+    }
+
+    invariant every rider in sender..left.size {
+      balances[rider] >= 0 or left[rider] == balances[rider]
+    }
+
+    invariant every payment in granted { payment.sender < sender and left[payment.sender] == 0 }
+    invariant every done in 0..sender { grants_wish(granted, balances, wishes, done) }
+    invariant if every rider in 0..balances.size { wishes[rider] is none or balances[rider] >= 0 } {
+      granted == [] and left == balances
+    }
 
     cents = -left[sender]
     if wish is some(receiver) and 0 < cents <= left[receiver] {

@@ -44,6 +44,31 @@ pub spec fn Settlement.is_sound(self, in_cash: [Bool], coin: Coin) -> Bool {
     }
 }
 
+spec fn is_in_cash(payment: Payment, in_cash: [Bool]) -> Bool {
+  in_cash.get(payment.sender) == true or in_cash.get(payment.receiver) == true
+}
+
+spec fn paid_in_cash(payments: [Payment], in_cash: [Bool]) -> [Payment] {
+  payments.filter(payment => is_in_cash(payment, in_cash))
+}
+
+spec fn paid_by_bank(payments: [Payment], in_cash: [Bool]) -> [Payment] {
+  payments.filter(payment => not is_in_cash(payment, in_cash))
+}
+
+spec fn owed_by_bank(payments: [Payment], in_cash: [Bool]) -> [Int] {
+  range_list(0, in_cash.size).map(rider => net_received(paid_by_bank(payments, in_cash), rider))
+}
+
+// The bank transfers grant the wishes that fit in what each rider is owed by bank.
+pub spec fn Settlement.grants_wishes(self, in_cash: [Bool], wishes: [Int?]) -> Bool {
+  repayments.grants_wishes(
+    paid_by_bank(@payments, in_cash),
+    owed_by_bank(@payments, in_cash),
+    wishes,
+  )
+}
+
 // As few bank riders as possible have the coin as their step: no smaller group of them could settle
 // with the cash riders. Rider r's exact balance is `exact[r] / cent` cents.
 pub spec fn Settlement.spares_bank_riders(self, exact: [Int], cent: Int, in_cash: [Bool]) -> Bool {
@@ -109,6 +134,7 @@ pub fn settle(
     result.spares_bank_riders(values(exact), denominator.value(), in_cash)
   }
 
+  claim if succeeds { result.grants_wishes(in_cash, wishes) }
   claim if is_modest(exact, denominator, coin) { succeeds }
 
   // Nobody both sends and receives, and only those who owe pay, to those who are owed.
@@ -134,6 +160,13 @@ pub fn settle(
     every rider in 0..exact.size {
       if exact[rider].value() == 0 { result.balances[rider] == 0 }
     }
+  }
+
+  // The cash repayments come from the cash pool alone, in which wishes have no part.
+  claim if succeeds {
+    cash_pool = split_into_pools(exact, denominator, in_cash).cash
+    paid_in_cash(result.payments, in_cash)
+      == repayments.plan(round_to_steps(cash_pool, denominator, coin), coin)
   }
 
   pools = split_into_pools(exact, denominator, in_cash)
@@ -163,8 +196,39 @@ pub fn settle(
   )
   balances = add_pools(cash, bank)
   proof pools_share_one_rider(cash, bank, balances, balances.size)
-  payments = repayments.plan(cash, coin) + repayments.plan_with_wishes(bank, wishes)
-  Settlement { balances, steps, payments }
+  in_coins = repayments.plan(cash, coin)
+  by_bank = repayments.plan_with_wishes(bank, wishes)
+  proof pools_pay_their_own_way(
+    in_coins,
+    by_bank,
+    cash,
+    bank,
+    in_cash,
+    cash_total(values(exact), in_cash),
+  )
+  Settlement { balances, steps, payments: in_coins + by_bank }
+}
+
+// Whatever the riders wish, they get the same balances, steps and cash repayments.
+pub proof fn wishes_change_only_bank_transfers(
+  exact: [Integer],
+  denominator: Integer,
+  in_cash: [Bool],
+  coin: Coin,
+  wishes: [Int?],
+  other_wishes: [Int?],
+) {
+  require total(exact) == 0 and denominator.value() > 0
+  require in_cash.size == exact.size
+    and wishes.size == exact.size
+    and other_wishes.size == exact.size
+
+  claim if settle(exact, denominator, in_cash, coin, wishes) returns a
+      and settle(exact, denominator, in_cash, coin, other_wishes) returns b {
+    a.balances == b.balances
+      and a.steps == b.steps
+      and paid_in_cash(a.payments, in_cash) == paid_in_cash(b.payments, in_cash)
+  }
 }
 
 data Pools { cash: List<Integer>, bank: List<Integer> }
@@ -172,6 +236,10 @@ data Pools { cash: List<Integer>, bank: List<Integer> }
 pub spec fn values(amounts: [Integer]) -> [Int] { amounts.map(amount => amount.value()) }
 
 spec fn members(amounts: [Integer]) -> [Bool] { amounts.map(amount => amount.value() != 0) }
+
+spec fn offsets(part: Int, amount: Int) -> Bool {
+  if amount < 0 { part >= 0 } else { part <= 0 }
+}
 
 spec fn at_most_one_in_both(cash: [Integer], bank: [Integer]) -> Bool {
   cash.size == bank.size and every a in 0..cash.size {
@@ -197,6 +265,11 @@ fn split_into_pools(exact: [Integer], cent: Integer, in_cash: [Bool]) -> Pools {
   claim is_fewest(members(result.cash), values(exact), cent.value(), in_cash)
   claim if cash_total(values(exact), in_cash) == 0 {
     every rider in 0..exact.size { in_cash[rider] or result.cash[rider].value() == 0 }
+  }
+
+  // The bank riders in the cash pool are all on one side, so they never pay each other there.
+  claim every rider in 0..exact.size {
+    in_cash[rider] or offsets(result.cash[rider].value(), cash_total(values(exact), in_cash))
   }
 
   zero = Integer.from_int(0)
@@ -236,6 +309,9 @@ fn split_into_pools(exact: [Integer], cent: Integer, in_cash: [Bool]) -> Pools {
     invariant is_split(exact, cent.value(), in_cash, cash, bank)
     invariant needed.value() == -total(cash) and needed.value() == total(bank)
     invariant at_most_one_in_both(cash, bank)
+    invariant every rider in 0..exact.size {
+      in_cash[rider] or offsets(cash[rider].value(), cash_total(balances, in_cash))
+    }
 
     decreases needed.value().abs()
 

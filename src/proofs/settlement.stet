@@ -1,4 +1,5 @@
-// Why picking the largest bank riders first picks the fewest, and why rounding stays within a step.
+// Why picking the largest bank riders first picks the fewest, why rounding stays within a step, and
+// why the bank pool has just the bank transfers.
 part of settlement
 
 // The group has the bank riders whose balances go furthest in the direction of `sign`.
@@ -157,4 +158,29 @@ proof fn pools_share_one_rider(cash: [Cents], bank: [Cents], balances: [Cents], 
       + (if any rider in 0..n { cash[rider] != 0 and bank[rider] != 0 } { 1 } else { 0 })
 
   if n > 0 { pools_share_one_rider(cash, bank, balances, n - 1) }
+}
+
+// Every payment in the cash pool is to or from a cash rider, and none in the bank pool is.
+proof fn pools_pay_their_own_way(
+  in_coins: [Payment],
+  by_bank: [Payment],
+  cash: [Cents],
+  bank: [Cents],
+  in_cash: [Bool],
+  cash_riders_total: Int,
+) {
+  require cash.size == in_cash.size and bank.size == in_cash.size
+  require every payment in in_coins { goes_from_debtor_to_creditor(payment, cash) }
+  require every payment in by_bank { goes_from_debtor_to_creditor(payment, bank) }
+  require every rider in 0..in_cash.size {
+    net_received(by_bank, rider) == bank[rider]
+      and if in_cash[rider] { bank[rider] == 0 } else { offsets(cash[rider], cash_riders_total) }
+  }
+
+  claim paid_in_cash(in_coins + by_bank, in_cash) == in_coins
+  claim paid_by_bank(in_coins + by_bank, in_cash) == by_bank
+  claim owed_by_bank(in_coins + by_bank, in_cash) == bank
+
+  prove every payment in in_coins { is_in_cash(payment, in_cash) }
+  prove every payment in by_bank { not is_in_cash(payment, in_cash) }
 }
