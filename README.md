@@ -41,7 +41,7 @@ That ends with:
 | Line | Meaning |
 |-|-|
 | `tour`, `coin` | Optional: the report's title, and the step for cash repayments, 0.05 by default. |
-| `rider` | `cash` means that they pay or are repaid in cash. They're on tour from `joins` through `leaves`. |
+| `rider` | `cash` means that they pay or are repaid in cash. They're on tour from `joins` through `leaves`. `repays` names whom they'd like to repay by bank. |
 | `pays` | A receipt, shared equally by everyone on tour that day. Foreign cash comes out of the payer's own wallet, oldest first. A card costs the euros that the bank charged. |
 | `shared by`, `without` | Just these riders share the receipt above, or everyone on tour but these. One of them may also follow a sale. |
 | `extra` | A part of that receipt's total, in its currency, that only these riders share. |
@@ -65,6 +65,21 @@ Bank riders are settled to the cent, except the few who are picked to settle wit
 are rounded to the coin, and may handle no cash at all: with a coin of 5.00, one who is owed 52.40
 can get 50.00 by bank. Cash repayments never have odd cents. The report gives each rider's payment
 step.
+
+## Choosing whom to repay
+
+    rider Gijs: repays Anna
+    rider Zoë: joins 2027-06-02, repays Anna
+
+This asks that whatever Gijs has to pay by bank goes to Anna, in one transfer. Such transfers are set
+first, in the order of the `rider` lines, and the other bank repayments are paired from what's left.
+If Gijs has nothing to pay by bank, it changes nothing. It never changes a balance, a payment step or
+a repayment in cash. A rider can name one other rider, and neither may be a `cash` rider.
+
+**A wish is granted only if Anna is still owed that much by bank.** Otherwise she'd have to send the
+rest on, and no rider both sends and receives. Gijs is then paired as if he had no wish, and the
+report doesn't remark on it. If several riders name Anna and they don't all fit, list first the one
+whose wish matters most.
 
 ## Leftover foreign cash
 
@@ -135,6 +150,10 @@ How that's settled:
 - No rider both sends and receives. Only a rider whose exact balance is a debt sends a repayment,
   and only one whose exact balance is a credit receives one.
 - Every repayment to or from a cash rider is a whole number of coins.
+- A rider with `repays` who has to pay by bank makes just one transfer, to the rider they name, if
+  that one is owed enough by bank for them and for all earlier riders who name the same one.
+- Given the exact balances, `repays` changes no final balance, payment step or repayment in cash.
+- If no rider with `repays` has to pay by bank, the transfers are paired in the usual way.
 - No tour that has been read is refused as too large while its coin and its exact balances are
   within 10^15 euros.
 
@@ -144,8 +163,8 @@ The proofs cover the runs that finish, and a run stops unless these hold:
 
 - Reducing a fraction, and putting it over the common denominator, leave no remainder. The greatest
   common divisor that both use isn't proved.
-- Whoever pays or shares a cost is one of the riders, and every extra has a sharer. The reader sees
-  to both.
+- Whoever pays or shares a cost, or is to be repaid by a wish, is one of the riders, and every extra
+  has a sharer. The reader sees to both.
 
 ## What's only tested
 
@@ -153,9 +172,12 @@ The proofs cover the runs that finish, and a run stops unless these hold:
 - That commenting out the first line of a receipt or a sale never gives its lines to another entry.
 - Printing the report and the help, the exit codes, and the wording of errors.
 - Which way a balance is rounded within its step, which bank riders are picked when several would
-  do, and who is paired with whom.
+  do, and who else is paired with whom.
+- That `repays` changes no exact balance, and that a wish that fits is granted even after an earlier
+  one for the same rider was passed over.
 
 The exact balances are compared with a model that follows each banknote. A script makes up 300 tours
 with every kind of entry, keeps their books in Python, and checks every row of the printed journal,
-statements and balances, and the rules on the repayments. It does the same for a tour with 60 riders,
+statements and balances, and the rules on the repayments. It runs each tour with and without
+`repays`, and compares the bank transfers with a model's. It does the same for a tour with 60 riders,
 6,000 receipts and over 100 sales, which takes under a second to settle.
