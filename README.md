@@ -153,7 +153,6 @@ How that's settled:
 - A rider with `repays` who has to pay by bank makes just one transfer, to the rider they name, if
   that one is owed enough by bank for them and for all earlier riders who name the same one.
 - Given the exact balances, `repays` changes no final balance, payment step or repayment in cash.
-- If no rider with `repays` has to pay by bank, the transfers are paired in the usual way.
 - No tour that has been read is refused as too large while its coin and its exact balances are
   within 10^15 euros.
 
@@ -173,8 +172,8 @@ The proofs cover the runs that finish, and a run stops unless these hold:
 - Printing the report and the help, the exit codes, and the wording of errors.
 - Which way a balance is rounded within its step, which bank riders are picked when several would
   do, and who else is paired with whom.
-- That `repays` changes no exact balance, and that a wish that fits is granted even after an earlier
-  one for the same rider was passed over.
+- That `repays` changes no exact balance, and nothing in a tour's report if its rider has nothing to
+  pay by bank. That a wish that fits is granted even after an earlier one was passed over.
 
 The exact balances are compared with a model that follows each banknote. A script makes up 300 tours
 with every kind of entry, keeps their books in Python, and checks every row of the printed journal,
