@@ -117,23 +117,23 @@ What things cost:
 - Each rider spends their foreign cash in the order that they got it, over the whole tour. Selling it
   counts as spending. None is spent twice or before it's held, and what isn't spent is what they
   keep.
-- An entry is refused just if its cash isn't held by then, its extras exceed its total, nobody is
-  left to share the rest, or it's a sale with no bearer. The first such entry's line is the one
-  that's named.
+- An entry is refused if its cash isn't held by then, its extras exceed its total, nobody is left to
+  share the rest, or it's a sale with no bearer. No other entry that could be read is refused. The
+  line that's named is that of the earliest such entry.
 
 Who pays for them:
 
-- A receipt's extras and its shared rest add up to its total. The rest goes to just the riders who
-  are named, or else to those on tour that day who aren't left out. Each part is split equally, at
+- A receipt's extras and its shared rest add up to its total. The rest is shared by the riders who
+  are named, or else by those on tour that day who aren't left out. Each part is split equally, at
   the receipt's rate.
 - A sale's loss is what its cash cost, less the euros received. It's split equally among the riders
   who are named, or else among those who aren't left out, in exact proportion to their use.
 - A sale credits its seller with exactly what it charges its bearers.
 - Unless `shared by` names them, a rider bears nothing of a sale if they shared no earlier cash
   receipt in its currency.
-- A rider's exact balance is what their receipts and handovers cost them and what their sales lost,
-  less their part of the receipts that they shared and the sales that they bore, and the cost of
-  what they were handed. No other entry moves it, and nothing is rounded.
+- A rider's exact balance rises by what they paid for receipts, handed over or lost on a sale. It
+  falls by their shares of receipts and losses, and by what they were handed. No other entry moves
+  it, and nothing is rounded.
 - A rider who shared nothing, was handed nothing and isn't named to bear a sale sends no repayment,
   unless they sold cash at a gain. If they have no entry of their own either, they end at zero. If
   they paid for others, they're rounded like anyone else.
@@ -141,18 +141,20 @@ Who pays for them:
 How that's settled:
 
 - The final balances add up to exactly zero.
-- Each is less than one payment step from its exact value. A step is a cent or the coin. It's the
-  coin for as few bank riders as can cover, to less than a cent, exactly what the cash riders owe or
-  are owed together. So every bank rider's step is a cent if nobody settles in cash, or if those who
-  do are even among themselves.
+- Each is less than one payment step from its exact value. A step is a cent or the coin. Within that
+  step, a rider's rounding can depend on expenses that they didn't share.
+- No more bank riders are rounded to the coin than it takes to cover what the cash riders owe or are
+  owed together. So none is if nobody settles in cash, or if those who do are even among themselves.
 - The repayments settle every final balance. If there are any, they're fewer than the riders whose
   final balance isn't zero. They aren't always the fewest possible.
 - No rider both sends and receives. Only a rider whose exact balance is a debt sends a repayment,
   and only one whose exact balance is a credit receives one.
 - Every repayment to or from a cash rider is a whole number of coins.
 - A rider with `repays` who has to pay by bank makes just one transfer, to the rider they name, if
-  that one is owed enough by bank for them and for all earlier riders who name the same one.
-- Given the exact balances, `repays` changes no final balance, payment step or repayment in cash.
+  that one is owed enough by bank for them and for all earlier riders who name the same one. "Owed
+  by bank" is what's left after the cash repayments, which may be nothing.
+- Settling the same exact balances with other `repays` wishes, or with none, gives the same final
+  balances, payment steps and repayments in cash.
 - No tour that has been read is refused as too large while its coin and its exact balances are
   within 10^15 euros.
 
@@ -163,15 +165,17 @@ The proofs cover the runs that finish, and a run stops unless these hold:
 - Reducing a fraction, and putting it over the common denominator, leave no remainder. The greatest
   common divisor that both use isn't proved.
 - Whoever pays or shares a cost, or is to be repaid by a wish, is one of the riders, and every extra
-  has a sharer. The reader sees to both.
+  has a sharer. A file that breaks either rule is refused as it's read.
 
 ## What's only tested
 
 - Reading the file and the command line, and that nobody is listed twice for one item.
-- That commenting out the first line of a receipt or a sale never gives its lines to another entry.
+- That the lines under a struck-out entry never go to another entry. A comment with a mistyped date
+  or verb, or a word before its date, isn't a struck-out entry: the lines under it go to the receipt
+  or sale above, with no warning.
 - Printing the report and the help, the exit codes, and the wording of errors.
-- Which way a balance is rounded within its step, which bank riders are picked when several would
-  do, and who else is paired with whom.
+- Which way a balance is rounded within its step, which bank riders settle with the cash riders when
+  several could, and who else is paired with whom.
 - That `repays` changes no exact balance, and nothing in a tour's report if its rider has nothing to
   pay by bank. That a wish that fits is granted even after an earlier one was passed over.
 
