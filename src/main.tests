@@ -718,3 +718,23 @@ test "a wish that would make a rider both receive and send is passed over" with 
     expect run_command("wished") == CommandResult { stdout: run_command("tour").stdout }
   })
 }
+
+test "sharers who are named after a colon are refused" with scenarios {
+  sale = """
+    rider Anna
+    rider Bram
+    rider Els
+    2027-06-01 Anna exchanges 200 EUR for 5000 CZK
+    2027-06-01 Anna pays 3000 CZK in cash: Lunch
+    2027-06-03 Anna sells 2000 CZK for 50 EUR: without Els
+    """
+  receipt = """
+    rider Anna
+    2027-06-01 Anna pays 30 EUR: New chain (Shared by jan de vries)
+    rider Jan de Vries
+    """
+  (text, line, words) = each((sale, 6, "without Els"), (receipt, 2, "shared by Jan de Vries"))
+  message =
+    "line {line}: '{words}' doesn't count after a colon: reword it, or put it on its own line"
+  with_tour(text, () => { expect run_command("tour --summary") == refusal(1, message) })
+}
