@@ -68,6 +68,9 @@
   colon, a date, or in lower case the word "pays", "exchanges", "hands", "sells", "cash", "joins",
   "leaves" or "repays". A `rider` line may stand anywhere in the file.
 - Text after a colon on an exchange, a handover or a sale is a remark, which isn't printed.
+- After a colon, a name follows `shared by` or `without` directly if only white space is between
+  them. An accent is part of its word, and invisible characters don't count. So `without Els's bike`
+  is refused, and `without (Els)` isn't. Any other mistake in reading that line is named first.
 - Lines end in LF or CR LF. Any other line break inside a line is refused, even in a comment.
 - A line that a struck-out entry cuts off from its receipt or sale is refused for that, even if it
   has another mistake in its words, or is an `extra` under a sale. With neither to go to, it's

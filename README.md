@@ -54,6 +54,12 @@ amount is at most 92,233,720,368,547,758.07, or a tenth of that in a currency wi
 and a larger one is refused on its line as not an amount. Entries count in order of date, and within
 a day in the order that they're written.
 
+Who shares goes on a line of its own. An entry or an `extra` is refused if its text after the colon
+has `shared by` or `without`, in any case, directly followed by a rider's name, whatever lines
+follow. Only whole words count, which no letter or digit touches, so `Coffee without milk` is fine.
+Other wordings, such as `not for Els`, go unnoticed. So does a line that a lost line break has joined
+to the remark of an exchange, a handover or a sale, unless it has those words.
+
 To comment out a receipt or a sale, put a `#` before each of its lines. A comment is a *struck-out
 entry* if, after any `#` signs and white space, its first word is a date, and a later word, before
 any colon, is `pays`, `exchanges`, `hands` or `sells`. An `extra`, `shared by` or `without` line is

@@ -259,7 +259,48 @@ fn Reader.read_entry(self, line: Line) -> Entry {
     :sells => :sale(read_sale(details))
   }
 
+  @refuse_sharers_in(line.note)
   Entry { line: line.number, date, rider, event }
+}
+
+// A note is free text, so words such as "without Els" would seem to count there, and change
+// nothing.
+fn Reader.refuse_sharers_in(self, note: Text?) {
+  some(typed) = note else return
+  text = name_key(typed)
+  var follows_word = false
+  for (at, char) in unicode.char_indices(text) {
+    if not follows_word and @leading_sharers(text[at..]) is some(words) {
+      fail mistake("'{words}' doesn't count after a colon: reword it, or put it on its own line")
+    }
+
+    follows_word = is_part_of_word(char)
+  }
+}
+
+// Returns the "shared by NAME" or "without NAME" that starts a text, which `name_key` has folded.
+fn Reader.leading_sharers(self, text: Str) -> Text? {
+  for phrase in ["shared by ", "without "] {
+    names = text.strip_prefix(phrase) else continue
+    for key, rider in @rider_numbers {
+      if starts_with_whole(names, key) { return "{phrase}{@riders[rider].name}" }
+    }
+  }
+
+  none
+}
+
+fn starts_with_whole(text: Str, words: Str) -> Bool {
+  rest = text.strip_prefix(words) else return false
+  (touching, _) = unicode.split_prefix_where(rest, char => is_part_of_word(char))
+  touching.is_empty()
+}
+
+// An accent or a vowel sign belongs to its letter, even where it's a character of its own.
+fn is_part_of_word(char: Char) -> Bool {
+  unicode.is_letter(char)
+    or unicode.is_digit(char)
+    or unicode.category(char) is :nonspacing_mark | :spacing_mark
 }
 
 fn find_verb(words: [Text]) -> (Int, Verb)? {
@@ -346,6 +387,7 @@ fn Reader.read_extra(edit self, amount: Str, names: [Text], note: Text?) {
   edit receipt = @last_receipt() else fail mistake("this line has to follow a receipt")
   units = read_units(amount, receipt.amount.currency)
   receipt.extras.push(Item { description: read_description(note), units, sharers })
+  @refuse_sharers_in(note)
 }
 
 fn Reader.set_company(edit self, take company: Company) {
