@@ -738,3 +738,50 @@ test "sharers who are named after a colon are refused" with scenarios {
     "line {line}: '{words}' doesn't count after a colon: reword it, or put it on its own line"
   with_tour(text, () => { expect run_command("tour --summary") == refusal(1, message) })
 }
+
+test "a mistyped year is refused, even before the cash that it leaves missing" with scenarios {
+  (lines, dates) = each(
+    (
+      "rider Zoë: joins 2027-06-02\n2026-06-03 Anna pays 300 EUR: Hotel\n",
+      "2026-06-03 and the next date, 2027-06-02",
+    ),
+    (
+      "2027-06-01 Anna exchanges 40 EUR for 1000 CZK\n2026-08-04 Anna pays 500 CZK in cash: Lunch\n",
+      "2026-08-04 and the next date, 2027-06-01",
+    ),
+  )
+  message = "line 4: more than 300 days pass between {dates} (line 3): check both years, or give an older deposit a later date"
+  with_tour("rider Anna\nrider Bram\n{lines}", () => {
+    expect run_command("tour --summary") == refusal(1, message)
+  })
+}
+
+test "a deposit 300 days ahead is settled, and so are texts that name no rider" with scenarios {
+  text = """
+    rider Anna
+    rider Bram
+    rider Els
+    # 2025-06-01 was our first tour
+    2026-08-05 Anna pays 90 EUR: Deposit for room #4
+    2027-06-01 Anna pays 9 EUR: Coffee without milk
+    2027-06-02 Anna pays 21 EUR: Ferry without Elsa
+    """
+  expected = """
+    Tour kitty
+    Amounts are in euros, unless they name a currency.
+
+    Balances (below zero: owes money)
+      Rider     Exact   Final  Step
+      Anna    80.0000   80.00  0.01
+      Bram   -40.0000  -40.00  0.01
+      Els    -40.0000  -40.00  0.01
+
+    Repayments
+      Bram pays Anna  40.00  by bank
+      Els pays Anna   40.00  by bank
+
+    """
+  with_tour(text, () => {
+    expect run_command("tour --summary") == CommandResult { stdout: expected }
+  })
+}
