@@ -474,3 +474,57 @@ test "a title or a comment may say anything about who shares" {
   expect complaint("{each("tour Texel", "# 2027-06-01 Anna pays 3 EUR")}: without Anna")
     == "accepted"
 }
+
+// Every kind of line that has a date. A `stay` has two.
+type Dated = receipt | exchange | handover | sale | joins | leaves | stay
+
+// Days that are equal, or 299 to 301 days apart, come up often. They span a leap day.
+data Day { season: Int where 0 <= it <= 3, offset: Int where 0 <= it <= 2 }
+
+fn Day.date(self) -> Date { Date.from_day_number(21_000 + 300 * @season + @offset) }
+
+// Returns a line, and the dates on it that count.
+fn Dated.written(self, number: Int, date: Date, other: Date) -> (Text, List<Date>) {
+  match self {
+    :receipt => ("{date} Anna pays 3 EUR: Tickets for {other}", [date])
+    :exchange => ("{date} Anna exchanges 5 EUR for 120 CZK", [date])
+    :handover => ("{date} Anna hands 5 EUR to Jan de Vries: until {other}", [date])
+    :sale => ("{date} Anna sells 35 CZK for nothing", [date])
+    :joins => ("rider R{number}: joins {date}", [date])
+    :leaves => ("rider R{number}: leaves {date}", [date])
+    :stay => {
+      dates = [date, other].sorted()
+      ("rider R{number}: leaves {dates[1]}, joins {dates[0]}", dates)
+    }
+  }
+}
+
+// Walks the calendar a day at a time, given the first line that has each date.
+fn complaint_by_calendar(first_lines: Map<Date, Int>) -> Text {
+  var latest: (Date, Int)? = none, days_since = 0
+  for date in Day { season: 0, offset: 0 }.date().through(Day { season: 3, offset: 2 }.date()) {
+    days_since += 1
+    line = first_lines.get(date) else continue
+    if latest is some((earlier, refused)) and days_since > 300 {
+      return "{refused}: more than 300 days pass between {earlier} and the next date, {date} (line {line}): check both years, or give an older deposit a later date"
+    }
+
+    latest = (date, line)
+    days_since = 0
+  }
+
+  "accepted"
+}
+
+test "a tour is refused at its earliest gap of over 300 days, whichever lines have the dates" (
+  lines: List<(Dated, Day, Day)>,
+) {
+  var text = "", first_lines = Map<Date, Int>()
+  for at, (kind, day, other) in lines {
+    number = at + 3
+    (line, dates) = kind.written(number, day.date(), other.date())
+    text.add("{line}\n")
+    for date in dates { _ = first_lines.get_or_insert(date, number) }
+    expect complaint(text) == complaint_by_calendar(first_lines)
+  }
+}
