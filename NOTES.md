@@ -75,4 +75,7 @@
 - A line that a struck-out entry cuts off from its receipt or sale is refused for that, even if it
   has another mistake in its words, or is an `extra` under a sale. With neither to go to, it's
   refused for lacking one.
-- The first mistake stops the run, and no report is printed.
+- The first mistake stops the run, and no report is printed. Mistakes in reading the file come first,
+  then a gap of over 300 days, and then those in keeping the books, such as missing cash.
+- A gap is refused on the first line that has its earlier date. A date in a comment, a title, a
+  description or a remark neither makes a gap nor bridges one.

@@ -54,6 +54,12 @@ amount is at most 92,233,720,368,547,758.07, or a tenth of that in a currency wi
 and a larger one is refused on its line as not an amount. Entries count in order of date, and within
 a day in the order that they're written.
 
+To catch a mistyped year, the dates of all entries, `joins` and `leaves` are put in calendar order,
+and the tour is refused if two neighbors are more than 300 days apart. The message gives the earliest
+such pair, and the first line that has each date. Either may be the wrong one. If a deposit really
+was paid that long before, give it a later date. A wrong day or month goes unnoticed, like any wrong
+date that leaves no such gap.
+
 Who shares goes on a line of its own. An entry or an `extra` is refused if its text after the colon
 has `shared by` or `without`, in any case, directly followed by a rider's name, whatever lines
 follow. Only whole words count, which no letter or digit touches, so `Coffee without milk` is fine.

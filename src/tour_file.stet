@@ -1,6 +1,7 @@
 // Reads a tour file, whose format README.md describes.
 import time { Date }
 import unicode
+import ./gaps { DatedLine }
 import ./money { Currency, Money, Units, euro }
 import ./settlement { Coin }
 import ./tour {
@@ -37,6 +38,7 @@ type Reader {
   rider_numbers: Map<Text, Int> = Map(),
   wishes: List<Wish> = [],
   entries: List<Entry> = [],
+  dates: List<DatedLine> = [],
 }
 
 pub fn parse(text: Str) -> Tour {
@@ -54,12 +56,19 @@ pub fn parse(text: Str) -> Tour {
     fail Problem { line: 1, message: "the tour has no riders: add lines such as 'rider Anna'" }
   }
 
+  refuse_gap(reader.dates)
   Tour {
     title: reader.title else "Tour kitty",
     coin: reader.coin else dutch_coin,
     riders: reader.riders,
     entries: reader.entries,
   }
+}
+
+fn refuse_gap(dates: [DatedLine]) {
+  gap = gaps.find_earliest(dates) else return
+  message = "more than {gaps.max_days} days pass between {gap.earlier.date} and the next date, {gap.later.date} (line {gap.later.line}): check both years, or give an older deposit a later date"
+  fail Problem { line: gap.earlier.line, message }
 }
 
 // Leaves out blank lines and comments. Every line that's returned has a word.
@@ -134,7 +143,11 @@ fn Reader.read(edit self, line: Line) {
       @set_company(:everyone_except(@find_riders(line.words[1..])))
     ["extra", amount, "for", ..] => @read_extra(amount, line.words[3..], line.note)
     ["extra", ..] => fail mistake("expected 'extra AMOUNT for NAMES: WHAT'")
-    else => @entries.push(@read_entry(line))
+    else => {
+      entry = @read_entry(line)
+      @dates.push(DatedLine { date: entry.date, line: line.number })
+      @entries.push(entry)
+    }
   }
 }
 
@@ -195,6 +208,8 @@ fn Reader.read_rider(edit self, line: Int, words: [Text], options: Text?) {
     @wishes.push(Wish { line, sender: @riders.size, name: named })
   }
 
+  if rider.joins is some(date) { @dates.push(DatedLine { date, line }) }
+  if rider.leaves is some(date) { @dates.push(DatedLine { date, line }) }
   @rider_numbers[name_key(name)] = @riders.size
   @riders.push(rider)
 }

@@ -528,3 +528,21 @@ test "a tour is refused at its earliest gap of over 300 days, whichever lines ha
     expect complaint(text) == complaint_by_calendar(first_lines)
   }
 }
+
+test "any other mistake in reading the file comes before a gap" {
+  gap = "{tea_on_line_3}rider Bo: leaves 2026-06-02\n"
+  expect complaint(gap).starts_with("4: more than 300 days")
+  expect complaint("{gap}{each("without", "rider Cy: repays")} Kees") == "5: no rider is named Kees"
+}
+
+test "a date in a comment or a title neither makes a gap nor bridges one" {
+  line = each("# 2026-12-01 Anna pays 3 EUR: Tea", "tour 2026-12-01")
+  expect complaint("{line}\nrider Bo: joins 2030-06-01") == "accepted"
+  expect complaint("{line}\nrider Bo: joins 2026-06-01, leaves 2027-06-01")
+    .starts_with("4: more than 300 days")
+}
+
+test "a gap can span the whole calendar" {
+  expect complaint("rider Bo: joins 0001-01-01, leaves 9999-12-31")
+    .starts_with("3: more than 300 days pass between 0001-01-01 and the next date, 9999-12-31")
+}
