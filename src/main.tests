@@ -785,3 +785,10 @@ test "a deposit 300 days ahead is settled, and so are texts that name no rider" 
     expect run_command("tour --summary") == CommandResult { stdout: expected }
   })
 }
+
+test "a comment after a rider's name is refused" with scenarios {
+  with_tour("rider Anna\nrider Cas # cancelled\n2027-06-01 Anna pays 30 EUR: Lunch\n", () => {
+    expect run_command("tour --summary")
+      == refusal(1, "line 2: a name can't have '#': a comment needs its own line")
+  })
+}
