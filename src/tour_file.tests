@@ -546,3 +546,31 @@ test "a gap can span the whole calendar" {
   expect complaint("rider Bo: joins 0001-01-01, leaves 9999-12-31")
     .starts_with("3: more than 300 days pass between 0001-01-01 and the next date, 9999-12-31")
 }
+
+test "a comment is never part of a name, wherever it starts and whatever it says" {
+  name = each("", "Cas", "Cas ", "Cas de Wit\t", "Anna\u{a0}")
+  comment = each("", "2", " cancelled", "# ill, alas", " pays later", " cash", " left 2027-06-02")
+  options = each("", ": cash", ": ask Anna")
+  expect complaint("rider {name}#{comment}{options}")
+    == "3: a name can't have '#': a comment needs its own line"
+}
+
+test "a comment is refused at the end of any line that has no free text" {
+  line = each(
+    lines_with_text + [
+      "coin 0.50",
+      "rider Bo",
+      "rider Bo: cash",
+      "rider Bo: joins 2027-06-01",
+      "rider Bo: repays Anna",
+      "shared by Anna",
+      "without Anna",
+    ]
+  )
+  expect complaint("{tea_on_line_3}{line}{each("#", " # cancelled")}").starts_with("4: ")
+}
+
+test "a title, a description or a remark may have '#'" {
+  expect parse("tour Texel #2\n{riders}").title == "Texel #2"
+  expect complaint_about_text(each(lines_with_text), each("Room #4", "# paid")) == "accepted"
+}
