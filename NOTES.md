@@ -67,6 +67,7 @@
 - Names match whatever their case, spacing and invisible characters. They can't have a comma, a
   colon, a date, or in lower case the word "pays", "exchanges", "hands", "sells", "cash", "joins",
   "leaves" or "repays". A `rider` line may stand anywhere in the file.
+- A name with `#` is refused for that, even if it also has a comma, a date or one of those words.
 - Text after a colon on an exchange, a handover or a sale is a remark, which isn't printed.
 - After a colon, a name follows `shared by` or `without` directly if only white space is between
   them. An accent is part of its word, and invisible characters don't count. So `without Els's bike`

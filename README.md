@@ -66,6 +66,9 @@ follow. Only whole words count, which no letter or digit touches, so `Coffee wit
 Other wordings, such as `not for Els`, go unnoticed. So does a line that a lost line break has joined
 to the remark of an exchange, a handover or a sale, unless it has those words.
 
+A comment needs its own line too, so a name with `#` is refused, as in `rider Cas # cancelled`. In a
+title, a description or a remark, `#` is ordinary text.
+
 To comment out a receipt or a sale, put a `#` before each of its lines. A comment is a *struck-out
 entry* if, after any `#` signs and white space, its first word is a date, and a later word, before
 any colon, is `pays`, `exchanges`, `hands` or `sells`. An `extra`, `shared by` or `without` line is

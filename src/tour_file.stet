@@ -179,6 +179,10 @@ fn Reader.read_coin(edit self, amount: Str) {
 fn Reader.read_rider(edit self, line: Int, words: [Text], options: Text?) {
   name = words.join(" ")
   if name_key(name).is_empty() { fail mistake("expected a line such as 'rider Anna'") }
+  if name.has('#') {
+    fail mistake("a name can't have '#': a comment needs its own line")
+  }
+
   if name.has(',') {
     fail mistake("a name can't have a comma: give each rider a line")
   }
