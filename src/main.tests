@@ -792,3 +792,35 @@ test "a comment after a rider's name is refused" with scenarios {
       == refusal(1, "line 2: a name can't have '#': a comment needs its own line")
   })
 }
+
+test "a Turkish name matches itself in capitals and in lower case" with scenarios {
+  text = """
+    rider Yıldız
+    rider İpek
+    rider Gijs: repays YILDIZ
+    2027-06-01 YILDIZ pays 30 EUR: Lunch
+      without ipek
+    """
+  expected = """
+    Tour kitty
+    Amounts are in euros, unless they name a currency.
+
+    Balances (below zero: owes money)
+      Rider      Exact   Final  Step
+      Yıldız   15.0000   15.00  0.01
+      İpek      0.0000    0.00  0.01
+      Gijs    -15.0000  -15.00  0.01
+
+    Repayments
+      Gijs pays Yıldız  15.00  by bank
+
+    """
+  with_tour(text, () => {
+    expect run_command("tour --summary") == CommandResult { stdout: expected }
+
+    name = each("YILDIZ", "Yildiz")
+    expect run_command("tour --rider {name}").stdout.contains("Statement for Yıldız\n")
+    scenarios.write_file("twice", "{text}\nrider {name}")
+    expect run_command("twice") == refusal(1, "line 6: there's already a rider named {name}")
+  })
+}
