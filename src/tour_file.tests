@@ -574,3 +574,77 @@ test "a title, a description or a remark may have '#'" {
   expect parse("tour Texel #2\n{riders}").title == "Texel #2"
   expect complaint_about_text(each(lines_with_text), each("Room #4", "# paid")) == "accepted"
 }
+
+// Tries a spelling of a rider's name in every place where names match.
+fn expect_same_rider(name: Str, spelling: Str) {
+  read = parse(tour_naming(name, spelling))
+  expect read == parse(tour_naming(name, name))
+  expect read.riders[0].name == name and read.find_rider(spelling) == 0
+  expect complaint("rider {name}\nrider {spelling}")
+    == "4: there's already a rider named {spelling}"
+  expect complaint("rider {name}\n2027-06-01 Anna pays 3 EUR: Tea without {spelling}")
+    == misplaced("without {name}")
+}
+
+fn tour_naming(name: Str, spelling: Str) -> Text {
+  """
+    rider {name}
+    rider Bo: repays {spelling}
+    2027-06-01 {spelling} pays 3 EUR: Tea
+      extra 1 for {spelling}: Cake
+      shared by {spelling}
+    2027-06-01 Bo hands 5 EUR to {spelling}
+    2027-06-01 Bo sells 35 CZK for nothing
+      without {spelling}
+    """
+}
+
+test "a name in capitals or in lower case is the same rider, for every letter that has a case" {
+  for code in 0..=0x10ffff {
+    letter = Char.of(u32(code)) else continue
+    if not unicode.is_upper(letter) and not unicode.is_lower(letter) { continue }
+    name = "{unicode.title_char(letter)}{letter}"
+    expect_same_rider(name, unicode.upper(name))
+    expect_same_rider(name, unicode.lower(name))
+  }
+}
+
+// Letters whose case is awkward, and marks that can go on them.
+table Sign  | text: Str {
+  small_i   | "i"
+  capital_i | "I"
+  dotless_i | "ı"
+  dotted_i  | "İ"
+  acute_i   | "í"
+  sharp_s   | "ß"
+  sigma     | "Σ"
+  dot_above | "\u{307}"
+  dot_below | "\u{323}"
+  acute     | "\u{301}"
+  invisible | "\u{200b}"
+}
+
+test "I, i, İ and ı are one letter, whatever marks they have" (signs: List<Sign>) {
+  name = "Y" + signs.map(sign => sign.text).join("")
+  for spelling in [unicode.upper(name), unicode.lower(name), unicode.nfc(name), unicode.nfd(name)] {
+    expect_same_rider(name, spelling)
+  }
+
+  for letter in ["I", "i", "İ", "ı"] {
+    others = unicode.split_where(name, char => char is 'I' | 'i' | 'İ' | 'ı')
+    expect_same_rider(name, others.join(letter))
+  }
+}
+
+test "any other dot or accent still makes another name" {
+  (name, other) = each(
+    ("Işık", "Isik"),
+    ("Iż", "Iz"),
+    ("Aimė", "Aime"),
+    ("Lía", "Lia"),
+    ("Loïs", "Loıs"),
+    ("Thị", "Thi"),
+    ("Lí\u{307}a", "Lía"),
+  )
+  expect parse("rider {name}\nrider {other}").find_rider(other) == 1
+}
