@@ -54,6 +54,10 @@ amount is at most 92,233,720,368,547,758.07, or a tenth of that in a currency wi
 and a larger one is refused on its line as not an amount. Entries count in order of date, and within
 a day in the order that they're written.
 
+A name matches whatever its case, in the file and after `--rider`, and prints as on its `rider` line.
+I, i, İ and ı count as one letter, so `Yıldız`, `YILDIZ` and `Yildiz` are one rider, and a second
+`rider` line for her is refused. Other accents count: `Zoe` isn't `Zoë`.
+
 To catch a mistyped year, the dates of all entries, `joins` and `leaves` are put in calendar order,
 and the tour is refused if two neighbors are more than 300 days apart. The message gives the earliest
 such pair, and the first line that has each date. Either may be the wrong one. If a deposit really

@@ -9,6 +9,7 @@ from fractions import Fraction
 
 UNITS_PER_CENT = {"EUR": 1, "CZK": 24, "HUF": 390, "TND": 34}
 CURRENCIES = list(UNITS_PER_CENT)
+NAMES = ["R", "Zoë ", "Jan de R", "İpek Yıldız "]
 DAYS = [datetime.date(2027, 12, 29) + datetime.timedelta(day) for day in range(6)]
 
 Lot = namedtuple("Lot", "units exchange rate")
@@ -50,7 +51,7 @@ class Tour:
 
     def __init__(self, rng, rider_count, entry_count, sale_chance=0.2):
         self.rng = rng
-        self.names = [f"{rng.choice(['R', 'Zoë ', 'Jan de R'])}{n}" for n in range(rider_count)]
+        self.names = [f"{rng.choice(NAMES)}{n}" for n in range(rider_count)]
         self.coin = rng.choice([1, 5, 50, 100, 500])
         cash_share = rng.choice([0, 0.2, 0.5, 1])
         self.in_cash = {name for name in self.names if rng.random() < cash_share}
