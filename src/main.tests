@@ -824,3 +824,29 @@ test "a Turkish name matches itself in capitals and in lower case" with scenario
     expect run_command("twice") == refusal(1, "line 6: there's already a rider named {name}")
   })
 }
+
+test "a cash rider who is even has the coin as his step" with scenarios {
+  text = """
+    coin 0.50
+    rider Anna
+    rider Henk: cash
+    2027-06-01 Anna pays 12 EUR: Lunch
+    2027-06-02 Henk pays 12 EUR: Ferry
+    """
+  expected = """
+    Tour kitty
+    Amounts are in euros, unless they name a currency.
+
+    Balances (below zero: owes money)
+      Rider   Exact  Final  Step
+      Anna   0.0000   0.00  0.01
+      Henk   0.0000   0.00  0.50
+
+    No repayments are needed.
+
+    """
+  with_tour(text, () => {
+    expect run_command("tour --summary") == CommandResult { stdout: expected }
+    expect run_command("tour --rider Henk").stdout.contains("Rounding, by less than 0.50 ")
+  })
+}
