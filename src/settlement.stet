@@ -30,12 +30,15 @@ pub data Settlement {
 }
 
 // The balances add up to zero, and the payments settle each of them. There are fewer payments than
-// riders who have something to settle.
+// riders who have something to settle. A cash rider's step is always the coin.
 pub spec fn Settlement.is_sound(self, in_cash: [Bool], coin: Coin) -> Bool {
   @balances.size == in_cash.size
     and @steps.size == in_cash.size
     and @balances.sum() == 0
     and @steps.all(step => step == 1 or (step == coin and in_cash.has(true)))
+    and (every rider in 0..in_cash.size {
+      if in_cash[rider] { @steps[rider] == coin }
+    })
     and @payments.size <= max(open_count(@balances) - 1, 0)
     and (every rider in 0..in_cash.size { net_received(@payments, rider) == @balances[rider] })
     and every payment in @payments {

@@ -67,7 +67,9 @@ def settle_as_noted(tour):
     picked = sum(cash[name] != 0 for name in bank_riders)
     tour.features["several bank riders are picked"] += picked > 1
     tour.features["some bank riders aren't picked"] += 0 < picked < len(bank_riders)
-    return [(coins[name] + cents[name], tour.coin if cash[name] else 1) for name in tour.names]
+    tour.features["a cash rider is even"] += any(not exact[name] for name in tour.in_cash)
+    steps = {name: tour.coin if name in tour.in_cash or cash[name] else 1 for name in tour.names}
+    return [(coins[name] + cents[name], steps[name]) for name in tour.names]
 
 
 def transfers(section, method):
