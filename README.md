@@ -160,8 +160,9 @@ Who pays for them:
 How that's settled:
 
 - The final balances add up to exactly zero.
-- Each is less than one payment step from its exact value. A step is a cent or the coin. Within that
-  step, a rider's rounding can depend on expenses that they didn't share.
+- Each is less than one payment step from its exact value. A cash rider's step is always the coin,
+  and a bank rider's is a cent or the coin. Within that step, a rider's rounding can depend on
+  expenses that they didn't share.
 - No more bank riders are rounded to the coin than it takes to cover what the cash riders owe or are
   owed together. So none is if nobody settles in cash, or if those who do are even among themselves.
 - The repayments settle every final balance. If there are any, they're fewer than the riders whose

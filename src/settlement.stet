@@ -25,7 +25,7 @@ pub spec fn is_modest(exact: [Integer], denominator: Integer, coin: Coin) -> Boo
 
 pub data Settlement {
   balances: List<Cents>,
-  steps: List<Coin>,  // Each rider's payment step: the coin in the cash pool, and otherwise a cent.
+  steps: List<Coin>,  // The coin for cash riders and the others in the cash pool, or else a cent.
   payments: List<Payment>,
 }
 
@@ -175,7 +175,10 @@ pub fn settle(
   pools = split_into_pools(exact, denominator, in_cash)
   cash = round_to_steps(pools.cash, denominator, coin)
   bank = round_to_steps(pools.bank, denominator, 1)
-  steps: List<Coin> = pools.cash.map(part => if part.is_zero() { 1 } else { coin })
+  steps: List<Coin> = List.filled_by(exact.size, rider => {
+    if in_cash[rider] or not pools.cash[rider].is_zero() { coin } else { 1 }
+  })
+
   prove every rider in 0..exact.size {
     (exact[rider].value() - (cash[rider] + bank[rider]) * denominator.value()).abs()
       < steps[rider] * denominator.value()

@@ -115,7 +115,7 @@ proof fn count_beyond(
 proof fn fewer_are_fewest(fewer: [Bool], picked: [Bool], exact: [Int], cent: Int, in_cash: [Bool]) {
   require is_fewest(picked, exact, cent, in_cash) and fewer.size == picked.size
   require every rider in 0..fewer.size {
-    if fewer[rider] { picked[rider] }
+    if is_bank_rider_in(fewer, in_cash, rider) { picked[rider] }
   }
 
   claim is_fewest(fewer, exact, cent, in_cash)
