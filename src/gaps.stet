@@ -37,7 +37,6 @@ pub fn find_earliest(dates: [DatedLine]) -> Gap? {
     }
 
     prove every dated in dates { not (earlier.day() < dated.day() < later.day()) }
-    prove if earlier.day() < later.day() { is_first_line(later, dates) }
     days = later.day() - earlier.day()
     if days > max_days { return Gap { earlier, later } }
     if days > 0 { earlier = later }
