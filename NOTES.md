@@ -1,11 +1,7 @@
 # Notes
 
 ## Open questions
-- What should `repays` do if the named rider isn't owed that much by bank? Say Gijs owes 45.00 and
-  repays Els, who is owed 35.00, or who owes money herself. Sending it all to her would make her both
-  receive and send, against SPEC.md and rule 4. So for now that wish is passed over, and Gijs is
-  paired like anyone else. The report doesn't say so, since it may have no new wording. The other
-  choices are to send Els her 35.00, which always costs Gijs a second transfer, or to refuse the tour.
+None.
 
 ## Rules that must always hold
 1. The final balances add up to exactly zero.
@@ -18,7 +14,9 @@
 6. Foreign cash counts for what it cost at the exchange that it came from, and is spent only once,
    oldest first.
 7. Commenting out the first line of a receipt or a sale never changes who shares another receipt, or
-   its extras, or who is named under another sale. The tour is refused instead.
+   its extras, or who is named under another sale. The tour is refused instead. That holds only if
+   the comment is a struck-out entry as README.md defines it, so not if its date or verb is mistyped,
+   or a word stands before its date.
 8. No tour is refused as too large while its coin and exact balances are within 10^15 euros. The
    limit on a single amount isn't such a refusal.
 9. A sale credits its seller with exactly what it charges its bearers. Sold cash can't be spent
@@ -32,9 +30,11 @@
 ## Other rules that a user would notice
 - Cash that its payer doesn't hold by then is refused. No rate is ever guessed or borrowed.
 - Euros always count at face value, and need no exchange before they're spent.
-- Cash that's handed over keeps its rate, and goes behind what the receiver already holds.
+- Cash that's handed over keeps its rate, and goes behind what the receiver already holds. Cash
+  that's handed back goes oldest first too, so a loan that's returned unspent can leave a debt.
 - Foreign cash that's unsold, or changed back with `exchanges`, is its holder's own. The loss or the
   gain on cash that's sold goes to those who used the currency, in proportion to their use.
+- A rider's part of a loss isn't limited by their use. `shared by` overrides who bears it.
 - A sale doesn't reset anyone's use: a second sale counts the receipts before the first one too.
 - `without` under a sale may name a rider who has no use, which changes nothing.
 - A sale for no euros is written `for nothing`. "0 EUR" is refused, like any amount of zero.
@@ -54,19 +54,21 @@
 - The bank riders who settle with cash riders are one whose balance is less than a cent from what's
   needed, or else those with the largest balances, and of equals the first listed. The last of them
   may have both cash and bank repayments, or may only absorb the cash riders' odd cents and handle
-  no cash.
+  no cash. They're picked whatever they shared, even if others would need less rounding.
 - A `repays` wish is granted whole or not at all. Wishes are taken in the order of the `rider` lines,
-  and each is granted if the named rider is still owed that much by bank. One that's passed over
-  doesn't stop a later one that fits.
+  and each is granted if the named rider is still owed that much by bank. One that doesn't fit is
+  passed over without remark, even where cash repayments took the named rider's credit, since nobody
+  both sends and receives. It doesn't stop a later one that fits.
 - The name after `repays` is checked once all `rider` lines have been read, and before any entry: first
   that it's known, then that it's someone else, and then that both riders settle by bank. That holds
   even if the rider has nothing to pay.
 - Costs and exact balances are printed to four decimals, so a printed column may not quite add up.
 - An amount has at most two decimals, or three in BHD, IQD, JOD, KWD, LYD, OMR and TND. So "1.200"
   is otherwise refused, and not taken for 1.20. A final balance beyond 10^16 euros is refused.
-- Names match whatever their case, spacing and invisible characters. They can't have a comma, a
-  colon, a date, or in lower case the word "pays", "exchanges", "hands", "sells", "cash", "joins",
-  "leaves" or "repays". A `rider` line may stand anywhere in the file.
+- Names match whatever their case, spacing and invisible characters. But outside a comment, a
+  direction mark such as U+200E is refused as a control character, in a name too. `--rider` ignores it.
+- A name can't have a comma, a colon, a date, or in lower case the word "pays", "exchanges", "hands",
+  "sells", "cash", "joins", "leaves" or "repays". A `rider` line may stand anywhere in the file.
 - A name with `#` is refused for that, even if it also has a comma, a date or one of those words.
 - Text after a colon on an exchange, a handover or a sale is a remark, which isn't printed.
 - After a colon, a name follows `shared by` or `without` directly if only white space is between

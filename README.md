@@ -121,7 +121,11 @@ exchanges and other sales add nothing.
 
 Under a sale, `without` leaves some riders out, and the other bearers share it all. `shared by`
 makes just those riders bear it, equally, whatever their use. A sale can't have an `extra`, and is
-refused if nobody would bear it.
+refused if nobody would bear it. A rider's part isn't limited by their use, so if little was paid in
+cash, name the bearers with `shared by`.
+
+Leave out a loan of foreign cash that was returned unspent. Cash that's handed back goes oldest first
+too, so if the borrower also holds some at another rate, the two `hands` lines can leave a debt.
 
 ## What's proved
 

@@ -250,6 +250,12 @@ test "a comment may have any other character" {
   expect complaint("# \u{200e}Day 1\u{1b}\r\r\n") == "accepted"
 }
 
+test "a direction mark is refused outside a comment, even in a name" {
+  mark = each("\u{200e}", "\u{200f}", "\u{61c}")
+  expect complaint("rider Bo{mark}") == "3: the line has a control character"
+  expect parse(riders).find_rider("Anna{mark}") == 0
+}
+
 test "a rider who is pasted in again with an invisible difference is refused" {
   expect complaint("rider Anna\u{200b}").starts_with("3: there's already a rider named Anna")
   expect complaint("rider Jan de\u{202f}Vries").starts_with("3: there's already a rider named Jan")
