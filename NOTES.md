@@ -26,6 +26,8 @@ None.
 11. `repays` never changes anyone's exact balance, final balance or payment step, or any repayment in
     cash.
 12. A tour without the word `repays` gets the report that it would if there were no such option.
+13. A cash rider's payment step is always the coin, even if they have nothing to settle.
+14. My name in capitals or in lower case is still me, and never a second rider.
 
 ## Other rules that a user would notice
 - Cash that its payer doesn't hold by then is refused. No rate is ever guessed or borrowed.
@@ -69,6 +71,8 @@ None.
   direction mark such as U+200E is refused as a control character, in a name too. `--rider` ignores it.
 - A name can't have a comma, a colon, a date, or in lower case the word "pays", "exchanges", "hands",
   "sells", "cash", "joins", "leaves" or "repays". A `rider` line may stand anywhere in the file.
+- In an entry, the first verb in lower case ends the name. So Anna Hands has to keep a capital there:
+  `anna hands pays …` is refused.
 - A name with `#` is refused for that, even if it also has a comma, a date or one of those words.
 - Text after a colon on an exchange, a handover or a sale is a remark, which isn't printed.
 - After a colon, a name follows `shared by` or `without` directly if only white space is between

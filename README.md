@@ -129,7 +129,11 @@ too, so if the borrower also holds some at another rate, the two `hands` lines c
 
 ## What's proved
 
-The proofs start at a tour that has been read, and end at the numbers that the report is printed
+One part of reading a tour is proved, in src/gaps.stet. Among the dates that were gathered, a gap is
+found just when two neighbors are more than 300 days apart. It's the earliest, with the first line
+that has each of its dates. Gathering the dates, and refusing the tour for that gap, are only tested.
+
+The other proofs start at a tour that has been read, and end at the numbers that the report is printed
 from. Most are claims on `close` in src/books.stet, in the terms that src/book_rules.stet defines.
 
 What things cost:
@@ -193,7 +197,9 @@ The proofs cover the runs that finish, and a run stops unless these hold:
 
 ## What's only tested
 
-- Reading the file and the command line, and that nobody is listed twice for one item.
+- Reading the file and the command line, and that nobody is listed twice for one item. That includes
+  refusing sharers after a colon or a `#` in a name, and matching names, which is tried with every
+  capital and small letter in Unicode.
 - That the lines under a struck-out entry never go to another entry. A comment with a mistyped date
   or verb, or a word before its date, isn't a struck-out entry: the lines under it go to the receipt
   or sale above, with no warning.
