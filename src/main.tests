@@ -850,3 +850,198 @@ test "a cash rider who is even has the coin as his step" with scenarios {
     expect run_command("tour --rider Henk").stdout.contains("Rounding, by less than 0.50 ")
   })
 }
+
+test "a bank rider who is repaid both in cash and by bank has the coin as her step" with scenarios {
+  text = """
+    # Comments have a line to themselves.
+    tour Moravia
+    coin 0.50
+
+    rider Anna
+    rider Jan de Vries: cash
+    rider Zoë: joins 2027-06-02, leaves 2027-06-05
+
+    2027-06-01 Anna exchanges 50 EUR for 1210 CZK
+    2027-06-01 Anna pays 940 CZK in cash: Lunch
+      extra 130 for Jan de Vries: Beer
+    2027-06-02 Anna hands 200 CZK to Zoë
+    2027-06-02 Zoë pays 2400 CZK by card for 99.17 EUR: Guesthouse
+      shared by Anna, Zoë
+    2027-06-03 Jan de Vries pays 12,60 EUR: Ferry
+      without Anna
+    """
+  expected = """
+    Moravia
+    Amounts are in euros, unless they name a currency.
+
+    Balances (below zero: owes money)
+      Rider            Exact   Final  Step
+      Anna          -19.2131  -19.22  0.01
+      Jan de Vries  -15.8074  -16.00  0.50
+      Zoë            35.0205   35.22  0.50
+
+    Repayments
+      Anna pays Zoë          19.22  by bank
+      Jan de Vries pays Zoë  16.00  in cash
+
+    """
+  with_tour(text, () => {
+    expect run_command("tour --summary") == CommandResult { stdout: expected }
+  })
+}
+
+test "a wish that fits is granted after an earlier one was passed over" with scenarios {
+  text = """
+    rider Anna
+    rider Els
+    rider Bram: repays Anna
+    rider Gijs: repays Anna
+    rider Iris: repays Anna
+    2027-06-01 Anna pays 50 EUR: Chain
+      extra 30 for Bram: Tyre
+      shared by Gijs
+    2027-06-02 Els pays 35 EUR: Pedals
+      extra 15 for Iris: Bell
+      shared by Gijs
+    """
+  expected = """
+    Tour kitty
+    Amounts are in euros, unless they name a currency.
+
+    Balances (below zero: owes money)
+      Rider     Exact   Final  Step
+      Anna    50.0000   50.00  0.01
+      Els     35.0000   35.00  0.01
+      Bram   -30.0000  -30.00  0.01
+      Gijs   -40.0000  -40.00  0.01
+      Iris   -15.0000  -15.00  0.01
+
+    Repayments
+      Bram pays Anna  30.00  by bank
+      Gijs pays Anna   5.00  by bank
+      Gijs pays Els   35.00  by bank
+      Iris pays Anna  15.00  by bank
+
+    """
+  with_tour(text, () => {
+    expect run_command("tour --summary") == CommandResult { stdout: expected }
+  })
+}
+
+test "a loan of foreign cash that's handed back can leave a debt" with scenarios {
+  text = """
+    rider Anna
+    rider Bram
+    2027-06-01 Anna exchanges 40 EUR for 1000 CZK
+    2027-06-01 Bram exchanges 50 EUR for 1000 CZK
+    2027-06-02 Anna hands 1000 CZK to Bram
+    2027-06-02 Bram hands 1000 CZK to Anna
+    """
+  expected = """
+    Tour kitty
+    Amounts are in euros, unless they name a currency.
+
+    Statement for Anna
+      2027-06-02  You handed 1000.00 CZK to Bram   40.0000
+      2027-06-02  Bram handed you 1000.00 CZK     -50.0000
+                  Exact balance                   -10.0000
+                  Rounding, by less than 0.01       0.0000
+                  Final balance                   -10.00
+      You pay Bram 10.00 by bank.
+      You keep 1000.00 CZK from the exchange on line 4, worth 50.0000.
+
+    """
+  with_tour(text, () => {
+    expect run_command("tour --rider Anna") == CommandResult { stdout: expected }
+  })
+}
+
+test "a rider who is named shares a receipt in dinars before she joins" with scenarios {
+  text = """
+    rider Anna
+    rider Bram
+    rider Zoë: joins 2027-06-03
+    2027-06-01 Anna exchanges 30 EUR for 100 TND
+    2027-06-01 Anna pays 12,345 tnd in cash: Museum tickets
+      shared by Bram, Zoë
+    """
+  expected = """
+    Tour kitty
+    Amounts are in euros, unless they name a currency.
+
+    Statement for Zoë
+      2027-06-01  Museum tickets: 1/2 of 12.345 TND  -1.8518
+                  Exact balance                      -1.8518
+                  Rounding, by less than 0.01         0.0018
+                  Final balance                      -1.85
+      You pay Anna 1.85 by bank.
+
+    """
+  with_tour(text, () => {
+    expect run_command("tour --rider Zoë") == CommandResult { stdout: expected }
+  })
+}
+
+test "a tie in rounding favors the riders who are listed first" with scenarios {
+  text = """
+    rider Els
+    rider Bram
+    rider Anna
+    2027-06-01 Anna pays 10 EUR: Ferry
+    """
+  expected = """
+    Tour kitty
+    Amounts are in euros, unless they name a currency.
+
+    Balances (below zero: owes money)
+      Rider    Exact  Final  Step
+      Els    -3.3333  -3.33  0.01
+      Bram   -3.3333  -3.33  0.01
+      Anna    6.6667   6.66  0.01
+
+    Repayments
+      Els pays Anna   3.33  by bank
+      Bram pays Anna  3.33  by bank
+
+    """
+  with_tour(text, () => {
+    expect run_command("tour --summary") == CommandResult { stdout: expected }
+  })
+}
+
+test "of two entries that can't be posted, the earlier by date is named" with scenarios {
+  text = """
+    rider Anna
+    rider Bram
+    2027-06-02 Anna pays 90 CZK in cash: Ferry
+    2027-06-01 Anna pays 10 EUR: Lunch
+      extra 6 for Anna: Wine
+      extra 4.01 for Bram: Beer
+    """
+  with_tour(text, () => {
+    expect run_command("tour") == refusal(1, "line 4: the extras add up to more than the receipt")
+  })
+}
+
+test "a mistake in a rider's line is named before one in a wish or an entry" with scenarios {
+  text = """
+    rider Anna
+    2027-06-31 Anna pays 10 EUR: Lunch
+    rider Gijs: repays Piet
+    rider Zoë: joins 2027-06-03, leaves 2027-06-02
+    """
+  with_tour(text, () => {
+    expect run_command("tour") == refusal(1, "line 4: Zoë leaves before joining")
+  })
+}
+
+test "a name without its accent is unknown to --rider" with scenarios {
+  text = """
+    rider Anna
+    rider Zoë
+    2027-06-01 Anna pays 10 EUR: Lunch
+    """
+  with_tour(text, () => {
+    expect run_command("tour --rider Zoe") == refusal(2, "no rider is named Zoe")
+  })
+}
