@@ -2,7 +2,9 @@
 import time { Date }
 import unicode
 import ./gaps { DatedLine }
-import ./money { Currency, Money, Units, euro }
+import ./money { Currency, Units, euro }
+import ./reading/lines { Line, split_lines }
+import ./reading/syntax { find_verb, mistake, read_date, read_description, read_money, read_units }
 import ./settlement { Coin }
 import ./tour {
   Company, Entry, Event, Exchange, Handover, Item, Problem, Receipt, Rider, Sale, Tour, name_key,
@@ -11,22 +13,6 @@ import ./tour {
 const dutch_coin: Coin = 5  // Dutch shops round cash to five cents.
 
 const sale_form = "expected 'sells AMOUNT CURRENCY' and then 'for AMOUNT EUR' or 'for nothing'"
-
-// In an entry, a verb marks the end of the rider's name.
-type Verb = pays | exchanges | hands | sells
-
-// A line's words up to its first colon, and the free text after that.
-data Line {
-  number: Int,
-  words: List<Text>,
-  note: Text?,
-  struck_out_above: Int?,  // The line of the nearest entry above that's commented out.
-}
-
-// What's wrong with the line that's being read.
-data Mistake { message: Text }
-
-fn mistake(take message: Text) -> Mistake { Mistake { message } }
 
 // A rider's `repays` option, whose name can't be looked up until all riders have been read.
 data Wish { line: Int, sender: Int, name: Text }
@@ -70,56 +56,6 @@ fn refuse_gap(dates: [DatedLine]) {
   message = "more than {gaps.max_days} days pass between {gap.earlier.date} and the next date, {gap.later.date} (line {gap.later.line}): check both years, or give an older deposit a later date"
   fail Problem { line: gap.earlier.line, message }
 }
-
-// Leaves out blank lines and comments. Every line that's returned has a word.
-fn split_lines(text: Str) -> List<Line> {
-  var lines = List<Line>(), struck_out_above: Int? = none
-  for index, raw in text.trim_prefix("\u{feff}").lines() {
-    number = index + 1
-    line = unicode.trim(raw).replace("\t", " ").replace("\u{a0}", " ")
-    if line.is_empty() { continue }
-    if line.starts_with("#") {
-      // An editor may show the rest as a line of its own, which the guide would expect to count.
-      if line.chars.any(char => is_line_break(char)) {
-        fail Problem {
-          line: number,
-          message: "the comment has an unusual line break: type it again",
-        }
-      }
-
-      if is_struck_out_entry(line) { struck_out_above = number }
-      continue
-    }
-
-    if line.chars.any(char => char.is_unsafe_to_print()) {
-      fail Problem { line: number, message: "the line has a control character" }
-    }
-
-    (words, note) = split_words(line)
-    if words.is_empty() {
-      fail Problem { line: number, message: "the line begins with a colon" }
-    }
-
-    lines.push(Line { number, words, note, struck_out_above })
-  }
-
-  lines
-}
-
-// Returns the words up to the first colon, and the note after it.
-fn split_words(line: Str) -> (List<Text>, Text?) {
-  (head, note) = line.cut(':')
-  (head.words().map(word => copy word), note.map(rest => copy rest.trim()))
-}
-
-// A date and a verb are enough, since an entry may have been struck out for a mistake in the rest.
-fn is_struck_out_entry(comment: Str) -> Bool {
-  (_, entry) = unicode.split_prefix_where(comment, char => char == '#' or char.is_space())
-  (words, _) = split_words(entry)
-  words is [date, ..] and Date.parse(date) is not none and find_verb(words[1..]) is not none
-}
-
-fn is_line_break(char: Char) -> Bool { char is '\n'..='\r' | '\u{85}' | '\u{2028}' | '\u{2029}' }
 
 fn Reader.read_where(edit self, lines: [Line], is_wanted: fn(Line) -> Bool) {
   for line in lines {
@@ -322,14 +258,6 @@ fn is_part_of_word(char: Char) -> Bool {
     or unicode.category(char) is :nonspacing_mark | :spacing_mark
 }
 
-fn find_verb(words: [Text]) -> (Int, Verb)? {
-  for at, word in words {
-    if Verb.from_name(word) is some(verb) { return (at, verb) }
-  }
-
-  none
-}
-
 fn read_receipt(words: [Text], note: Text?) -> Receipt {
   [number, code, ..] = words else fail mistake("expected 'pays AMOUNT CURRENCY: WHAT'")
   amount = read_money(number, code)
@@ -434,25 +362,4 @@ fn Reader.find_riders(self, words: [Text]) -> List<Int> {
 fn Reader.find_rider(self, name: Str) -> Int {
   if name.is_empty() { fail mistake("a name is missing") }
   @rider_numbers.get(name_key(name)) else fail mistake("no rider is named {name}")
-}
-
-fn read_description(note: Text?) -> Text {
-  if note is some(description) and not description.is_empty() { return description }
-  fail mistake("say what it was for, after a colon")
-}
-
-fn read_date(text: Str) -> Date {
-  Date.parse(text) else fail mistake("'{text}' isn't a date such as 2027-06-30")
-}
-
-fn read_money(number: Str, code: Str) -> Money {
-  currency =
-    Currency.of(code.upper_ascii()) else fail mistake("'{code}' isn't a currency code such as EUR")
-  Money { units: read_units(number, currency), currency }
-}
-
-fn read_units(number: Str, currency: Currency) -> Units {
-  money.parse_units(number, currency) else fail mistake(
-    "'{number}' isn't an amount: write it like 1200 or 12.50, from {money.format_amount(1, currency)} to {money.format_amount(Int.max_value(), currency)}"
-  )
 }

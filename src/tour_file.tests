@@ -25,8 +25,11 @@ test "a tour has a name, a coin and riders" {
 
 test "a receipt says who shared it, or who didn't" {
   lunch = "2027-06-01 Anna pays 12.5 eur: Lunch: table #4\n"
-  expect only_receipt(lunch)
-    == Receipt { description: "Lunch: table #4", amount: Money { units: 1250, currency: euro } }
+  expect only_receipt(lunch) == Receipt {
+    description: "Lunch: table #4",
+    amount: money.Money { units: 1250, currency: euro },
+  }
+
   expect only_receipt("{lunch}  shared by jan  DE vries,Anna").company == :only([1, 0])
   expect only_receipt("{lunch}  without Anna").company == :everyone_except([0])
 }
@@ -111,7 +114,7 @@ fn only_sale(lines: Str) -> Sale {
 const sale_on_line_3 = "2027-06-03 Anna sells 35 CZK for nothing\n"
 
 test "a sale is for euros or for nothing, and may say who bears it" {
-  amount = Money { units: 3500, currency: "CZK" }
+  amount = money.Money { units: 3500, currency: "CZK" }
   expect only_sale(sale_on_line_3) == Sale { amount, received_cents: none }
   expect only_sale("2027-06-03 Anna sells 35 czk for 1,20 eur: At the station")
     == Sale { amount, received_cents: 120 }
