@@ -3,6 +3,7 @@ import cli
 import io
 import system
 import ./books
+import ./reading/names { Roster }
 import ./report
 import ./settlement { TooLarge }
 import ./tour { Problem }
@@ -37,7 +38,7 @@ fn report_for(text: Str, options: Options) -> Text {
   tour = tour_file.parse(text)
   closed = books.close(tour)
   if options.rider is some(name) {
-    rider = tour.find_rider(name) else fail UnknownRider { name }
+    rider = Roster(tour.riders).find_rider(name) else fail UnknownRider { name }
     return report.personal(tour, closed, rider)
   }
 

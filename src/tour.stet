@@ -1,6 +1,5 @@
 // What the guide wrote down about a tour. Riders are numbered by their place in `Tour.riders`.
 import time { Date }
-import unicode
 import ./money { Money, Units }
 import ./settlement { Coin }
 
@@ -58,31 +57,3 @@ pub type Company = everyone_except(List<Int>) | only(List<Int>)
 
 // A mistake in the tour file.
 pub data Problem { line: Int, message: Text }
-
-pub fn Tour.find_rider(self, name: Str) -> Int? {
-  @riders.find_where(rider => name_key(rider.name) == name_key(name))
-}
-
-// Names match whatever their case and spacing, and any invisible characters that came with a paste.
-pub fn name_key(name: Str) -> Text {
-  visible = unicode.split_where(name, char => unicode.is_default_ignorable(char)).join("")
-  merge_turkish_i(unicode.name_key(unicode.words(visible).join(" ")))
-}
-
-const dot_above: Char = '\u{307}'
-
-// Turkish pairs I with ı and İ with i, so all four have to be one letter. Case folding leaves ı as
-// it is, and makes İ an i with a separate dot above.
-fn merge_turkish_i(folded: Str) -> Text {
-  var merged = "", is_on_i = false
-  for char in unicode.nfd(folded.replace("ı", "i")).chars {
-    if is_on_i and char == dot_above { continue }
-    merged.push_char(char)
-    is_on_i = char == 'i' or (is_on_i and sorts_before_dot(char))
-  }
-
-  unicode.nfc(merged)
-}
-
-// NFD moves some marks, such as those under a letter, between that letter and its dot.
-fn sorts_before_dot(char: Char) -> Bool { unicode.nfd("{dot_above}{char}") == "{char}{dot_above}" }

@@ -3,11 +3,13 @@ import time { Date }
 import unicode
 import ./gaps { DatedLine }
 import ./money { Currency, Units, euro }
+import ./reading/free_text { refuse_sharers_in }
 import ./reading/lines { Line, split_lines }
+import ./reading/names { Roster }
 import ./reading/syntax { find_verb, mistake, read_date, read_description, read_money, read_units }
 import ./settlement { Coin }
 import ./tour {
-  Company, Entry, Event, Exchange, Handover, Item, Problem, Receipt, Rider, Sale, Tour, name_key,
+  Company, Entry, Event, Exchange, Handover, Item, Problem, Receipt, Rider, Sale, Tour,
 }
 
 const dutch_coin: Coin = 5  // Dutch shops round cash to five cents.
@@ -21,7 +23,7 @@ type Reader {
   title: Text? = none,
   coin: Coin? = none,
   riders: List<Rider> = [],
-  rider_numbers: Map<Text, Int> = Map(),
+  roster: Roster = Roster([]),
   wishes: List<Wish> = [],
   entries: List<Entry> = [],
   dates: List<DatedLine> = [],
@@ -74,9 +76,10 @@ fn Reader.read(edit self, line: Line) {
     ["tour", ..] => @read_title(line.words[1..], line.note)
     ["coin", amount] if line.note is none => @read_coin(amount)
     ["coin", ..] => fail mistake("expected a line such as 'coin 0.05'")
-    ["shared", "by", ..] if line.note is none => @set_company(:only(@find_riders(line.words[2..])))
+    ["shared", "by", ..] if line.note is none =>
+      @set_company(:only(@roster.read_names(line.words[2..])))
     ["without", ..] if line.note is none =>
-      @set_company(:everyone_except(@find_riders(line.words[1..])))
+      @set_company(:everyone_except(@roster.read_names(line.words[1..])))
     ["extra", amount, "for", ..] => @read_extra(amount, line.words[3..], line.note)
     ["extra", ..] => fail mistake("expected 'extra AMOUNT for NAMES: WHAT'")
     else => {
@@ -113,28 +116,7 @@ fn Reader.read_coin(edit self, amount: Str) {
 }
 
 fn Reader.read_rider(edit self, line: Int, words: [Text], options: Text?) {
-  name = words.join(" ")
-  if name_key(name).is_empty() { fail mistake("expected a line such as 'rider Anna'") }
-  if name.has('#') {
-    fail mistake("a name can't have '#': a comment needs its own line")
-  }
-
-  if name.has(',') {
-    fail mistake("a name can't have a comma: give each rider a line")
-  }
-
-  if find_verb(words) is some((_, verb)) {
-    fail mistake("a name can't have the word '{verb.name}'")
-  }
-
-  if find_option_word(name) is some(word) {
-    fail mistake(
-      "a name can't have '{word}': write options after a colon, as in 'rider Anna: cash'"
-    )
-  }
-
-  if @rider_numbers.has(name_key(name)) { fail mistake("there's already a rider named {name}") }
-
+  name = @roster.read_new_name(words)
   var rider = Rider { name }, repays: Text? = none
   if options is some(list) {
     for option in list.split(',') { read_option(edit rider, edit repays, option) }
@@ -150,21 +132,8 @@ fn Reader.read_rider(edit self, line: Int, words: [Text], options: Text?) {
 
   if rider.joins is some(date) { @dates.push(DatedLine { date, line }) }
   if rider.leaves is some(date) { @dates.push(DatedLine { date, line }) }
-  @rider_numbers[name_key(name)] = @riders.size
+  @roster.add(name)
   @riders.push(rider)
-}
-
-// Finds what belongs after the colon of a `rider` line. With a capital, "Cash" is a surname.
-fn find_option_word(name: Str) -> Text? {
-  for word in unicode.split_where(name, char => not unicode.is_letter(char)) {
-    if word is "cash" | "joins" | "leaves" | "repays" { return word }
-  }
-
-  for word in unicode.split_where(name, char => char is not '0'..='9' | '-') {
-    if Date.parse(word) is not none { return word }
-  }
-
-  none
 }
 
 fn read_option(edit rider: Rider, edit repays: Text?, option: Str) {
@@ -181,7 +150,7 @@ fn read_option(edit rider: Rider, edit repays: Text?, option: Str) {
 }
 
 fn Reader.resolve(edit self, wish: Wish) {
-  receiver = @find_rider(wish.name)
+  receiver = @roster.read_name(wish.name)
   if receiver == wish.sender { fail mistake("a rider can only repay someone else") }
   for number in [wish.sender, receiver] {
     rider = @riders[number]
@@ -205,7 +174,7 @@ fn Reader.read_entry(self, line: Line) -> Entry {
   (verb_at, verb) = find_verb(words) else fail mistake(
     "after the date, expected a name and then 'pays', 'exchanges', 'hands' or 'sells'"
   )
-  rider = @find_rider(words[..verb_at].join(" "))
+  rider = @roster.read_name(words[..verb_at].join(" "))
   details = words[verb_at + 1..]
   event: Event = match verb {
     :pays => :receipt(read_receipt(details, line.note))
@@ -214,48 +183,8 @@ fn Reader.read_entry(self, line: Line) -> Entry {
     :sells => :sale(read_sale(details))
   }
 
-  @refuse_sharers_in(line.note)
+  refuse_sharers_in(line.note, @roster)
   Entry { line: line.number, date, rider, event }
-}
-
-// A note is free text, so words such as "without Els" would seem to count there, and change
-// nothing.
-fn Reader.refuse_sharers_in(self, note: Text?) {
-  some(typed) = note else return
-  text = name_key(typed)
-  var follows_word = false
-  for (at, char) in unicode.char_indices(text) {
-    if not follows_word and @leading_sharers(text[at..]) is some(words) {
-      fail mistake("'{words}' doesn't count after a colon: reword it, or put it on its own line")
-    }
-
-    follows_word = is_part_of_word(char)
-  }
-}
-
-// Returns the "shared by NAME" or "without NAME" that starts a text, which `name_key` has folded.
-fn Reader.leading_sharers(self, text: Str) -> Text? {
-  for phrase in ["shared by ", "without "] {
-    names = text.strip_prefix(phrase) else continue
-    for key, rider in @rider_numbers {
-      if starts_with_whole(names, key) { return "{phrase}{@riders[rider].name}" }
-    }
-  }
-
-  none
-}
-
-fn starts_with_whole(text: Str, words: Str) -> Bool {
-  rest = text.strip_prefix(words) else return false
-  (touching, _) = unicode.split_prefix_where(rest, char => is_part_of_word(char))
-  touching.is_empty()
-}
-
-// An accent or a vowel sign belongs to its letter, even where it's a character of its own.
-fn is_part_of_word(char: Char) -> Bool {
-  unicode.is_letter(char)
-    or unicode.is_digit(char)
-    or unicode.category(char) is :nonspacing_mark | :spacing_mark
 }
 
 fn read_receipt(words: [Text], note: Text?) -> Receipt {
@@ -290,7 +219,7 @@ fn read_exchange(words: [Text]) -> Exchange {
 
 fn Reader.read_handover(self, words: [Text], giver: Int) -> Handover {
   [number, code, "to", ..] = words else fail mistake("expected 'hands AMOUNT CURRENCY to NAME'")
-  receiver = @find_rider(words[3..].join(" "))
+  receiver = @roster.read_name(words[3..].join(" "))
   if receiver == giver { fail mistake("a rider can only hand money to someone else") }
   Handover { amount: read_money(number, code), receiver }
 }
@@ -330,11 +259,11 @@ fn Reader.last_company(self) -> edit Company? {
 }
 
 fn Reader.read_extra(edit self, amount: Str, names: [Text], note: Text?) {
-  sharers = @find_riders(names)
+  sharers = @roster.read_names(names)
   edit receipt = @last_receipt() else fail mistake("this line has to follow a receipt")
   units = read_units(amount, receipt.amount.currency)
   receipt.extras.push(Item { description: read_description(note), units, sharers })
-  @refuse_sharers_in(note)
+  refuse_sharers_in(note, @roster)
 }
 
 fn Reader.set_company(edit self, take company: Company) {
@@ -345,21 +274,4 @@ fn Reader.set_company(edit self, take company: Company) {
   }
 
   current = company
-}
-
-// Reads names with commas between them.
-fn Reader.find_riders(self, words: [Text]) -> List<Int> {
-  var riders = Set<Int>()
-  names = words.join(" ")
-  for name in names.split(',') {
-    rider = @find_rider(name.trim())
-    if not riders.add(rider) { fail mistake("{@riders[rider].name} is listed twice") }
-  }
-
-  riders.keys()
-}
-
-fn Reader.find_rider(self, name: Str) -> Int {
-  if name.is_empty() { fail mistake("a name is missing") }
-  @rider_numbers.get(name_key(name)) else fail mistake("no rider is named {name}")
 }

@@ -256,7 +256,7 @@ test "a comment may have any other character" {
 test "a direction mark is refused outside a comment, even in a name" {
   mark = each("\u{200e}", "\u{200f}", "\u{61c}")
   expect complaint("rider Bo{mark}") == "3: the line has a control character"
-  expect parse(riders).find_rider("Anna{mark}") == 0
+  expect Roster(parse(riders).riders).find_rider("Anna{mark}") == 0
 }
 
 test "a rider who is pasted in again with an invisible difference is refused" {
@@ -268,7 +268,7 @@ test "a name is the same everywhere, whatever spaces or invisible characters it'
   space = each(" ", "  ", "\u{a0}", "\u{2009}", "\u{202f}", "\u{3000}")
   unseen = each("", "\u{ad}", "\u{200b}", "\u{2060}", "\u{feff}")
   name = "{unseen}Jan{space}{unseen}{space}de Vr{unseen}ies{space}{unseen}"
-  expect parse(riders).find_rider(name) == 1
+  expect Roster(parse(riders).riders).find_rider(name) == 1
   expect parse("rider Bo: repays {name}\nrider Jan de Vries").riders[0].repays == 1
   expect complaint("rider {name}").starts_with("3: there's already a rider named")
   expect only_receipt("2027-06-01 {name} pays 3 EUR: Tea\nwithout {name}").company
@@ -588,7 +588,7 @@ test "a title, a description or a remark may have '#'" {
 fn expect_same_rider(name: Str, spelling: Str) {
   read = parse(tour_naming(name, spelling))
   expect read == parse(tour_naming(name, name))
-  expect read.riders[0].name == name and read.find_rider(spelling) == 0
+  expect read.riders[0].name == name and Roster(read.riders).find_rider(spelling) == 0
   expect complaint("rider {name}\nrider {spelling}")
     == "4: there's already a rider named {spelling}"
   expect complaint("rider {name}\n2027-06-01 Anna pays 3 EUR: Tea without {spelling}")
@@ -655,5 +655,5 @@ test "any other dot or accent still makes another name" {
     ("Thị", "Thi"),
     ("Lí\u{307}a", "Lía"),
   )
-  expect parse("rider {name}\nrider {other}").find_rider(other) == 1
+  expect Roster(parse("rider {name}\nrider {other}").riders).find_rider(other) == 1
 }
