@@ -1,54 +1,39 @@
 // Reads a tour file, whose format README.md describes.
-import time { Date }
-import unicode
 import ./gaps { DatedLine }
 import ./money { Currency, Units, euro }
 import ./reading/free_text { refuse_sharers_in }
 import ./reading/lines { Line, split_lines }
 import ./reading/names { Roster }
+import ./reading/rider_lines { Party, read_party }
 import ./reading/syntax { find_verb, mistake, read_date, read_description, read_money, read_units }
 import ./settlement { Coin }
-import ./tour {
-  Company, Entry, Event, Exchange, Handover, Item, Problem, Receipt, Rider, Sale, Tour,
-}
+import ./tour { Company, Entry, Event, Exchange, Handover, Item, Problem, Receipt, Sale, Tour }
 
 const dutch_coin: Coin = 5  // Dutch shops round cash to five cents.
 
 const sale_form = "expected 'sells AMOUNT CURRENCY' and then 'for AMOUNT EUR' or 'for nothing'"
 
-// A rider's `repays` option, whose name can't be looked up until all riders have been read.
-data Wish { line: Int, sender: Int, name: Text }
-
-type Reader {
-  title: Text? = none,
-  coin: Coin? = none,
-  riders: List<Rider> = [],
-  roster: Roster = Roster([]),
-  wishes: List<Wish> = [],
-  entries: List<Entry> = [],
-  dates: List<DatedLine> = [],
-}
+type Reader { roster: Roster, title: Text? = none, coin: Coin? = none, entries: List<Entry> = [] }
 
 pub fn parse(text: Str) -> Tour {
   lines = split_lines(text)
-  var reader = Reader {}
 
   // Riders come first, so that the guide can add one anywhere in the file.
-  reader.read_where(lines, line => line.words[0] == "rider")
-  for wish in copy reader.wishes {
-    reader.resolve(wish) catch e { fail Problem { line: wish.line, message: e.message } }
+  Party { riders, roster, dates } = read_party(lines)
+  var reader = Reader { roster }
+  for line in lines {
+    reader.read(line) catch e { fail e.on_line(line.number) }
   }
 
-  reader.read_where(lines, line => line.words[0] != "rider")
-  if reader.riders.is_empty() {
+  if riders.is_empty() {
     fail Problem { line: 1, message: "the tour has no riders: add lines such as 'rider Anna'" }
   }
 
-  refuse_gap(reader.dates)
+  refuse_gap(dates + reader.entries.map(entry => DatedLine { date: entry.date, line: entry.line }))
   Tour {
     title: reader.title else "Tour kitty",
     coin: reader.coin else dutch_coin,
-    riders: reader.riders,
+    riders,
     entries: reader.entries,
   }
 }
@@ -59,20 +44,13 @@ fn refuse_gap(dates: [DatedLine]) {
   fail Problem { line: gap.earlier.line, message }
 }
 
-fn Reader.read_where(edit self, lines: [Line], is_wanted: fn(Line) -> Bool) {
-  for line in lines {
-    if not is_wanted(line) { continue }
-    @read(line) catch e { fail Problem { line: line.number, message: e.message } }
-  }
-}
-
 fn Reader.read(edit self, line: Line) {
   if line.words is ["extra", ..] | ["shared", "by", ..] | ["without", ..] {
     @refuse_if_left_behind(line)
   }
 
   match line.words {
-    ["rider", ..] => @read_rider(line.number, line.words[1..], line.note)
+    ["rider", ..] => {}  // `read_party` has read it.
     ["tour", ..] => @read_title(line.words[1..], line.note)
     ["coin", amount] if line.note is none => @read_coin(amount)
     ["coin", ..] => fail mistake("expected a line such as 'coin 0.05'")
@@ -82,11 +60,7 @@ fn Reader.read(edit self, line: Line) {
       @set_company(:everyone_except(@roster.read_names(line.words[1..])))
     ["extra", amount, "for", ..] => @read_extra(amount, line.words[3..], line.note)
     ["extra", ..] => fail mistake("expected 'extra AMOUNT for NAMES: WHAT'")
-    else => {
-      entry = @read_entry(line)
-      @dates.push(DatedLine { date: entry.date, line: line.number })
-      @entries.push(entry)
-    }
+    else => @entries.push(@read_entry(line))
   }
 }
 
@@ -113,53 +87,6 @@ fn Reader.read_title(edit self, words: [Text], note: Text?) {
 fn Reader.read_coin(edit self, amount: Str) {
   if @coin is not none { fail mistake("the tour already has a coin") }
   @coin = Coin.of(read_units(amount, euro)) else fail mistake("the coin is too large")
-}
-
-fn Reader.read_rider(edit self, line: Int, words: [Text], options: Text?) {
-  name = @roster.read_new_name(words)
-  var rider = Rider { name }, repays: Text? = none
-  if options is some(list) {
-    for option in list.split(',') { read_option(edit rider, edit repays, option) }
-  }
-
-  if rider.joins is some(first) and rider.leaves is some(last) and last < first {
-    fail mistake("{name} leaves before joining")
-  }
-
-  if repays is some(named) {
-    @wishes.push(Wish { line, sender: @riders.size, name: named })
-  }
-
-  if rider.joins is some(date) { @dates.push(DatedLine { date, line }) }
-  if rider.leaves is some(date) { @dates.push(DatedLine { date, line }) }
-  @roster.add(name)
-  @riders.push(rider)
-}
-
-fn read_option(edit rider: Rider, edit repays: Text?, option: Str) {
-  words = option.words().list()
-  match words {
-    ["cash"] if not rider.settles_in_cash => rider.settles_in_cash = true
-    ["joins", date] if rider.joins is none => rider.joins = read_date(date)
-    ["leaves", date] if rider.leaves is none => rider.leaves = read_date(date)
-    ["repays", ..] if repays is none => repays = words[1..].join(" ")
-    else => fail mistake(
-      "expected 'cash', 'joins DATE', 'leaves DATE' or 'repays NAME', once each, between commas"
-    )
-  }
-}
-
-fn Reader.resolve(edit self, wish: Wish) {
-  receiver = @roster.read_name(wish.name)
-  if receiver == wish.sender { fail mistake("a rider can only repay someone else") }
-  for number in [wish.sender, receiver] {
-    rider = @riders[number]
-    if rider.settles_in_cash {
-      fail mistake("'repays' is only for bank transfers, and {rider.name} settles in cash")
-    }
-  }
-
-  @riders[wish.sender].repays = receiver
 }
 
 fn Reader.read_entry(self, line: Line) -> Entry {

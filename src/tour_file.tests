@@ -1,3 +1,7 @@
+import time { Date }
+import unicode
+import ./tour { Rider }
+
 const riders = "rider Anna\nrider Jan de Vries: cash\n"
 
 // Returns the complaint about some lines that follow the two riders.

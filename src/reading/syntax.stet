@@ -1,11 +1,14 @@
 // Reads the words that several kinds of line have: verbs, dates, amounts and descriptions.
 import time { Date }
 import ../money { Currency, Money, Units }
+import ../tour { Problem }
 
 // What's wrong with the line that's being read.
 pub data Mistake { message: Text }
 
 pub fn mistake(take message: Text) -> Mistake { Mistake { message } }
+
+pub fn Mistake.on_line(self, line: Int) -> Problem { Problem { line, message: @message } }
 
 // In an entry, a verb marks the end of the rider's name.
 pub type Verb = pays | exchanges | hands | sells
