@@ -1,6 +1,6 @@
 import time { Date }
 import unicode
-import ./tour { Rider }
+import ./tour { Item, Receipt, Rider, Sale }
 
 const riders = "rider Anna\nrider Jan de Vries: cash\n"
 

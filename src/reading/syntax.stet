@@ -10,6 +10,9 @@ pub fn mistake(take message: Text) -> Mistake { Mistake { message } }
 
 pub fn Mistake.on_line(self, line: Int) -> Problem { Problem { line, message: @message } }
 
+pub const unknown_line =
+  "expected a date, or 'tour', 'coin', 'rider', 'extra', 'shared by NAMES' or 'without NAMES'"
+
 // In an entry, a verb marks the end of the rider's name.
 pub type Verb = pays | exchanges | hands | sells
 
