@@ -49,21 +49,21 @@ spec fn Outlay.is_cash_for(self, amount: Money) -> Bool {
   units_in(@lots) == amount.units and @cents.is_worth(cash.worth(@lots))
 }
 
-// A receipt's parts are its items, a handover has one for its receiver, and an exchange has none.
+// Each item of a receipt is priced, a handover has one for its receiver, and an exchange has none.
 // Just a sale has a loss instead, which is what its cash cost, less the euros received.
 pub spec fn Posting.is_shared(self, riders: [Rider]) -> Bool {
   (@loss is not none) == (@entry.event is :sale(_)) and match @entry.event {
     :receipt(receipt) => sharing.are_items_of(
-      @parts.map(part => part.item),
+      @priced_items.map(priced => priced.item),
       receipt,
       @entry.date,
       riders,
-    ) and @parts_make_up(receipt.amount)
-    :exchange(_) => @parts.size == 0
-    :handover(handover) => @parts.size == 1
-      and @parts[0].item.sharers == [handover.receiver]
-      and @parts_make_up(handover.amount)
-    :sale(sale) => @parts.size == 0
+    ) and @items_make_up(receipt.amount)
+    :exchange(_) => @priced_items.size == 0
+    :handover(handover) => @priced_items.size == 1
+      and @priced_items[0].item.sharers == [handover.receiver]
+      and @items_make_up(handover.amount)
+    :sale(sale) => @priced_items.size == 0
       and @loss is some(loss)
       and loss.cents.is_worth(loss_on(sale, @outlay.cents))
       and loss.burdens.size == riders.size
@@ -71,14 +71,14 @@ pub spec fn Posting.is_shared(self, riders: [Rider]) -> Bool {
   }
 }
 
-spec fn Posting.parts_make_up(self, total: Money) -> Bool {
-  @parts.sum(part => part.item.units) == total.units
-    and every part in @parts { part.is_priced(@entry.rider, @outlay.cents, total) }
+spec fn Posting.items_make_up(self, total: Money) -> Bool {
+  @priced_items.sum(priced => priced.item.units) == total.units
+    and every priced in @priced_items { priced.is_priced(@entry.rider, @outlay.cents, total) }
 }
 
 // Each sharer owes the payer an equal part of the item, at the rate of the `total` that cost
 // `cents`.
-spec fn Part.is_priced(self, payer: Int, cents: Fraction, total: Money) -> Bool {
+spec fn PricedItem.is_priced(self, payer: Int, cents: Fraction, total: Money) -> Bool {
   @charge.payer == payer
     and @charge.sharers == @item.sharers
     and @charge.each.is_worth(cents.ratio().times(@item.units, total.units * @item.sharers.size))
@@ -107,7 +107,7 @@ spec fn cash_items(postings: [Posting], currency: Currency) -> [Item] {
 }
 
 spec fn Posting.cash_items(self, currency: Currency) -> [Item] {
-  if is_cash_receipt(@entry, currency) { @parts.map(part => part.item) } else { [] }
+  if is_cash_receipt(@entry, currency) { @priced_items.map(priced => priced.item) } else { [] }
 }
 
 spec fn is_cash_receipt(entry: Entry, currency: Currency) -> Bool {
@@ -130,9 +130,9 @@ spec fn Posting.falls_on_bearers(self, earlier: [Entry], riders: [Rider]) -> Boo
   if @entry.event is :sale(sale) {
     @loss is some(loss) and loss.burdens.size == riders.size and every rider in 0..riders.size {
       if bears(rider, sale, earlier, riders) {
-        loss.burdens[rider].part.is_positive()
+        loss.burdens[rider].proportion.is_positive()
       } else {
-        loss.burdens[rider].part.numerator.value() == 0
+        loss.burdens[rider].proportion.numerator.value() == 0
           and loss.burdens[rider].charge.each.numerator.value() == 0
       }
     }
@@ -221,7 +221,7 @@ spec fn Posting.is_exact_over(self, denominator: Int) -> Bool {
   }
 
   (@entry.event is :exchange(_) or @outlay.cents.is_exact_over(denominator))
-    and every part in @parts { part.charge.each.is_exact_over(denominator) }
+    and every priced in @priced_items { priced.charge.each.is_exact_over(denominator) }
 }
 
 // What an entry adds to a rider's balance, in parts of a cent.
@@ -237,12 +237,13 @@ spec fn Posting.effect_on(self, rider: Int, riders: [Rider], denominator: Int) -
 
   has_paid = @entry.rider == rider and @entry.event is not :exchange(_)
   (if has_paid { @outlay.cents.over(denominator) } else { 0 })
-    - (if shares(rider, @entry, riders) { share_of(@parts, rider, denominator) } else { 0 })
+    - (if shares(rider, @entry, riders) { share_of(@priced_items, rider, denominator) } else { 0 })
 }
 
-spec fn share_of(parts: [Part], rider: Int, denominator: Int) -> Int {
-  parts.sum(
-    part => part.item.sharers.count(sharer => sharer == rider) * part.charge.each.over(denominator)
+spec fn share_of(items: [PricedItem], rider: Int, denominator: Int) -> Int {
+  items.sum(
+    priced => priced.item.sharers.count(sharer => sharer == rider)
+      * priced.charge.each.over(denominator)
   )
 }
 

@@ -16,7 +16,7 @@ import ./usage { Usage }
 pub data Posting {
   entry: Entry,
   outlay: Outlay,
-  parts: List<Part>,
+  priced_items: List<PricedItem>,
   loss: Loss? = none,                          // Only a sale has one.
   bought: ProofOnly<Lot?> = proof_only(none),  // The cash that an exchange gave.
 }
@@ -25,7 +25,7 @@ pub data Posting {
 pub data Outlay { cents: Fraction, lots: List<Lot> = [] }
 
 // An item of a receipt, and what it comes to for each of its sharers.
-pub data Part { item: Item, charge: Charge }
+pub data PricedItem { item: Item, charge: Charge }
 
 // One rider's foreign cash.
 pub type Wallets = Map<Currency, Wallet>
@@ -182,7 +182,7 @@ fn Posting.charges(self) -> List<Charge> {
   claim result == charges_in(self)
 
   if @loss is some(loss) { return loss.burdens.map(burden => burden.charge) }
-  @parts.map(part => part.charge)
+  @priced_items.map(priced => priced.charge)
 }
 
 // Only a sale asks about use, so it's counted just for the currencies that are sold at some time.
@@ -227,14 +227,14 @@ fn Bookkeeper.post(edit self, entry: Entry) -> Posting {
         @spend(entry, receipt.amount)
       }
 
-      Posting { entry, outlay, parts: @share_out(entry, receipt, outlay.cents) }
+      Posting { entry, outlay, priced_items: @share_out(entry, receipt, outlay.cents) }
     }
     :exchange(exchange) => {
       outlay = @spend(entry, exchange.gave)
       lot = Lot.bought(entry.line, exchange.got.units, outlay.cents)
       bought: ProofOnly<Lot?> = proof_only(lot)
       @receive(entry.rider, exchange.got.currency, [lot])
-      Posting { entry, outlay, parts: [], bought }
+      Posting { entry, outlay, priced_items: [], bought }
     }
     :handover(handover) => {
       // The receiver buys the cash at what it cost the giver, so it still traces to its exchange.
@@ -246,11 +246,15 @@ fn Bookkeeper.post(edit self, entry: Entry) -> Posting {
         sharers: [handover.receiver],
       }
 
-      Posting { entry, outlay, parts: [price(item, entry.rider, outlay.cents, handover.amount)] }
+      Posting {
+        entry,
+        outlay,
+        priced_items: [price(item, entry.rider, outlay.cents, handover.amount)],
+      }
     }
     :sale(sale) => {
       outlay = @spend(entry, sale.amount)
-      Posting { entry, outlay, parts: [], loss: @share_loss(entry, sale, outlay.cents) }
+      Posting { entry, outlay, priced_items: [], loss: @share_loss(entry, sale, outlay.cents) }
     }
   }
 }
@@ -297,14 +301,17 @@ fn Bookkeeper.receive(edit self, rider: Int, currency: Currency, lots: [Lot]) {
   }
 }
 
-fn Bookkeeper.share_out(self, entry: Entry, receipt: Receipt, cents: Fraction) -> List<Part> {
+fn Bookkeeper.share_out(self, entry: Entry, receipt: Receipt, cents: Fraction) -> List<PricedItem> {
   claim if succeeds {
-    sharing.are_items_of(result.map(part => part.item), receipt, entry.date, @riders)
+    sharing.are_items_of(result.map(priced => priced.item), receipt, entry.date, @riders)
   }
 
-  claim if succeeds { result.sum(part => part.item.units) == receipt.amount.units }
   claim if succeeds {
-    every part in result { part.is_priced(entry.rider, cents, receipt.amount) }
+    result.sum(priced => priced.item.units) == receipt.amount.units
+  }
+
+  claim if succeeds {
+    every priced in result { priced.is_priced(entry.rider, cents, receipt.amount) }
   }
 
   items = sharing.itemize(receipt, entry.date, @riders) catch refusal {
@@ -327,7 +334,7 @@ fn Bookkeeper.count_use(edit self, posting: Posting) {
   :receipt(receipt) = posting.entry.event else return
   if receipt.card_cents is not none { return }
   edit usage = @usages.get(receipt.amount.currency) else return
-  for part in posting.parts { usage.add(part.item) }
+  for priced in posting.priced_items { usage.add(priced.item) }
 }
 
 fn Bookkeeper.share_loss(self, entry: Entry, sale: Sale, cost: Fraction) -> Loss {
@@ -351,7 +358,7 @@ fn Bookkeeper.share_loss(self, entry: Entry, sale: Sale, cost: Fraction) -> Loss
 
 // Prices an item of a `total` that cost `cents`. So every item of a receipt has the same rate, even
 // if its cash came from two exchanges.
-fn price(take item: Item, payer: Int, cents: Fraction, total: Money) -> Part {
+fn price(take item: Item, payer: Int, cents: Fraction, total: Money) -> PricedItem {
   claim result.item == item and result.is_priced(payer, cents, total)
 
   item_cost = cents.portion(item.units, total.units)
@@ -363,5 +370,5 @@ fn price(take item: Item, payer: Int, cents: Fraction, total: Money) -> Part {
     1,
     item.sharers.size,
   )
-  Part { charge: Charge { payer, sharers: item.sharers, each }, item }
+  PricedItem { charge: Charge { payer, sharers: item.sharers, each }, item }
 }

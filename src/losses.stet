@@ -10,8 +10,8 @@ import ./usage { Usage, use_of }
 // burden, which is zero unless they're a bearer.
 pub data Loss { cents: Fraction, burdens: List<Burden>, weights: ProofOnly<List<Integer>> }
 
-// A rider's part of a loss, from 0 to 1, and what they owe the seller for it.
-pub data Burden { part: Fraction, charge: Charge }
+// How much of a loss a rider bears, from 0 to 1, and what they owe the seller for it.
+pub data Burden { proportion: Fraction, charge: Charge }
 
 pub data NoBearer {}
 
@@ -58,7 +58,7 @@ pub spec fn Loss.is_split(self, seller: Int) -> Bool {
 }
 
 pub spec fn Burden.is_part_of(self, cents: Fraction, weight: Int, whole: Int) -> Bool {
-  @part.is_worth(Ratio { top: weight, bottom: whole })
+  @proportion.is_worth(Ratio { top: weight, bottom: whole })
     and @charge.each.is_worth(cents.ratio().times(weight, whole))
 }
 
@@ -97,7 +97,7 @@ pub fn split(take cents: Fraction, seller: Int, weights: [Integer]) -> Loss {
     invariant burdens.size == rider
 
     charge = Charge { payer: seller, sharers: [rider], each: cents.big_portion(weight, whole) }
-    burdens.push(Burden { part: Fraction.whole(1).big_portion(weight, whole), charge })
+    burdens.push(Burden { proportion: Fraction.whole(1).big_portion(weight, whole), charge })
   }
 
   Loss { cents, burdens, weights: proof_only(weights) }

@@ -1,6 +1,6 @@
 // The text that the command prints.
 import unicode { Align }
-import ./books { Books, Part, Posting }
+import ./books { Books, PricedItem, Posting }
 import ./losses { Loss }
 import ./money { format_amount, format_cost, format_euros, format_exact, format_percent }
 import ./repayments { Payment }
@@ -84,7 +84,7 @@ fn statement(tour: Tour, books: Books, rider: Int) -> Text {
   text
 }
 
-// What a rider paid for an entry or lost on it, and their share of each of its parts or of its
+// What a rider paid for an entry or lost on it, and their share of each of its items or of its
 // loss.
 fn statement_rows(tour: Tour, posting: Posting, rider: Int) -> List<List<Text>> {
   entry = posting.entry
@@ -93,10 +93,10 @@ fn statement_rows(tour: Tour, posting: Posting, rider: Int) -> List<List<Text>> 
     rows.push(["{entry.date}", credit, format_cost(posting.loss?.cents else posting.outlay.cents)])
   }
 
-  for part in posting.parts {
-    if not part.charge.sharers.has(rider) { continue }
-    debit = format_cost(part.charge.each.portion(-1, 1))
-    rows.push(["{entry.date}", describe_debit(tour, entry, part), debit])
+  for priced in posting.priced_items {
+    if not priced.charge.sharers.has(rider) { continue }
+    debit = format_cost(priced.charge.each.portion(-1, 1))
+    rows.push(["{entry.date}", describe_debit(tour, entry, priced), debit])
   }
 
   if posting.loss is some(loss) and burden_row(tour, entry, loss, rider) is some(row) {
@@ -114,7 +114,7 @@ fn burden_row(tour: Tour, entry: Entry, loss: Loss, rider: Int) -> List<Text>? {
   seller = tour.riders[entry.rider].name
   [
     "{entry.date}",
-    "{outcome} on {entry.outgoing()} sold by {seller}: {format_percent(burden.part)}",
+    "{outcome} on {entry.outgoing()} sold by {seller}: {format_percent(burden.proportion)}",
     format_cost(burden.charge.each.portion(-1, 1)),
   ]
 }
@@ -129,12 +129,12 @@ fn describe_credit(tour: Tour, entry: Entry) -> Text? {
   }
 }
 
-fn describe_debit(tour: Tour, entry: Entry, part: Part) -> Text {
-  amount = format_amount(part.item.units, entry.outgoing().currency)
+fn describe_debit(tour: Tour, entry: Entry, priced: PricedItem) -> Text {
+  amount = format_amount(priced.item.units, entry.outgoing().currency)
   if entry.event is :handover(_) { return "{tour.riders[entry.rider].name} handed you {amount}" }
-  sharer_count = part.item.sharers.size
+  sharer_count = priced.item.sharers.size
   share = if sharer_count == 1 { "all" } else { "1/{sharer_count}" }
-  "{part.item.description}: {share} of {amount}"
+  "{priced.item.description}: {share} of {amount}"
 }
 
 // A rider's own repayments, and the foreign cash that they still have.

@@ -8,37 +8,37 @@ spec fn charges_of(postings: [Posting]) -> [Charge] {
 
 spec fn charges_in(posting: Posting) -> [Charge] {
   if posting.loss is some(loss) { return loss.burdens.map(burden => burden.charge) }
-  posting.parts.map(part => part.charge)
+  posting.priced_items.map(priced => priced.charge)
 }
 
-proof fn parts_are_exact(postings: [Posting], denominator: Int) {
+proof fn charges_are_exact(postings: [Posting], denominator: Int) {
   require every charge in charges_of(postings) { charge.each.is_exact_over(denominator) }
   claim every posting in postings {
     every charge in charges_in(posting) { charge.each.is_exact_over(denominator) }
   }
 }
 
-spec fn charged(parts: [Part], denominator: Int) -> Int {
-  parts.sum(part => part.item.sharers.size * part.charge.each.over(denominator))
+spec fn charged(items: [PricedItem], denominator: Int) -> Int {
+  items.sum(priced => priced.item.sharers.size * priced.charge.each.over(denominator))
 }
 
-// Parts at one rate are charged for their units at that rate.
+// Items at one rate are charged for their units at that rate.
 proof fn charged_by_units(
-  parts: [Part],
+  items: [PricedItem],
   payer: Int,
   cents: Fraction,
   total: Money,
   denominator: Int,
 ) {
-  require every part in parts {
-    part.is_priced(payer, cents, total) and part.charge.each.is_exact_over(denominator)
+  require every priced in items {
+    priced.is_priced(payer, cents, total) and priced.charge.each.is_exact_over(denominator)
   }
 
-  claim charged(parts, denominator) * cents.denominator.value() * total.units
-    == cents.numerator.value() * denominator * parts.sum(part => part.item.units)
+  claim charged(items, denominator) * cents.denominator.value() * total.units
+    == cents.numerator.value() * denominator * items.sum(priced => priced.item.units)
 
-  if parts.last() is some(last) {
-    charged_by_units(parts[..parts.size - 1], payer, cents, total, denominator)
+  if items.last() is some(last) {
+    charged_by_units(items[..items.size - 1], payer, cents, total, denominator)
     prove last.item.sharers.size * last.charge.each.over(denominator) * cents.denominator.value()
         * total.units
       == cents.numerator.value() * denominator * last.item.units
@@ -46,23 +46,23 @@ proof fn charged_by_units(
 }
 
 // The sharers are charged just what the entry cost.
-proof fn parts_add_up(posting: Posting, riders: [Rider], denominator: Int) {
+proof fn items_add_up(posting: Posting, riders: [Rider], denominator: Int) {
   require posting.is_shared(riders) and posting.loss is none
-  require every part in posting.parts { part.charge.each.is_exact_over(denominator) }
+  require every priced in posting.priced_items { priced.charge.each.is_exact_over(denominator) }
   claim posting.is_exact_over(denominator)
   claim posting.entry.event is :exchange(_)
-    or charged(posting.parts, denominator) == posting.outlay.cents.over(denominator)
+    or charged(posting.priced_items, denominator) == posting.outlay.cents.over(denominator)
 
   if posting.entry.event is not :exchange(_) {
     cents = posting.outlay.cents
     charged_by_units(
-      posting.parts,
+      posting.priced_items,
       posting.entry.rider,
       cents,
       posting.entry.outgoing(),
       denominator,
     )
-    prove charged(posting.parts, denominator) * cents.denominator.value()
+    prove charged(posting.priced_items, denominator) * cents.denominator.value()
       == cents.numerator.value() * denominator
   }
 }
@@ -75,29 +75,29 @@ proof fn posting_is_exact(posting: Posting, riders: [Rider], denominator: Int) {
   if posting.loss is some(loss) {
     burdens_add_up(loss, posting.entry.rider, denominator)
   } else {
-    parts_add_up(posting, riders, denominator)
+    items_add_up(posting, riders, denominator)
   }
 }
 
 proof fn only_sharers_are_listed(posting: Posting, riders: [Rider], rider: Int) {
   require posting.is_shared(riders) and not shares(rider, posting.entry, riders)
-  claim every part in posting.parts { not part.item.sharers.has(rider) }
+  claim every priced in posting.priced_items { not priced.item.sharers.has(rider) }
 }
 
-proof fn parts_have_effect(parts: [Part], payer: Int, rider: Int, denominator: Int) {
-  require every part in parts {
-    part.charge.payer == payer and part.charge.sharers == part.item.sharers
+proof fn items_have_effect(items: [PricedItem], payer: Int, rider: Int, denominator: Int) {
+  require every priced in items {
+    priced.charge.payer == payer and priced.charge.sharers == priced.item.sharers
   }
 
-  claim parts.map(part => part.charge).sum(charge => charge.effect_on(rider, denominator))
-    == (if payer == rider { charged(parts, denominator) } else { 0 })
-      - share_of(parts, rider, denominator)
-  claim if parts.all(part => not part.item.sharers.has(rider)) {
-    share_of(parts, rider, denominator) == 0
+  claim items.map(priced => priced.charge).sum(charge => charge.effect_on(rider, denominator))
+    == (if payer == rider { charged(items, denominator) } else { 0 })
+      - share_of(items, rider, denominator)
+  claim if items.all(priced => not priced.item.sharers.has(rider)) {
+    share_of(items, rider, denominator) == 0
   }
 
-  if parts.size > 0 {
-    parts_have_effect(parts[..parts.size - 1], payer, rider, denominator)
+  if items.size > 0 {
+    items_have_effect(items[..items.size - 1], payer, rider, denominator)
   }
 }
 
@@ -115,8 +115,8 @@ proof fn postings_add_up(postings: [Posting], riders: [Rider], rider: Int, denom
       burdens_add_up(loss, last.entry.rider, denominator)
       burdens_have_effect(loss.burdens, last.entry.rider, rider, denominator)
     } else {
-      parts_add_up(last, riders, denominator)
-      parts_have_effect(last.parts, last.entry.rider, rider, denominator)
+      items_add_up(last, riders, denominator)
+      items_have_effect(last.priced_items, last.entry.rider, rider, denominator)
       if not shares(rider, last.entry, riders) { only_sharers_are_listed(last, riders, rider) }
     }
   }
@@ -139,7 +139,7 @@ proof fn charges_give_balances(
 
   claim are_balances_of(exact, postings, riders)
 
-  parts_are_exact(postings, denominator)
+  charges_are_exact(postings, denominator)
   prove every posting in postings { posting.is_exact_over(denominator) } by {
     posting_is_exact(posting, riders, denominator)
   }

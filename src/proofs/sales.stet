@@ -52,7 +52,7 @@ proof fn users_shared_cash(postings: [Posting], riders: [Rider], rider: Int, cur
   if postings.last() is some(last) {
     users_shared_cash(postings[..postings.size - 1], riders, rider, currency)
     if is_cash_receipt(last.entry, currency) {
-      items_list_sharers(last.parts.map(part => part.item), last.entry, riders, rider)
+      items_list_sharers(last.priced_items.map(priced => priced.item), last.entry, riders, rider)
     }
   }
 }
