@@ -33,7 +33,7 @@ pub spec fn Posting.is_priced(self) -> Bool {
       @outlay.is_cash_for(receipt.amount)
     }
     :exchange(exchange) => @outlay.is_cash_for(exchange.gave)
-      and @bought is some(lot)
+      and @outcome is :bought(lot)
       and lot.is_bought(@entry.line, exchange.got.units, @outlay.cents)
     :handover(handover) => @outlay.is_cash_for(handover.amount)
     :sale(sale) => @outlay.is_cash_for(sale.amount)
@@ -49,31 +49,32 @@ spec fn Outlay.is_cash_for(self, amount: Money) -> Bool {
   units_in(@lots) == amount.units and @cents.is_worth(cash.worth(@lots))
 }
 
-// Each item of a receipt is priced, a handover has one for its receiver, and an exchange has none.
-// Just a sale has a loss instead, which is what its cash cost, less the euros received.
+// A receipt is shared item by item, a handover is one item for its receiver, and nobody shares an
+// exchange. A sale has a loss instead, which is what its cash cost, less the euros received.
 pub spec fn Posting.is_shared(self, riders: [Rider]) -> Bool {
-  (@loss is not none) == (@entry.event is :sale(_)) and match @entry.event {
-    :receipt(receipt) => sharing.are_items_of(
-      @priced_items.map(priced => priced.item),
-      receipt,
-      @entry.date,
-      riders,
-    ) and @items_make_up(receipt.amount)
-    :exchange(_) => @priced_items.size == 0
-    :handover(handover) => @priced_items.size == 1
-      and @priced_items[0].item.sharers == [handover.receiver]
+  match @entry.event {
+    :receipt(receipt) => @outcome is :shared(items)
+      and sharing.are_items_of(items.map(priced => priced.item), receipt, @entry.date, riders)
+      and @items_make_up(receipt.amount)
+    :exchange(_) => @outcome is :bought(_)
+    :handover(handover) => @outcome is :shared(items)
+      and items.size == 1
+      and items[0].item.sharers == [handover.receiver]
       and @items_make_up(handover.amount)
-    :sale(sale) => @priced_items.size == 0
-      and @loss is some(loss)
+    :sale(sale) => @outcome is :sold(loss)
       and loss.cents.is_worth(loss_on(sale, @outlay.cents))
       and loss.burdens.size == riders.size
       and loss.is_split(@entry.rider)
   }
 }
 
+spec fn Posting.priced_items(self) -> [PricedItem] {
+  if @outcome is :shared(items) { items } else { [] }
+}
+
 spec fn Posting.items_make_up(self, total: Money) -> Bool {
-  @priced_items.sum(priced => priced.item.units) == total.units
-    and every priced in @priced_items { priced.is_priced(@entry.rider, @outlay.cents, total) }
+  @priced_items().sum(priced => priced.item.units) == total.units
+    and every priced in @priced_items() { priced.is_priced(@entry.rider, @outlay.cents, total) }
 }
 
 // Each sharer owes the payer an equal part of the item, at the rate of the `total` that cost
@@ -96,7 +97,7 @@ spec fn are_sales_weighed(postings: [Posting]) -> Bool {
 }
 
 spec fn Posting.is_weighed(self, used: [Item]) -> Bool {
-  if @entry.event is :sale(sale) and @loss is some(loss) {
+  if @entry.event is :sale(sale) and @outcome is :sold(loss) {
     losses.are_weights_of(loss.weights, sale.company, used)
   }
 }
@@ -107,7 +108,7 @@ spec fn cash_items(postings: [Posting], currency: Currency) -> [Item] {
 }
 
 spec fn Posting.cash_items(self, currency: Currency) -> [Item] {
-  if is_cash_receipt(@entry, currency) { @priced_items.map(priced => priced.item) } else { [] }
+  if is_cash_receipt(@entry, currency) { @priced_items().map(priced => priced.item) } else { [] }
 }
 
 spec fn is_cash_receipt(entry: Entry, currency: Currency) -> Bool {
@@ -128,7 +129,7 @@ spec fn bears(rider: Int, sale: Sale, earlier: [Entry], riders: [Rider]) -> Bool
 // If it's a sale, each bearer has a part of it, and nobody else has a part or is charged anything.
 spec fn Posting.falls_on_bearers(self, earlier: [Entry], riders: [Rider]) -> Bool {
   if @entry.event is :sale(sale) {
-    @loss is some(loss) and loss.burdens.size == riders.size and every rider in 0..riders.size {
+    @outcome is :sold(loss) and loss.burdens.size == riders.size and every rider in 0..riders.size {
       if bears(rider, sale, earlier, riders) {
         loss.burdens[rider].proportion.is_positive()
       } else {
@@ -140,7 +141,7 @@ spec fn Posting.falls_on_bearers(self, earlier: [Entry], riders: [Rider]) -> Boo
 }
 
 spec fn Posting.is_gain_of(self, rider: Int) -> Bool {
-  @entry.rider == rider and @loss is some(loss) and loss.cents.numerator.value() < 0
+  @entry.rider == rider and @outcome is :sold(loss) and loss.cents.numerator.value() < 0
 }
 
 spec fn is_traced(postings: [Posting], wallets: [Wallets]) -> Bool {
@@ -194,7 +195,7 @@ spec fn Posting.received(self, rider: Int, currency: Currency) -> [Source] {
   match @entry.event {
     :receipt(_) | :sale(_) => []
     :exchange(exchange) => {
-      lot = @bought else return []
+      :bought(lot) = @outcome else return []
       row_if(@entry.rider == rider and exchange.got.currency == currency, [lot])
     }
     :handover(handover) =>
@@ -215,18 +216,18 @@ spec fn are_balances_of(exact: Balances, postings: [Posting], riders: [Rider]) -
 }
 
 spec fn Posting.is_exact_over(self, denominator: Int) -> Bool {
-  if @loss is some(loss) {
-    return loss.cents.is_exact_over(denominator)
+  match @outcome {
+    :shared(items) => @outlay.cents.is_exact_over(denominator)
+      and every priced in items { priced.charge.each.is_exact_over(denominator) }
+    :bought(_) => true
+    :sold(loss) => loss.cents.is_exact_over(denominator)
       and every burden in loss.burdens { burden.charge.each.is_exact_over(denominator) }
   }
-
-  (@entry.event is :exchange(_) or @outlay.cents.is_exact_over(denominator))
-    and every priced in @priced_items { priced.charge.each.is_exact_over(denominator) }
 }
 
 // What an entry adds to a rider's balance, in parts of a cent.
 spec fn Posting.effect_on(self, rider: Int, riders: [Rider], denominator: Int) -> Int {
-  if @loss is some(loss) {
+  if @outcome is :sold(loss) {
     return (if @entry.rider == rider { loss.cents.over(denominator) } else { 0 })
       - (if loss.burdens.get(rider) is some(burden) {
         burden.charge.each.over(denominator)
@@ -237,7 +238,11 @@ spec fn Posting.effect_on(self, rider: Int, riders: [Rider], denominator: Int) -
 
   has_paid = @entry.rider == rider and @entry.event is not :exchange(_)
   (if has_paid { @outlay.cents.over(denominator) } else { 0 })
-    - (if shares(rider, @entry, riders) { share_of(@priced_items, rider, denominator) } else { 0 })
+    - (if shares(rider, @entry, riders) {
+      share_of(@priced_items(), rider, denominator)
+    } else {
+      0
+    })
 }
 
 spec fn share_of(items: [PricedItem], rider: Int, denominator: Int) -> Int {

@@ -1,4 +1,5 @@
-// Closes a tour's books: prices each entry, shares out the receipts, and settles the balances.
+// Closes a tour's books: prices each entry, shares out the receipts and the losses on sales, and
+// settles the balances.
 part book_rules, proofs/books, proofs/sales
 
 import ./cash { Lot, Source, Wallet, laid_out, units_in }
@@ -12,19 +13,18 @@ import ./sharing
 import ./tour { Entry, Item, Problem, Receipt, Rider, Sale, Tour }
 import ./usage { Usage }
 
-// An entry, with what it cost its rider and who shares that.
-pub data Posting {
-  entry: Entry,
-  outlay: Outlay,
-  priced_items: List<PricedItem>,
-  loss: Loss? = none,                          // Only a sale has one.
-  bought: ProofOnly<Lot?> = proof_only(none),  // The cash that an exchange gave.
-}
+// An entry, with what it cost its rider and what came of that.
+pub data Posting { entry: Entry, outlay: Outlay, outcome: Outcome }
 
 // An exact cost in euro cents, and the foreign cash that it was traced to, if any.
 pub data Outlay { cents: Fraction, lots: List<Lot> = [] }
 
-// An item of a receipt, and what it comes to for each of its sharers.
+pub type Outcome =
+  | shared(List<PricedItem>)  // A receipt's items, or a handover as one item for its receiver.
+  | bought(ProofOnly<Lot>)    // The cash that an exchange gave.
+  | sold(Loss)                // What a sale lost, and who bears that.
+
+// An item, and what it comes to for each of its sharers.
 pub data PricedItem { item: Item, charge: Charge }
 
 // One rider's foreign cash.
@@ -72,7 +72,7 @@ pub fn close(tour: Tour) -> Books {
   // A sale credits its seller with exactly what it charges its bearers.
   claim if succeeds {
     every posting in result.postings {
-      if posting.loss is some(loss) {
+      if posting.outcome is :sold(loss) {
         borne(loss.burdens, result.exact.denominator.value())
           == loss.cents.over(result.exact.denominator.value())
       }
@@ -178,11 +178,24 @@ fn add_up(postings: [Posting], riders: [Rider]) -> Balances {
   exact
 }
 
+// What the entry adds to its rider's balance, before their own share comes off. A seller has the
+// proceeds already, and so is owed just the loss. Bought cash only counts once it's spent.
+pub fn Posting.credit(self) -> Fraction {
+  match @outcome {
+    :shared(_) => @outlay.cents
+    :bought(_) => Fraction.whole(0)
+    :sold(loss) => loss.cents
+  }
+}
+
 fn Posting.charges(self) -> List<Charge> {
   claim result == charges_in(self)
 
-  if @loss is some(loss) { return loss.burdens.map(burden => burden.charge) }
-  @priced_items.map(priced => priced.charge)
+  match @outcome {
+    :shared(items) => items.map(priced => priced.charge)
+    :bought(_) => []
+    :sold(loss) => loss.burdens.map(burden => burden.charge)
+  }
 }
 
 // Only a sale asks about use, so it's counted just for the currencies that are sold at some time.
@@ -227,14 +240,14 @@ fn Bookkeeper.post(edit self, entry: Entry) -> Posting {
         @spend(entry, receipt.amount)
       }
 
-      Posting { entry, outlay, priced_items: @share_out(entry, receipt, outlay.cents) }
+      Posting { entry, outlay, outcome: :shared(@share_out(entry, receipt, outlay.cents)) }
     }
     :exchange(exchange) => {
       outlay = @spend(entry, exchange.gave)
       lot = Lot.bought(entry.line, exchange.got.units, outlay.cents)
-      bought: ProofOnly<Lot?> = proof_only(lot)
+      outcome = Outcome.bought(proof_only(lot))
       @receive(entry.rider, exchange.got.currency, [lot])
-      Posting { entry, outlay, priced_items: [], bought }
+      Posting { entry, outlay, outcome }
     }
     :handover(handover) => {
       // The receiver buys the cash at what it cost the giver, so it still traces to its exchange.
@@ -246,15 +259,12 @@ fn Bookkeeper.post(edit self, entry: Entry) -> Posting {
         sharers: [handover.receiver],
       }
 
-      Posting {
-        entry,
-        outlay,
-        priced_items: [price(item, entry.rider, outlay.cents, handover.amount)],
-      }
+      priced = price(item, entry.rider, outlay.cents, handover.amount)
+      Posting { entry, outlay, outcome: :shared([priced]) }
     }
     :sale(sale) => {
       outlay = @spend(entry, sale.amount)
-      Posting { entry, outlay, priced_items: [], loss: @share_loss(entry, sale, outlay.cents) }
+      Posting { entry, outlay, outcome: :sold(@share_loss(entry, sale, outlay.cents)) }
     }
   }
 }
@@ -332,9 +342,10 @@ fn Bookkeeper.count_use(edit self, posting: Posting) {
   }
 
   :receipt(receipt) = posting.entry.event else return
+  :shared(items) = posting.outcome else panic("a receipt is shared")
   if receipt.card_cents is not none { return }
   edit usage = @usages.get(receipt.amount.currency) else return
-  for priced in posting.priced_items { usage.add(priced.item) }
+  for priced in items { usage.add(priced.item) }
 }
 
 fn Bookkeeper.share_loss(self, entry: Entry, sale: Sale, cost: Fraction) -> Loss {

@@ -1,10 +1,11 @@
 // The text that the command prints.
 import unicode { Align }
-import ./books { Books, PricedItem, Posting }
-import ./losses { Loss }
+import ./books { Books, Posting }
+import ./ledger { Charge }
+import ./losses { Burden, Loss }
 import ./money { format_amount, format_cost, format_euros, format_exact, format_percent }
 import ./repayments { Payment }
-import ./tour { Entry, Sale, Tour }
+import ./tour { Entry, Item, Sale, Tour }
 
 pub fn full(tour: Tour, books: Books) -> Text {
   var sections: List<Text> = [heading(tour), journal(tour, books)]
@@ -84,39 +85,34 @@ fn statement(tour: Tour, books: Books, rider: Int) -> Text {
   text
 }
 
-// What a rider paid for an entry or lost on it, and their share of each of its items or of its
-// loss.
+// A rider's credit for an entry of their own, and their share of each of its items or of its loss.
 fn statement_rows(tour: Tour, posting: Posting, rider: Int) -> List<List<Text>> {
   entry = posting.entry
   var rows = List<List<Text>>()
-  if entry.rider == rider and describe_credit(tour, entry) is some(credit) {
-    rows.push(["{entry.date}", credit, format_cost(posting.loss?.cents else posting.outlay.cents)])
+  if entry.rider == rider and describe_credit(tour, entry) is some(description) {
+    rows.push(["{entry.date}", description, format_cost(posting.credit())])
   }
 
-  for priced in posting.priced_items {
-    if not priced.charge.sharers.has(rider) { continue }
-    debit = format_cost(priced.charge.each.portion(-1, 1))
-    rows.push(["{entry.date}", describe_debit(tour, entry, priced), debit])
-  }
-
-  if posting.loss is some(loss) and burden_row(tour, entry, loss, rider) is some(row) {
-    rows.push(row)
+  match posting.outcome {
+    :shared(items) => for priced in items {
+      if not priced.charge.sharers.has(rider) { continue }
+      rows.push(debit_row(entry, describe_share(tour, entry, priced.item), priced.charge))
+    }
+    :bought(_) => {}
+    :sold(loss) => {
+      // A rider has no such row if they bear nothing, or if there's nothing to bear.
+      burden = loss.burdens[rider]
+      if not burden.charge.each.numerator.is_zero() {
+        rows.push(debit_row(entry, describe_burden(tour, entry, loss, burden), burden.charge))
+      }
+    }
   }
 
   rows
 }
 
-// A rider has no such row if they bear nothing, or if there's nothing to bear.
-fn burden_row(tour: Tour, entry: Entry, loss: Loss, rider: Int) -> List<Text>? {
-  burden = loss.burdens[rider]
-  if burden.charge.each.numerator.is_zero() { return none }
-  outcome = if loss.cents.numerator.negative { "Gain" } else { "Loss" }
-  seller = tour.riders[entry.rider].name
-  [
-    "{entry.date}",
-    "{outcome} on {entry.outgoing()} sold by {seller}: {format_percent(burden.proportion)}",
-    format_cost(burden.charge.each.portion(-1, 1)),
-  ]
+fn debit_row(entry: Entry, take description: Text, charge: Charge) -> List<Text> {
+  ["{entry.date}", description, format_cost(charge.each.portion(-1, 1))]
 }
 
 // An exchange earns no credit: its cash only counts once it's spent.
@@ -129,12 +125,18 @@ fn describe_credit(tour: Tour, entry: Entry) -> Text? {
   }
 }
 
-fn describe_debit(tour: Tour, entry: Entry, priced: PricedItem) -> Text {
-  amount = format_amount(priced.item.units, entry.outgoing().currency)
+fn describe_share(tour: Tour, entry: Entry, item: Item) -> Text {
+  amount = format_amount(item.units, entry.outgoing().currency)
   if entry.event is :handover(_) { return "{tour.riders[entry.rider].name} handed you {amount}" }
-  sharer_count = priced.item.sharers.size
+  sharer_count = item.sharers.size
   share = if sharer_count == 1 { "all" } else { "1/{sharer_count}" }
-  "{priced.item.description}: {share} of {amount}"
+  "{item.description}: {share} of {amount}"
+}
+
+fn describe_burden(tour: Tour, entry: Entry, loss: Loss, burden: Burden) -> Text {
+  kind = if loss.cents.numerator.negative { "Gain" } else { "Loss" }
+  seller = tour.riders[entry.rider].name
+  "{kind} on {entry.outgoing()} sold by {seller}: {format_percent(burden.proportion)}"
 }
 
 // A rider's own repayments, and the foreign cash that they still have.

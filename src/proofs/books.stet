@@ -7,8 +7,11 @@ spec fn charges_of(postings: [Posting]) -> [Charge] {
 }
 
 spec fn charges_in(posting: Posting) -> [Charge] {
-  if posting.loss is some(loss) { return loss.burdens.map(burden => burden.charge) }
-  posting.priced_items.map(priced => priced.charge)
+  match posting.outcome {
+    :shared(items) => items.map(priced => priced.charge)
+    :bought(_) => []
+    :sold(loss) => loss.burdens.map(burden => burden.charge)
+  }
 }
 
 proof fn charges_are_exact(postings: [Posting], denominator: Int) {
@@ -47,22 +50,22 @@ proof fn charged_by_units(
 
 // The sharers are charged just what the entry cost.
 proof fn items_add_up(posting: Posting, riders: [Rider], denominator: Int) {
-  require posting.is_shared(riders) and posting.loss is none
-  require every priced in posting.priced_items { priced.charge.each.is_exact_over(denominator) }
+  require posting.is_shared(riders) and posting.outcome is not :sold(_)
+  require every priced in posting.priced_items() { priced.charge.each.is_exact_over(denominator) }
   claim posting.is_exact_over(denominator)
   claim posting.entry.event is :exchange(_)
-    or charged(posting.priced_items, denominator) == posting.outlay.cents.over(denominator)
+    or charged(posting.priced_items(), denominator) == posting.outlay.cents.over(denominator)
 
   if posting.entry.event is not :exchange(_) {
     cents = posting.outlay.cents
     charged_by_units(
-      posting.priced_items,
+      posting.priced_items(),
       posting.entry.rider,
       cents,
       posting.entry.outgoing(),
       denominator,
     )
-    prove charged(posting.priced_items, denominator) * cents.denominator.value()
+    prove charged(posting.priced_items(), denominator) * cents.denominator.value()
       == cents.numerator.value() * denominator
   }
 }
@@ -72,7 +75,7 @@ proof fn posting_is_exact(posting: Posting, riders: [Rider], denominator: Int) {
   require every charge in charges_in(posting) { charge.each.is_exact_over(denominator) }
   claim posting.is_exact_over(denominator)
 
-  if posting.loss is some(loss) {
+  if posting.outcome is :sold(loss) {
     burdens_add_up(loss, posting.entry.rider, denominator)
   } else {
     items_add_up(posting, riders, denominator)
@@ -81,7 +84,7 @@ proof fn posting_is_exact(posting: Posting, riders: [Rider], denominator: Int) {
 
 proof fn only_sharers_are_listed(posting: Posting, riders: [Rider], rider: Int) {
   require posting.is_shared(riders) and not shares(rider, posting.entry, riders)
-  claim every priced in posting.priced_items { not priced.item.sharers.has(rider) }
+  claim every priced in posting.priced_items() { not priced.item.sharers.has(rider) }
 }
 
 proof fn items_have_effect(items: [PricedItem], payer: Int, rider: Int, denominator: Int) {
@@ -111,12 +114,12 @@ proof fn postings_add_up(postings: [Posting], riders: [Rider], rider: Int, denom
 
   if postings.last() is some(last) {
     postings_add_up(postings[..postings.size - 1], riders, rider, denominator)
-    if last.loss is some(loss) {
+    if last.outcome is :sold(loss) {
       burdens_add_up(loss, last.entry.rider, denominator)
       burdens_have_effect(loss.burdens, last.entry.rider, rider, denominator)
     } else {
       items_add_up(last, riders, denominator)
-      items_have_effect(last.priced_items, last.entry.rider, rider, denominator)
+      items_have_effect(last.priced_items(), last.entry.rider, rider, denominator)
       if not shares(rider, last.entry, riders) { only_sharers_are_listed(last, riders, rider) }
     }
   }

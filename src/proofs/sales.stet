@@ -52,7 +52,7 @@ proof fn users_shared_cash(postings: [Posting], riders: [Rider], rider: Int, cur
   if postings.last() is some(last) {
     users_shared_cash(postings[..postings.size - 1], riders, rider, currency)
     if is_cash_receipt(last.entry, currency) {
-      items_list_sharers(last.priced_items.map(priced => priced.item), last.entry, riders, rider)
+      items_list_sharers(last.priced_items().map(priced => priced.item), last.entry, riders, rider)
     }
   }
 }
@@ -101,7 +101,7 @@ proof fn bystander_bears_nothing(postings: [Posting], riders: [Rider], rider: In
   }
 
   claim every posting in postings {
-    if posting.loss is some(loss) { loss.burdens[rider].charge.each.numerator.value() == 0 }
+    if posting.outcome is :sold(loss) { loss.burdens[rider].charge.each.numerator.value() == 0 }
   }
 }
 
@@ -138,11 +138,11 @@ proof fn sales_add_up(postings: [Posting], riders: [Rider], denominator: Int) {
   }
 
   claim every posting in postings {
-    if posting.loss is some(loss) {
+    if posting.outcome is :sold(loss) {
       borne(loss.burdens, denominator) == loss.cents.over(denominator)
     }
   } by {
-    if posting.loss is some(loss) { burdens_add_up(loss, posting.entry.rider, denominator) }
+    if posting.outcome is :sold(loss) { burdens_add_up(loss, posting.entry.rider, denominator) }
   }
 }
 
