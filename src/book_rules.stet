@@ -257,6 +257,15 @@ spec fn borne(burdens: [Burden], denominator: Int) -> Int {
   burdens.sum(burden => burden.charge.each.over(denominator))
 }
 
+// What a posting puts in the ledger.
+spec fn charges_in(posting: Posting) -> [Charge] {
+  match posting.outcome {
+    :shared(items) => items.map(priced => priced.charge)
+    :bought(_) => []
+    :sold(loss) => loss.burdens.map(burden => burden.charge)
+  }
+}
+
 // Whether a rider had any part in an entry, going only by what the guide wrote. A sale counts just
 // if it names them, since its other bearers have shared a receipt.
 spec fn shares(rider: Int, entry: Entry, riders: [Rider]) -> Bool {
@@ -331,4 +340,29 @@ spec fn cash_change(entry: Entry, rider: Int, currency: Currency) -> Int {
 
 spec fn units_of(amount: Money, currency: Currency) -> Int {
   if amount.currency == currency { amount.units } else { 0 }
+}
+
+// The items that the bookkeeper has counted as uses of a currency.
+spec fn Bookkeeper.used(self, currency: Currency) -> [Item] {
+  if @usages.get(currency) is some(usage) { usage.items } else { [] }
+}
+
+spec fn Bookkeeper.counts(self, currency: Currency) -> Bool {
+  @usages.get(currency) is some(usage) and usage.amounts.size == @riders.size
+}
+
+// A sale can only be posted if the use of its currency is being counted.
+spec fn Bookkeeper.is_ready_for(self, entry: Entry) -> Bool {
+  if entry.event is :sale(sale) { @counts(sale.amount.currency) }
+}
+
+spec fn Bookkeeper.has_counted(self, postings: [Posting]) -> Bool {
+  every currency: Currency {
+    if @usages.has(currency) { @used(currency) == cash_items(postings, currency) }
+  }
+}
+
+// Someone would bear the sale, if the `used` items were paid in its currency before it.
+spec fn has_stake(sale: Sale, used: [Item], riders: [Rider]) -> Bool {
+  any rider in 0..riders.size { losses.stake_of(rider, sale.company, used).top > 0 }
 }

@@ -6,14 +6,6 @@ spec fn charges_of(postings: [Posting]) -> [Charge] {
   postings.flat_map(posting => charges_in(posting))
 }
 
-spec fn charges_in(posting: Posting) -> [Charge] {
-  match posting.outcome {
-    :shared(items) => items.map(priced => priced.charge)
-    :bought(_) => []
-    :sold(loss) => loss.burdens.map(burden => burden.charge)
-  }
-}
-
 proof fn charges_are_exact(postings: [Posting], denominator: Int) {
   require every charge in charges_of(postings) { charge.each.is_exact_over(denominator) }
   claim every posting in postings {

@@ -2,28 +2,6 @@
 // the loss.
 part of books
 
-spec fn Bookkeeper.used(self, currency: Currency) -> [Item] {
-  if @usages.get(currency) is some(usage) { usage.items } else { [] }
-}
-
-spec fn Bookkeeper.counts(self, currency: Currency) -> Bool {
-  @usages.get(currency) is some(usage) and usage.amounts.size == @riders.size
-}
-
-spec fn Bookkeeper.is_ready_for(self, entry: Entry) -> Bool {
-  if entry.event is :sale(sale) { @counts(sale.amount.currency) }
-}
-
-spec fn Bookkeeper.has_counted(self, postings: [Posting]) -> Bool {
-  every currency: Currency {
-    if @usages.has(currency) { @used(currency) == cash_items(postings, currency) }
-  }
-}
-
-spec fn has_stake(sale: Sale, used: [Item], riders: [Rider]) -> Bool {
-  any rider in 0..riders.size { losses.stake_of(rider, sale.company, used).top > 0 }
-}
-
 spec fn fall_on_bearers(postings: [Posting], riders: [Rider]) -> Bool {
   every at in 0..postings.size {
     postings[at].falls_on_bearers(postings.map(posting => posting.entry)[..at], riders)
