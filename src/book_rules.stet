@@ -283,16 +283,20 @@ spec fn shares(rider: Int, entry: Entry, riders: [Rider]) -> Bool {
 // the exact one. That step is a cent for as many bank riders as it can be. Wishes that fit are
 // granted.
 spec fn Books.is_settled(self, tour: Tour) -> Bool {
-  in_cash = tour.riders.map(rider => rider.settles_in_cash)
+  is_cash_rider = tour.riders.map(rider => rider.settles_in_cash)
   denominator = @exact.denominator.value()
-  @settlement.is_sound(in_cash, tour.coin)
+  @settlement.is_sound(is_cash_rider, tour.coin)
     and @exact.numerators.size == tour.riders.size
     and (every rider in 0..tour.riders.size {
       (@exact.numerators[rider].value() - @settlement.balances[rider] * denominator).abs()
         < @settlement.steps[rider] * denominator
     })
-    and @settlement.spares_bank_riders(settlement.values(@exact.numerators), denominator, in_cash)
-    and @settlement.grants_wishes(in_cash, tour.riders.map(rider => rider.repays))
+    and @settlement.spares_bank_riders(
+      settlement.values(@exact.numerators),
+      denominator,
+      is_cash_rider,
+    )
+    and @settlement.grants_wishes(is_cash_rider, tour.riders.map(rider => rider.repays))
 }
 
 spec fn can_post_all(entries: [Entry], riders: [Rider]) -> Bool {

@@ -155,9 +155,9 @@ pub fn close(tour: Tour) -> Books {
   proof sales_fall_on_bearers(postings, tour.riders)
   proof sales_add_up(postings, tour.riders, exact.denominator.value())
   proof bystanders_owe_nothing(exact, postings, tour)
-  in_cash = tour.riders.map(rider => rider.settles_in_cash)
+  is_cash_rider = tour.riders.map(rider => rider.settles_in_cash)
   wishes = tour.riders.map(rider => rider.repays)
-  settled = settlement.settle(exact.numerators, exact.denominator, in_cash, tour.coin, wishes)
+  settled = settlement.settle(exact.numerators, exact.denominator, is_cash_rider, tour.coin, wishes)
   Books { postings, leftovers: keeper.wallets, exact, settlement: settled }
 }
 

@@ -1,21 +1,21 @@
 fn no_wishes(rider_count: Size) -> List<Int?> { List.filled(rider_count, none) }
 
 // Settles balances that are given in tenths of a cent.
-fn settled(tenths: [Int], in_cash: [Bool], coin: Coin) -> Settlement {
+fn settled(tenths: [Int], is_cash_rider: [Bool], coin: Coin) -> Settlement {
   settle(
     tenths.map(n => Integer.from_int(n)),
     Integer.from_int(10),
-    in_cash,
+    is_cash_rider,
     coin,
     no_wishes(tenths.size),
   )
 }
 
-fn settled_pair(cents: Int, in_cash: [Bool]) -> Settlement {
+fn settled_pair(cents: Int, is_cash_rider: [Bool]) -> Settlement {
   settle(
     [Integer.from_int(cents), Integer.from_int(-cents)],
     Integer.from_int(1),
-    in_cash,
+    is_cash_rider,
     5,
     no_wishes(2),
   )
@@ -25,7 +25,7 @@ fn Settlement.transfers(self) -> List<(Int, Int, Int)> {
   @payments.map(payment => (payment.sender, payment.receiver, Int(payment.cents)))
 }
 
-test "with no cash riders, everyone is settled to the cent" {
+test "with no cash riders, everyone is settled to the denominator" {
   settlement = settled([6667, -3333, -3334], [false, false, false], 100)
   expect settlement.balances == [667, -333, -334]
   expect settlement.steps == [1, 1, 1]
@@ -52,21 +52,23 @@ test "a cash rider pays the bank rider who is owed just that much" {
 }
 
 test "the largest bank riders are picked, and only as many as it takes" {
-  in_cash = [true, false, false, false, false]
+  is_cash_rider = [true, false, false, false, false]
   sign = each(1, -1)
   tenths = [-7000, 2010, 3020, 5030, -3060].map(balance => sign * balance)
-  expect settled(tenths, in_cash, 50).steps == [50, 1, 50, 50, 1]
+  expect settled(tenths, is_cash_rider, 50).steps == [50, 1, 50, 50, 1]
 }
 
 test "cash riders who are even among themselves need no bank rider" {
   expect settled([-120, 120, -330, 330], [true, true, false, false], 5).steps == [5, 5, 1, 1]
 }
 
-test "a shortfall of less than a cent needs no further bank rider" {
-  in_cash = [true, false, false, false]
+test "a shortfall of less than a denominator needs no further bank rider" {
+  is_cash_rider = [true, false, false, false]
   sign = each(1, -1)
-  expect settled([-10009, 10000, 5009, -5000].map(n => sign * n), in_cash, 5).steps == [5, 5, 1, 1]
-  expect settled([-10010, 10000, 5010, -5000].map(n => sign * n), in_cash, 5).steps == [5, 5, 5, 1]
+  expect settled([-10009, 10000, 5009, -5000].map(n => sign * n), is_cash_rider, 5).steps
+    == [5, 5, 1, 1]
+  expect settled([-10010, 10000, 5010, -5000].map(n => sign * n), is_cash_rider, 5).steps
+    == [5, 5, 5, 1]
 }
 
 test "a bank rider may absorb the cash riders' odd cents without handling any cash" {
