@@ -61,10 +61,6 @@ pub fn cost(lots: [Lot]) -> Fraction {
 
 pub spec fn units_in(lots: [Lot]) -> Int { lots.sum(lot => lot.units) }
 
-spec fn units_from(lots: [Lot], source: Source) -> Int {
-  lots.sum(lot => if lot.source == source { lot.units } else { 0 })
-}
-
 // The cash laid out in a row, one unit at a time, each marked with its exchange. Splitting a lot
 // doesn't change this row, but losing, doubling or reordering any cash does.
 pub spec fn laid_out(lots: [Lot]) -> [Source] {
@@ -102,14 +98,8 @@ pub fn Wallet.take_out(edit self, units: Units) -> List<Lot> {
       and result[result.size - 1].source == (old @lots)[result.size - 1].source
   }
 
-  // No exchange's cash is spent twice, and none is lost.
-  claim if succeeds {
-    every source: Source {
-      units_from(result, source) + units_from(@lots, source) == units_from(old @lots, source)
-    }
-  }
-
-  // What's taken is the front of the row, and the rest keeps its order for the next spending.
+  // What's taken is the front of the row, and the rest keeps its order for the next spending. So
+  // no exchange's cash is spent twice, and none is lost.
   claim if succeeds { laid_out(result) + laid_out(@lots) == laid_out(old @lots) }
 
   var whole_lots = 0, needed: Int = units

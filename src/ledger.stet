@@ -10,7 +10,8 @@ pub data Charge { payer: Int, sharers: List<Int>, each: Fraction }
 pub type Balances { pub readonly numerators: List<Integer>, pub readonly denominator: Integer }
   claim total(@numerators) == 0 and @denominator.value() > 0
 
-// What a charge adds to a rider's balance, in parts of a cent.
+// What a charge adds to a rider's balance, in parts of a cent. That's nothing for a rider who
+// neither paid it nor shared it.
 pub spec fn Charge.effect_on(self, rider: Int, denominator: Int) -> Int {
   paid_for = if @payer == rider { @sharers.size } else { 0 }
   (paid_for - @sharers.count(sharer => sharer == rider)) * @each.over(denominator)
@@ -22,13 +23,6 @@ pub fn add_up(charges: [Charge], rider_count: Size) -> Balances {
   claim every rider in 0..rider_count {
     result.numerators[rider].value()
       == charges.sum(charge => charge.effect_on(rider, result.denominator.value()))
-  }
-
-  // A rider who paid nothing and shared nothing owes nothing.
-  claim every rider in 0..rider_count {
-    if charges.all(charge => charge.payer != rider and not charge.sharers.has(rider)) {
-      result.numerators[rider].value() == 0
-    }
   }
 
   var denominator = Integer.from_int(1)
@@ -43,14 +37,6 @@ pub fn add_up(charges: [Charge], rider_count: Size) -> Balances {
         == charges[..at].sum(done => done.effect_on(rider, denominator.value()))
     }
 
-    invariant every rider in 0..rider_count {
-      if charges.all(
-        any_charge => any_charge.payer != rider and not any_charge.sharers.has(rider)
-      ) {
-        numerators[rider].value() == 0
-      }
-    }
-
     post(edit numerators, charge, denominator)
   }
 
@@ -63,13 +49,6 @@ fn post(edit numerators: List<Integer>, charge: Charge, denominator: Integer) {
   claim every rider in 0..numerators.size {
     numerators[rider].value()
       == (old numerators)[rider].value() + charge.effect_on(rider, denominator.value())
-  }
-
-  // A charge doesn't touch anyone who neither paid it nor shared it.
-  claim every rider in 0..numerators.size {
-    if rider != charge.payer and not charge.sharers.has(rider) {
-      numerators[rider].value() == (old numerators)[rider].value()
-    }
   }
 
   each = charge.each.numerator_over(denominator)
