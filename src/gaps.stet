@@ -1,6 +1,8 @@
 // Finds a long gap between a tour's dates, which is the sign of a mistyped year.
 import time { Date }
 
+// The claims below spell out 300 on purpose. If they used this constant, they'd still hold after a
+// slip in it.
 pub const max_days = 300
 
 // The date of an entry, a `joins` or a `leaves`, and where the tour file has it.

@@ -77,6 +77,9 @@ fn Usage.split_unit(edit self, count: Size) -> Integer {
   if division.remainder.is_zero() { return division.quotient }
 
   @amounts = @amounts.map(amount => amount.mul_int(count))
+
+  // A unit now has `count` times as many parts, so the old denominator, which `replace` returns,
+  // stands for 1/count of it.
   replace(edit @denominator, @denominator.mul_int(count))
 }
 
