@@ -1,6 +1,7 @@
 // These tests run the real main on a simulated machine.
 import tasks
 import server/scenarios { CommandResult, run_command, start_command }
+import ./reading/helpers { left_behind }
 
 // Runs a test's commands on a machine that has this text in the file `tour`.
 fn with_tour(text: Str, scene: fn()) {
@@ -201,7 +202,7 @@ test "a line that's left under a struck-out entry is refused" with scenarios {
       6,
     ),
   )
-  message = "line {refused}: the entry on line {struck_out} is commented out: comment out this line too, or move that comment"
+  message = "line {left_behind(refused, struck_out)}"
   with_tour("{lunch_for_three}{lines}", () => {
     expect run_command("tour --summary") == refusal(1, message)
   })
@@ -340,8 +341,7 @@ test "a line that's left under a struck-out sale is refused" with scenarios {
     # 2027-06-02 Anna sells 1800 CZK for 60 EUR
       without Bram
     """
-  message =
-    "line 6: the entry on line 5 is commented out: comment out this line too, or move that comment"
+  message = "line {left_behind(6, 5)}"
   with_tour("{crowns_for_two}{lines}", () => {
     expect run_command("tour --summary") == refusal(1, message)
   })

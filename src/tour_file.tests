@@ -1,20 +1,10 @@
 import time { Date }
 import unicode
+import ./money { Money }
+import ./reading/helpers {
+  complaint, left_behind, misplaced, only_event, riders, sale_on_line_3, tea_on_line_3,
+}
 import ./tour { Item, Receipt, Rider, Sale }
-
-const riders = "rider Anna\nrider Jan de Vries: cash\n"
-
-// Returns the complaint about some lines that follow the two riders.
-fn complaint(lines: Str) -> Text {
-  _ = parse("{riders}{lines}") catch problem { return "{problem.line}: {problem.message}" }
-  "accepted"
-}
-
-fn only_receipt(lines: Str) -> Receipt {
-  [entry] = parse("{riders}{lines}").entries else panic("the test has one entry")
-  :receipt(receipt) = entry.event else panic("the entry is a receipt")
-  receipt
-}
 
 test "a tour has a name, a coin and riders" {
   expect parse("tour Danube: June\ncoin 0,50\n{riders}") == Tour {
@@ -29,13 +19,15 @@ test "a tour has a name, a coin and riders" {
 
 test "a receipt says who shared it, or who didn't" {
   lunch = "2027-06-01 Anna pays 12.5 eur: Lunch: table #4\n"
-  expect only_receipt(lunch) == Receipt {
+  expect only_event(lunch) == :receipt(Receipt {
     description: "Lunch: table #4",
-    amount: money.Money { units: 1250, currency: euro },
-  }
+    amount: Money { units: 1250, currency: euro },
+  })
 
-  expect only_receipt("{lunch}  shared by jan  DE vries,Anna").company == :only([1, 0])
-  expect only_receipt("{lunch}  without Anna").company == :everyone_except([0])
+  expect only_event("{lunch}  shared by jan  DE vries,Anna")
+    is :receipt(Receipt { company: :only([1, 0]), .. })
+  expect only_event("{lunch}  without Anna")
+    is :receipt(Receipt { company: :everyone_except([0]), .. })
 }
 
 test "comments, Windows line ends and a rider who is listed last are accepted" {
@@ -61,7 +53,6 @@ test "mistakes in the heading are refused" {
 }
 
 test "mistakes in a receipt are refused" {
-  tea = "2027-06-01 Anna pays 3 EUR: Tea\n"
   expect complaint("2027-02-30 Anna pays 3 EUR: Tea")
     == "3: '2027-02-30' isn't a date such as 2027-06-30"
   expect complaint("2027-06-01 Ana pays 3 EUR: Tea") == "3: no rider is named Ana"
@@ -69,25 +60,26 @@ test "mistakes in a receipt are refused" {
   expect complaint("2027-06-01 Anna pays 1.200 EUR: Tea").starts_with("3: '1.200' isn't an amount")
   expect complaint("2027-06-01 Anna pays 3 EUR") == "3: say what it was for, after a colon"
   expect complaint("shared by Anna") == "3: this line has to follow a receipt or a sale"
-  expect complaint("{tea}shared by Anna, anna") == "4: Anna is listed twice"
-  expect complaint("{tea}shared by") == "4: a name is missing"
-  expect complaint("{tea}without Anna\nshared by Anna")
+  expect complaint("{tea_on_line_3}shared by Anna, anna") == "4: Anna is listed twice"
+  expect complaint("{tea_on_line_3}shared by") == "4: a name is missing"
+  expect complaint("{tea_on_line_3}without Anna\nshared by Anna")
     == "5: the receipt already has a 'shared by' or a 'without'"
 }
 
 test "a receipt lists its extras" {
   lunch = "2027-06-01 Anna pays 30 EUR: Lunch\n"
-  expect only_receipt("{lunch}  extra 4,50 for Jan de Vries, Anna: Wine").extras
-    == [Item { description: "Wine", units: 450, sharers: [1, 0] }]
+  expect only_event("{lunch}  extra 4,50 for Jan de Vries, Anna: Wine")
+    is :receipt(Receipt { extras: [Item { description: "Wine", units: 450, sharers: [1, 0] }], .. })
   expect complaint("{lunch}extra 4 EUR for Anna: Wine")
     == "4: expected 'extra AMOUNT for NAMES: WHAT'"
   expect complaint("extra 4 for Anna: Wine") == "3: this line has to follow a receipt"
 }
 
 test "a foreign receipt has to say how it was paid" {
-  expect only_receipt("2027-06-01 Anna pays 540 CZK in cash: Ferry").card_cents is none
-  expect only_receipt("2027-06-01 Anna pays 540 CZK by card for 22.13 EUR: Ferry").card_cents
-    == 2213
+  expect only_event("2027-06-01 Anna pays 540 CZK in cash: Ferry")
+    is :receipt(Receipt { card_cents: none, .. })
+  expect only_event("2027-06-01 Anna pays 540 CZK by card for 22.13 EUR: Ferry")
+    is :receipt(Receipt { card_cents: some(2213), .. })
   how = each("", "by card", "by card for 25 USD")
   expect complaint("2027-06-01 Anna pays 540 CZK {how}: Ferry")
     == "3: after CZK, expected 'in cash' or 'by card for AMOUNT EUR'"
@@ -109,21 +101,15 @@ test "a handover goes to another rider" {
     == "3: expected 'hands AMOUNT CURRENCY to NAME'"
 }
 
-fn only_sale(lines: Str) -> Sale {
-  [entry] = parse("{riders}{lines}").entries else panic("the test has one entry")
-  :sale(sale) = entry.event else panic("the entry is a sale")
-  sale
-}
-
-const sale_on_line_3 = "2027-06-03 Anna sells 35 CZK for nothing\n"
-
 test "a sale is for euros or for nothing, and may say who bears it" {
-  amount = money.Money { units: 3500, currency: "CZK" }
-  expect only_sale(sale_on_line_3) == Sale { amount, received_cents: none }
-  expect only_sale("2027-06-03 Anna sells 35 czk for 1,20 eur: At the station")
-    == Sale { amount, received_cents: 120 }
-  expect only_sale("{sale_on_line_3}  shared by Jan de Vries, Anna").company == :only([1, 0])
-  expect only_sale("{sale_on_line_3}  without Anna").company == :everyone_except([0])
+  amount = Money { units: 3500, currency: "CZK" }
+  expect only_event(sale_on_line_3) == :sale(Sale { amount, received_cents: none })
+  expect only_event("2027-06-03 Anna sells 35 czk for 1,20 eur: At the station")
+    == :sale(Sale { amount, received_cents: 120 })
+  expect only_event("{sale_on_line_3}  shared by Jan de Vries, Anna")
+    is :sale(Sale { company: :only([1, 0]), .. })
+  expect only_event("{sale_on_line_3}  without Anna")
+    is :sale(Sale { company: :everyone_except([0]), .. })
 }
 
 test "mistakes in a sale are refused" {
@@ -148,7 +134,7 @@ test "a sale takes one line on who bears it, and no extra" {
   lines = ["shared by Anna", "without Anna"]
   expect complaint("{sale_on_line_3}{each(lines)}\n{each(lines)}")
     == "5: the sale already has a 'shared by' or a 'without'"
-  expect complaint("2027-06-01 Anna pays 3 EUR: Tea\n{sale_on_line_3}extra 1 for Anna: Wine")
+  expect complaint("{tea_on_line_3}{sale_on_line_3}extra 1 for Anna: Wine")
     == "5: this line has to follow a receipt"
 }
 
@@ -242,7 +228,7 @@ test "no kind of line break loses an entry, whatever it follows" {
     "# Day 1",
     "tour Texel",
     "rider Bo",
-    "2027-06-01 Anna pays 3 EUR: Tea",
+    tea_on_line_3.trim_end(),
     "2027-06-01 Anna hands 3 EUR to Jan de Vries: a loan",
   )
   read = parse("{riders}{above}{line_break}2027-06-02 Anna pays 90 EUR: Hotel") catch problem {
@@ -275,8 +261,8 @@ test "a name is the same everywhere, whatever spaces or invisible characters it'
   expect Roster(parse(riders).riders).find_rider(name) == 1
   expect parse("rider Bo: repays {name}\nrider Jan de Vries").riders[0].repays == 1
   expect complaint("rider {name}").starts_with("3: there's already a rider named")
-  expect only_receipt("2027-06-01 {name} pays 3 EUR: Tea\nwithout {name}").company
-    == :everyone_except([1])
+  expect only_event("2027-06-01 {name} pays 3 EUR: Tea\nwithout {name}")
+    is :receipt(Receipt { company: :everyone_except([1]), .. })
   expect complaint("rider {unseen}{space}{unseen}") == "3: expected a line such as 'rider Anna'"
 }
 
@@ -344,12 +330,6 @@ test "commenting out an entry's first line removes it or is refused, and changes
   expect read.entries == others
 }
 
-fn left_behind(line: Int, struck_out: Int) -> Text {
-  "{line}: the entry on line {struck_out} is commented out: comment out this line too, or move that comment"
-}
-
-const tea_on_line_3 = "2027-06-01 Anna pays 3 EUR: Tea\n"
-
 test "a struck-out entry needs only a date, and a verb before any colon" {
   comment = each(Strike.all).prefix + each(
     "2027-06-01 Anna pays 2 EUR: Tea",
@@ -381,8 +361,7 @@ test "any other comment counts for no more than a blank line" {
     "shared by Anna",
   )
   detail = each(Detail.all).text
-  expect only_receipt("{tea_on_line_3}{comment}\n{detail}")
-    == only_receipt("{tea_on_line_3}\n{detail}")
+  expect only_event("{tea_on_line_3}{comment}\n{detail}") == only_event("{tea_on_line_3}\n{detail}")
 }
 
 test "the nearest struck-out entry is named, whatever else stands between" {
@@ -427,10 +406,6 @@ const lines_with_text: List<Text> = [
 // Returns the complaint about a line 4 that follows a receipt, in a tour with two more riders.
 fn complaint_about_text(head: Str, text: Str) -> Text {
   complaint("{tea_on_line_3}{head}:{text}\nrider Zoë\nrider 't Hart (guide)")
-}
-
-fn misplaced(words: Str) -> Text {
-  "4: '{words}' doesn't count after a colon: reword it, or put it on its own line"
 }
 
 test "no line's text can say who shares, whatever lines follow" {
@@ -595,7 +570,7 @@ fn expect_same_rider(name: Str, spelling: Str) {
   expect read.riders[0].name == name and Roster(read.riders).find_rider(spelling) == 0
   expect complaint("rider {name}\nrider {spelling}")
     == "4: there's already a rider named {spelling}"
-  expect complaint("rider {name}\n2027-06-01 Anna pays 3 EUR: Tea without {spelling}")
+  expect complaint("rider {name}\n{tea_on_line_3.trim_end()} without {spelling}")
     == misplaced("without {name}")
 }
 
