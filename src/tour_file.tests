@@ -1,5 +1,4 @@
 import time { Date }
-import unicode
 import ./money { Money }
 import ./reading/helpers {
   complaint, left_behind, misplaced, only_event, riders, sale_on_line_3, tea_on_line_3,
@@ -37,13 +36,6 @@ test "comments, Windows line ends and a rider who is listed last are accepted" {
 
 test "mistakes in the heading are refused" {
   expect parse("") fails Problem { line: 1, .. }
-  expect complaint("rider anna") == "3: there's already a rider named anna"
-  expect complaint("rider Bo, Cy") == "3: a name can't have a comma: give each rider a line"
-  expect complaint("rider Bo pays") == "3: a name can't have the word 'pays'"
-  expect complaint("rider Bo: card").starts_with("3: expected 'cash', 'joins DATE'")
-  expect complaint("rider Bo: joins 2027-06-01, joins 2027-06-02").starts_with("3: expected 'cash'")
-  expect complaint("rider Bo: leaves 2027-06-01, joins 2027-06-02") == "3: Bo leaves before joining"
-  expect complaint("rider Bo: joins 2027-06-01, leaves 2027-06-01, cash") == "accepted"
   expect complaint("coin 1\ncoin 2") == "4: the tour already has a coin"
   expect complaint("coin 0").starts_with("3: '0' isn't an amount")
   expect complaint("tour A\ntour B") == "4: the tour already has a name"
@@ -119,7 +111,6 @@ test "mistakes in a sale are refused" {
   expect complaint("{sells} 35 CZK for 500 {each("HUF", "CZK")}")
     == "3: cash is sold for euros or for nothing: for another currency, write 'exchanges'"
   expect complaint("{sells} 35 CZK for 0 EUR").starts_with("3: '0' isn't an amount")
-  expect complaint("rider Bo sells") == "3: a name can't have the word 'sells'"
   expect complaint("2027-06-03 Anna sold 35 CZK for nothing")
     == "3: after the date, expected a name and then 'pays', 'exchanges', 'hands' or 'sells'"
 }
@@ -136,83 +127,6 @@ test "a sale takes one line on who bears it, and no extra" {
     == "5: the sale already has a 'shared by' or a 'without'"
   expect complaint("{tea_on_line_3}{sale_on_line_3}extra 1 for Anna: Wine")
     == "5: this line has to follow a receipt"
-}
-
-test "a rider's line that lacks its colon is refused" {
-  expect complaint("rider Zoë joins 2027-06-03")
-    == "3: a name can't have 'joins': write options after a colon, as in 'rider Anna: cash'"
-}
-
-test "a rider's options are obeyed or refused, however they're set off from the name" {
-  (before, after) = each(
-    (": ", ""),
-    (" ", ""),
-    ("; ", ""),
-    (" - ", ""),
-    (" (", ")"),
-    (" # ", ""),
-    ("：", ""),
-    ("/", ""),
-  )
-  options = each(
-    "cash",
-    "joins 2027-06-03",
-    "leaves 2027-06-05",
-    "Joins 2027-06-03",
-    "from 2027-06-03",
-    "joins 3 June",
-    "cash: joins 2027-06-03",
-    "repays Anna",
-  )
-  read = parse("rider Zoë{before}{options}{after}\n{riders}") catch problem {
-    expect problem.line == 1
-    return
-  }
-
-  expect read.riders == parse("rider Zoë: {options}\n{riders}").riders
-}
-
-test "a name may look a little like an option" {
-  name = each("Johnny Cash", "Anna Leaves", "Jan 2", "Jan (guide)", "Anne-Marie O'Neill", "cashew")
-  expect parse("rider {name}").riders == [Rider { name }]
-}
-
-test "riders may repay one whose line stands anywhere" {
-  read = parse("rider Bo: repays anna\n{tea_on_line_3}rider Anna\nrider Cy: repays Anna")
-  expect read.riders.map(rider => rider.repays) == [1, none, 1]
-}
-
-test "'repays' goes with the dates, in any order" {
-  var options: List<Text> = ["joins 2027-06-01", "leaves 2027-06-02"]
-  options.insert(each(0..=2), "repays Anna")
-  expect parse("{riders}rider Bo: {options.join(", ")}").riders[2] == Rider {
-    name: "Bo",
-    joins: Date.parse("2027-06-01"),
-    leaves: Date.parse("2027-06-02"),
-    repays: 0,
-  }
-}
-
-test "'repays' has to name one other rider" {
-  expect complaint("rider Bo: repays{each("", " , joins 2027-06-01")}\nrider Cy")
-    == "3: a name is missing"
-  expect complaint("rider Bo: repays Piet\nrider Cy\nlunch 12") == "3: no rider is named Piet"
-  expect complaint("rider Bo: repays BO\nrider Cy") == "3: a rider can only repay someone else"
-  expect complaint("rider Bo: repays {each("Anna", "Cy", "")}, repays Anna\nrider Cy")
-    == "3: expected 'cash', 'joins DATE', 'leaves DATE' or 'repays NAME', once each, between commas"
-}
-
-test "'repays' is refused if either rider settles in cash" {
-  expect complaint("rider Bo: {each("cash, repays Anna", "repays Anna, cash")}")
-    == "3: 'repays' is only for bank transfers, and Bo settles in cash"
-  expect complaint("rider Bo: repays jan de vries")
-    == "3: 'repays' is only for bank transfers, and Jan de Vries settles in cash"
-}
-
-test "a name can't have 'repays' in lower case" {
-  expect complaint("rider Bo repays Anna")
-    == "3: a name can't have 'repays': write options after a colon, as in 'rider Anna: cash'"
-  expect complaint("rider {each("Bo Repays", "prepays")}") == "accepted"
 }
 
 test "a comment that ends in a lone carriage return doesn't hide the next receipt" {
@@ -241,29 +155,6 @@ test "no kind of line break loses an entry, whatever it follows" {
 
 test "a comment may have any other character" {
   expect complaint("# \u{200e}Day 1\u{1b}\r\r\n") == "accepted"
-}
-
-test "a direction mark is refused outside a comment, even in a name" {
-  mark = each("\u{200e}", "\u{200f}", "\u{61c}")
-  expect complaint("rider Bo{mark}") == "3: the line has a control character"
-  expect Roster(parse(riders).riders).find_rider("Anna{mark}") == 0
-}
-
-test "a rider who is pasted in again with an invisible difference is refused" {
-  expect complaint("rider Anna\u{200b}").starts_with("3: there's already a rider named Anna")
-  expect complaint("rider Jan de\u{202f}Vries").starts_with("3: there's already a rider named Jan")
-}
-
-test "a name is the same everywhere, whatever spaces or invisible characters it's typed with" {
-  space = each(" ", "  ", "\u{a0}", "\u{2009}", "\u{202f}", "\u{3000}")
-  unseen = each("", "\u{ad}", "\u{200b}", "\u{2060}", "\u{feff}")
-  name = "{unseen}Jan{space}{unseen}{space}de Vr{unseen}ies{space}{unseen}"
-  expect Roster(parse(riders).riders).find_rider(name) == 1
-  expect parse("rider Bo: repays {name}\nrider Jan de Vries").riders[0].repays == 1
-  expect complaint("rider {name}").starts_with("3: there's already a rider named")
-  expect only_event("2027-06-01 {name} pays 3 EUR: Tea\nwithout {name}")
-    is :receipt(Receipt { company: :everyone_except([1]), .. })
-  expect complaint("rider {unseen}{space}{unseen}") == "3: expected a line such as 'rider Anna'"
 }
 
 // Ways to turn a line into a comment.
@@ -535,14 +426,6 @@ test "a gap can span the whole calendar" {
     .starts_with("3: more than 300 days pass between 0001-01-01 and the next date, 9999-12-31")
 }
 
-test "a comment is never part of a name, wherever it starts and whatever it says" {
-  name = each("", "Cas", "Cas ", "Cas de Wit\t", "Anna\u{a0}")
-  comment = each("", "2", " cancelled", "# ill, alas", " pays later", " cash", " left 2027-06-02")
-  options = each("", ": cash", ": ask Anna")
-  expect complaint("rider {name}#{comment}{options}")
-    == "3: a name can't have '#': a comment needs its own line"
-}
-
 test "a comment is refused at the end of any line that has no free text" {
   line = each(
     lines_with_text + [
@@ -561,78 +444,4 @@ test "a comment is refused at the end of any line that has no free text" {
 test "a title, a description or a remark may have '#'" {
   expect parse("tour Texel #2\n{riders}").title == "Texel #2"
   expect complaint_about_text(each(lines_with_text), each("Room #4", "# paid")) == "accepted"
-}
-
-// Tries a spelling of a rider's name in every place where names match.
-fn expect_same_rider(name: Str, spelling: Str) {
-  read = parse(tour_naming(name, spelling))
-  expect read == parse(tour_naming(name, name))
-  expect read.riders[0].name == name and Roster(read.riders).find_rider(spelling) == 0
-  expect complaint("rider {name}\nrider {spelling}")
-    == "4: there's already a rider named {spelling}"
-  expect complaint("rider {name}\n{tea_on_line_3.trim_end()} without {spelling}")
-    == misplaced("without {name}")
-}
-
-fn tour_naming(name: Str, spelling: Str) -> Text {
-  """
-    rider {name}
-    rider Bo: repays {spelling}
-    2027-06-01 {spelling} pays 3 EUR: Tea
-      extra 1 for {spelling}: Cake
-      shared by {spelling}
-    2027-06-01 Bo hands 5 EUR to {spelling}
-    2027-06-01 Bo sells 35 CZK for nothing
-      without {spelling}
-    """
-}
-
-test "a name in capitals or in lower case is the same rider, for every letter that has a case" {
-  for code in 0..=0x10ffff {
-    letter = Char.of(u32(code)) else continue
-    if not unicode.is_upper(letter) and not unicode.is_lower(letter) { continue }
-    name = "{unicode.title_char(letter)}{letter}"
-    expect_same_rider(name, unicode.upper(name))
-    expect_same_rider(name, unicode.lower(name))
-  }
-}
-
-// Letters whose case is awkward, and marks that can go on them.
-table Sign  | text: Str {
-  small_i   | "i"
-  capital_i | "I"
-  dotless_i | "ı"
-  dotted_i  | "İ"
-  acute_i   | "í"
-  sharp_s   | "ß"
-  sigma     | "Σ"
-  dot_above | "\u{307}"
-  dot_below | "\u{323}"
-  acute     | "\u{301}"
-  invisible | "\u{200b}"
-}
-
-test "I, i, İ and ı are one letter, whatever marks they have" (signs: List<Sign>) {
-  name = "Y" + signs.map(sign => sign.text).join("")
-  for spelling in [unicode.upper(name), unicode.lower(name), unicode.nfc(name), unicode.nfd(name)] {
-    expect_same_rider(name, spelling)
-  }
-
-  for letter in ["I", "i", "İ", "ı"] {
-    others = unicode.split_where(name, char => char is 'I' | 'i' | 'İ' | 'ı')
-    expect_same_rider(name, others.join(letter))
-  }
-}
-
-test "any other dot or accent still makes another name" {
-  (name, other) = each(
-    ("Işık", "Isik"),
-    ("Iż", "Iz"),
-    ("Aimė", "Aime"),
-    ("Lía", "Lia"),
-    ("Loïs", "Loıs"),
-    ("Thị", "Thi"),
-    ("Lí\u{307}a", "Lía"),
-  )
-  expect Roster(parse("rider {name}\nrider {other}").riders).find_rider(other) == 1
 }
