@@ -6,6 +6,15 @@ pub const riders = "rider Anna\nrider Jan de Vries: cash\n"
 pub const tea_on_line_3 = "2027-06-01 Anna pays 3 EUR: Tea\n"
 pub const sale_on_line_3 = "2027-06-03 Anna sells 35 CZK for nothing\n"
 
+// Every kind of line that takes free text after a colon.
+pub const lines_with_text: List<Text> = [
+  "2027-06-01 Anna pays 3 EUR",
+  "2027-06-01 Anna exchanges 5 EUR for 120 CZK",
+  "2027-06-01 Anna hands 5 EUR to Jan de Vries",
+  "2027-06-01 Anna sells 35 CZK for nothing",
+  "  extra 1 for Anna",
+]
+
 // Returns the complaint about some lines that follow the two riders.
 pub fn complaint(lines: Str) -> Text {
   _ = parse("{riders}{lines}") catch problem { return "{problem.line}: {problem.message}" }
