@@ -8,6 +8,12 @@ fn with_tour(text: Str, scene: fn()) {
   scenarios.run(main, autostart: false, files: [("tour", text)], scene)
 }
 
+// A run that prints the report's heading, and then these sections.
+fn report_with(sections: Str, title: Str = "Tour kitty") -> CommandResult {
+  heading = "{title}\nAmounts are in euros, unless they name a currency.\n"
+  CommandResult { stdout: "{heading}\n{sections}" }
+}
+
 fn refusal(exit_code: u8, message: Str) -> CommandResult {
   CommandResult { exit_code, stderr: "kitty: {message}\n" }
 }
@@ -24,9 +30,6 @@ const day_trip = """
 
 test "a day trip is settled" with scenarios {
   expected = """
-    Texel
-    Amounts are in euros, unless they name a currency.
-
     Balances (below zero: owes money)
       Rider     Exact   Final  Step
       Anna    66.6667   66.68  0.05
@@ -39,7 +42,7 @@ test "a day trip is settled" with scenarios {
 
     """
   with_tour(day_trip, () => {
-    expect run_command("tour --summary") == CommandResult { stdout: expected }
+    expect run_command("tour --summary") == report_with(expected, title: "Texel")
   })
 }
 
@@ -54,9 +57,6 @@ test "the example's whole report" with scenarios {
 
 test "a rider's statement has only what they paid and shared" with scenarios {
   expected = """
-    Texel
-    Amounts are in euros, unless they name a currency.
-
     Statement for Bram
       2027-06-01  Lunch: 1/3 of 100.00 EUR     -33.3333
       2027-06-01  Ferry: you paid 7.01 EUR       7.0100
@@ -68,7 +68,7 @@ test "a rider's statement has only what they paid and shared" with scenarios {
 
     """
   with_tour(day_trip, () => {
-    expect run_command("tour --rider bram") == CommandResult { stdout: expected }
+    expect run_command("tour --rider bram") == report_with(expected, title: "Texel")
     expect not run_command("tour --rider Anna").stdout.contains("Ferry")
     expect run_command("tour --rider Dirk") == refusal(2, "no rider is named Dirk")
     expect run_command("tour --rider Bram --summary").exit_code == 2
@@ -96,9 +96,6 @@ test "a balance that's too large is refused" with scenarios {
 test "balances of 10^15 euros are settled" with scenarios {
   text = "rider Anna\nrider Bram\n2027-06-01 Anna pays 2000000000000000 EUR: Everything\n"
   expected = """
-    Tour kitty
-    Amounts are in euros, unless they name a currency.
-
     Balances (below zero: owes money)
       Rider                   Exact                 Final  Step
       Anna    1000000000000000.0000   1000000000000000.00  0.01
@@ -109,7 +106,7 @@ test "balances of 10^15 euros are settled" with scenarios {
 
     """
   with_tour(text, () => {
-    expect run_command("tour --summary") == CommandResult { stdout: expected }
+    expect run_command("tour --summary") == report_with(expected)
   })
 }
 
@@ -222,9 +219,6 @@ test "a receipt that's wholly commented out is ignored, like old wording above o
       shared by Els
     """
   expected = """
-    Tour kitty
-    Amounts are in euros, unless they name a currency.
-
     Balances (below zero: owes money)
       Rider     Exact   Final  Step
       Anna    65.0000   65.00  0.01
@@ -237,7 +231,7 @@ test "a receipt that's wholly commented out is ignored, like old wording above o
 
     """
   with_tour(text, () => {
-    expect run_command("tour --summary") == CommandResult { stdout: expected }
+    expect run_command("tour --summary") == report_with(expected)
   })
 }
 
@@ -249,9 +243,6 @@ test "other comments may stand between a receipt and its lines" with scenarios {
       extra 12 for Bram: Wine
     """
   expected = """
-    Tour kitty
-    Amounts are in euros, unless they name a currency.
-
     Balances (below zero: owes money)
       Rider     Exact   Final  Step
       Anna    64.0000   64.00  0.01
@@ -264,7 +255,7 @@ test "other comments may stand between a receipt and its lines" with scenarios {
 
     """
   with_tour("{lunch_for_three}{lines}", () => {
-    expect run_command("tour --summary") == CommandResult { stdout: expected }
+    expect run_command("tour --summary") == report_with(expected)
   })
 }
 
@@ -278,9 +269,6 @@ test "a seller who shared nothing repays a gain" with scenarios {
       shared by Anna, Bram
     """
   expected = """
-    Tour kitty
-    Amounts are in euros, unless they name a currency.
-
     Balances (below zero: owes money)
       Rider    Exact  Final  Step
       Anna    2.0000   2.00  0.01
@@ -293,7 +281,7 @@ test "a seller who shared nothing repays a gain" with scenarios {
 
     """
   with_tour(text, () => {
-    expect run_command("tour --summary") == CommandResult { stdout: expected }
+    expect run_command("tour --summary") == report_with(expected)
   })
 }
 
@@ -312,9 +300,6 @@ test "a statement shows a rider's own sales, and their part of any loss or gain"
       shared by Anna
     """
   expected = """
-    Tour kitty
-    Amounts are in euros, unless they name a currency.
-
     Statement for Anna
       2027-06-02  You sold 1000.00 CZK for 40.00 EUR         0.0000
       2027-06-03  You sold 1400.00 CZK for 57.00 EUR        -1.0000
@@ -329,7 +314,7 @@ test "a statement shows a rider's own sales, and their part of any loss or gain"
 
     """
   with_tour(text, () => {
-    expect run_command("tour --rider Anna") == CommandResult { stdout: expected }
+    expect run_command("tour --rider Anna") == report_with(expected)
   })
 }
 
@@ -358,9 +343,6 @@ test "a sale's whole report" with scenarios {
     2027-06-03 Anna sells 1800 CZK for 60 EUR: At the station
     """
   expected = """
-    Tour kitty
-    Amounts are in euros, unless they name a currency.
-
     Journal
       Line  Date        Entry                                                         Cost
          4  2027-06-01  Anna exchanges 100.00 EUR for 2400.00 CZK                 100.0000
@@ -412,9 +394,7 @@ test "a sale's whole report" with scenarios {
       Zoë pays Anna    8.00  by bank
 
     """
-  with_tour(text, () => {
-    expect run_command("tour") == CommandResult { stdout: expected }
-  })
+  with_tour(text, () => { expect run_command("tour") == report_with(expected) })
 }
 
 test "a rider who has left bears a sale, and one who has used nothing yet doesn't" with scenarios {
@@ -433,9 +413,6 @@ test "a rider who has left bears a sale, and one who has used nothing yet doesn'
     2027-06-02 Anna pays 100 CZK in cash: Coffee
     """
   expected = """
-    Tour kitty
-    Amounts are in euros, unless they name a currency.
-
     Balances (below zero: owes money)
       Rider     Exact   Final  Step
       Anna    98.0000   98.00  0.01
@@ -450,7 +427,7 @@ test "a rider who has left bears a sale, and one who has used nothing yet doesn'
 
     """
   with_tour(text, () => {
-    expect run_command("tour --summary") == CommandResult { stdout: expected }
+    expect run_command("tour --summary") == report_with(expected)
   })
 }
 
@@ -466,9 +443,6 @@ test "a gain on cash from several exchanges is shared by use" with scenarios {
     2027-06-03 Anna sells 15000 HUF for 43 EUR
     """
   expected = """
-    Tour kitty
-    Amounts are in euros, unless they name a currency.
-
     Statement for Anna
       2027-06-02  Lunch: you paid 6000.00 HUF                15.0000
       2027-06-02  Lunch: 1/2 of 4000.00 HUF                  -5.0000
@@ -482,7 +456,7 @@ test "a gain on cash from several exchanges is shared by use" with scenarios {
 
     """
   with_tour(text, () => {
-    expect run_command("tour --rider Anna") == CommandResult { stdout: expected }
+    expect run_command("tour --rider Anna") == report_with(expected)
   })
 }
 
@@ -499,9 +473,6 @@ test "coins that are sold for nothing are borne by the users who aren't left out
       without Bram
     """
   expected = """
-    Tour kitty
-    Amounts are in euros, unless they name a currency.
-
     Balances (below zero: owes money)
       Rider     Exact   Final  Step
       Anna    36.4458   36.50  0.50
@@ -514,7 +485,7 @@ test "coins that are sold for nothing are borne by the users who aren't left out
 
     """
   with_tour(text, () => {
-    expect run_command("tour --summary") == CommandResult { stdout: expected }
+    expect run_command("tour --summary") == report_with(expected)
   })
 }
 
@@ -552,9 +523,6 @@ test "a rider repays the one they name, in one transfer" with scenarios {
     2027-06-02 Els pays 80 EUR: Lunch
     """
   expected = """
-    Tour kitty
-    Amounts are in euros, unless they name a currency.
-
     Balances (below zero: owes money)
       Rider     Exact   Final  Step
       Anna    55.0000   55.00  0.01
@@ -569,9 +537,6 @@ test "a rider repays the one they name, in one transfer" with scenarios {
 
     """
   statement = """
-    Tour kitty
-    Amounts are in euros, unless they name a currency.
-
     Statement for Gijs
       2027-06-01  Dinner: 1/4 of 100.00 EUR    -25.0000
       2027-06-02  Lunch: 1/4 of 80.00 EUR      -20.0000
@@ -582,8 +547,8 @@ test "a rider repays the one they name, in one transfer" with scenarios {
 
     """
   with_tour(text, () => {
-    expect run_command("tour --summary") == CommandResult { stdout: expected }
-    expect run_command("tour --rider Gijs") == CommandResult { stdout: statement }
+    expect run_command("tour --summary") == report_with(expected)
+    expect run_command("tour --rider Gijs") == report_with(statement)
     expect run_command("tour --rider Anna").stdout.contains("  Gijs pays you 45.00 by bank.\n")
   })
 }
@@ -599,9 +564,6 @@ test "several riders repay one who is listed last" with scenarios {
     rider Jan de Vries
     """
   expected = """
-    Tour kitty
-    Amounts are in euros, unless they name a currency.
-
     Balances (below zero: owes money)
       Rider            Exact   Final  Step
       Anna           35.2100   35.21  0.01
@@ -618,7 +580,7 @@ test "several riders repay one who is listed last" with scenarios {
 
     """
   with_tour(text, () => {
-    expect run_command("tour --summary") == CommandResult { stdout: expected }
+    expect run_command("tour --summary") == report_with(expected)
   })
 }
 
@@ -633,9 +595,6 @@ test "a wish changes nothing for a rider who has nothing to pay" with scenarios 
     2027-06-02 Els pays 80 EUR: Lunch
     """
   expected = """
-    Tour kitty
-    Amounts are in euros, unless they name a currency.
-
     Balances (below zero: owes money)
       Rider     Exact   Final  Step
       Anna    55.0000   55.00  0.01
@@ -651,7 +610,7 @@ test "a wish changes nothing for a rider who has nothing to pay" with scenarios 
 
     """
   with_tour(text, () => {
-    expect run_command("tour --summary") == CommandResult { stdout: expected }
+    expect run_command("tour --summary") == report_with(expected)
   })
 }
 
@@ -667,9 +626,6 @@ test "a wish leaves the rider's cash repayment as it is" with scenarios {
     2027-06-02 Henk pays 60 EUR: Ferry
     """
   expected = """
-    Tour kitty
-    Amounts are in euros, unless they name a currency.
-
     Balances (below zero: owes money)
       Rider     Exact   Final  Step
       Anna    50.0000   50.00  0.01
@@ -686,7 +642,7 @@ test "a wish leaves the rider's cash repayment as it is" with scenarios {
 
     """
   with_tour(text, () => {
-    expect run_command("tour --summary") == CommandResult { stdout: expected }
+    expect run_command("tour --summary") == report_with(expected)
   })
 }
 
@@ -767,9 +723,6 @@ test "a deposit 300 days ahead is settled, and so are texts that name no rider" 
     2027-06-02 Anna pays 21 EUR: Ferry without Elsa
     """
   expected = """
-    Tour kitty
-    Amounts are in euros, unless they name a currency.
-
     Balances (below zero: owes money)
       Rider     Exact   Final  Step
       Anna    80.0000   80.00  0.01
@@ -782,7 +735,7 @@ test "a deposit 300 days ahead is settled, and so are texts that name no rider" 
 
     """
   with_tour(text, () => {
-    expect run_command("tour --summary") == CommandResult { stdout: expected }
+    expect run_command("tour --summary") == report_with(expected)
   })
 }
 
@@ -802,9 +755,6 @@ test "a Turkish name matches itself in capitals and in lower case" with scenario
       without ipek
     """
   expected = """
-    Tour kitty
-    Amounts are in euros, unless they name a currency.
-
     Balances (below zero: owes money)
       Rider      Exact   Final  Step
       Yıldız   15.0000   15.00  0.01
@@ -816,7 +766,7 @@ test "a Turkish name matches itself in capitals and in lower case" with scenario
 
     """
   with_tour(text, () => {
-    expect run_command("tour --summary") == CommandResult { stdout: expected }
+    expect run_command("tour --summary") == report_with(expected)
 
     name = each("YILDIZ", "Yildiz")
     expect run_command("tour --rider {name}").stdout.contains("Statement for Yıldız\n")
@@ -834,9 +784,6 @@ test "a cash rider who is even has the coin as his step" with scenarios {
     2027-06-02 Henk pays 12 EUR: Ferry
     """
   expected = """
-    Tour kitty
-    Amounts are in euros, unless they name a currency.
-
     Balances (below zero: owes money)
       Rider   Exact  Final  Step
       Anna   0.0000   0.00  0.01
@@ -846,7 +793,7 @@ test "a cash rider who is even has the coin as his step" with scenarios {
 
     """
   with_tour(text, () => {
-    expect run_command("tour --summary") == CommandResult { stdout: expected }
+    expect run_command("tour --summary") == report_with(expected)
     expect run_command("tour --rider Henk").stdout.contains("Rounding, by less than 0.50 ")
   })
 }
@@ -871,9 +818,6 @@ test "a bank rider who is repaid both in cash and by bank has the coin as her st
       without Anna
     """
   expected = """
-    Moravia
-    Amounts are in euros, unless they name a currency.
-
     Balances (below zero: owes money)
       Rider            Exact   Final  Step
       Anna          -19.2131  -19.22  0.01
@@ -886,7 +830,7 @@ test "a bank rider who is repaid both in cash and by bank has the coin as her st
 
     """
   with_tour(text, () => {
-    expect run_command("tour --summary") == CommandResult { stdout: expected }
+    expect run_command("tour --summary") == report_with(expected, title: "Moravia")
   })
 }
 
@@ -905,9 +849,6 @@ test "a wish that fits is granted after an earlier one was passed over" with sce
       shared by Gijs
     """
   expected = """
-    Tour kitty
-    Amounts are in euros, unless they name a currency.
-
     Balances (below zero: owes money)
       Rider     Exact   Final  Step
       Anna    50.0000   50.00  0.01
@@ -924,7 +865,7 @@ test "a wish that fits is granted after an earlier one was passed over" with sce
 
     """
   with_tour(text, () => {
-    expect run_command("tour --summary") == CommandResult { stdout: expected }
+    expect run_command("tour --summary") == report_with(expected)
   })
 }
 
@@ -938,9 +879,6 @@ test "a loan of foreign cash that's handed back can leave a debt" with scenarios
     2027-06-02 Bram hands 1000 CZK to Anna
     """
   expected = """
-    Tour kitty
-    Amounts are in euros, unless they name a currency.
-
     Statement for Anna
       2027-06-02  You handed 1000.00 CZK to Bram   40.0000
       2027-06-02  Bram handed you 1000.00 CZK     -50.0000
@@ -952,7 +890,7 @@ test "a loan of foreign cash that's handed back can leave a debt" with scenarios
 
     """
   with_tour(text, () => {
-    expect run_command("tour --rider Anna") == CommandResult { stdout: expected }
+    expect run_command("tour --rider Anna") == report_with(expected)
   })
 }
 
@@ -966,9 +904,6 @@ test "a rider who is named shares a receipt in dinars before she joins" with sce
       shared by Bram, Zoë
     """
   expected = """
-    Tour kitty
-    Amounts are in euros, unless they name a currency.
-
     Statement for Zoë
       2027-06-01  Museum tickets: 1/2 of 12.345 TND  -1.8518
                   Exact balance                      -1.8518
@@ -978,7 +913,7 @@ test "a rider who is named shares a receipt in dinars before she joins" with sce
 
     """
   with_tour(text, () => {
-    expect run_command("tour --rider Zoë") == CommandResult { stdout: expected }
+    expect run_command("tour --rider Zoë") == report_with(expected)
   })
 }
 
@@ -990,9 +925,6 @@ test "a tie in rounding favors the riders who are listed first" with scenarios {
     2027-06-01 Anna pays 10 EUR: Ferry
     """
   expected = """
-    Tour kitty
-    Amounts are in euros, unless they name a currency.
-
     Balances (below zero: owes money)
       Rider    Exact  Final  Step
       Els    -3.3333  -3.33  0.01
@@ -1005,7 +937,7 @@ test "a tie in rounding favors the riders who are listed first" with scenarios {
 
     """
   with_tour(text, () => {
-    expect run_command("tour --summary") == CommandResult { stdout: expected }
+    expect run_command("tour --summary") == report_with(expected)
   })
 }
 
