@@ -28,6 +28,14 @@ const day_trip = """
     without Anna
   """
 
+const example: Str = embed "../examples/danube.tour"
+const example_report: Str = embed "../examples/danube.report"
+
+const lunch_for_three = "rider Anna\nrider Bram\nrider Els\n2027-06-01 Anna pays 90 EUR: Lunch\n"
+const crowns_for_two = "rider Anna\nrider Bram\n2027-06-01 Anna exchanges 100 EUR for 2400 CZK\n"
+
+// --- The report ---
+
 test "a day trip is settled" with scenarios {
   expected = """
     Balances (below zero: owes money)
@@ -45,9 +53,6 @@ test "a day trip is settled" with scenarios {
     expect run_command("tour --summary") == report_with(expected, title: "Texel")
   })
 }
-
-const example: Str = embed "../examples/danube.tour"
-const example_report: Str = embed "../examples/danube.report"
 
 test "the example's whole report" with scenarios {
   with_tour(example, () => {
@@ -81,50 +86,7 @@ test "a tour with no receipts needs no repayments" with scenarios {
   })
 }
 
-test "a mistake in the tour is reported with its line, and nothing is printed" with scenarios {
-  with_tour("{day_trip}\n2027-06-02 Anna pays 5 EUR: Tea\nwithout Anna, Bram, Carla", () => {
-    expect run_command("tour") == refusal(1, "line 8: nobody is left to share this receipt")
-  })
-}
-
-test "a balance that's too large is refused" with scenarios {
-  with_tour("{day_trip}\n2027-06-02 Anna pays 90000000000000000 EUR: The moon", () => {
-    expect run_command("tour") == refusal(1, "a balance is too large to settle")
-  })
-}
-
-test "balances of 10^15 euros are settled" with scenarios {
-  text = "rider Anna\nrider Bram\n2027-06-01 Anna pays 2000000000000000 EUR: Everything\n"
-  expected = """
-    Balances (below zero: owes money)
-      Rider                   Exact                 Final  Step
-      Anna    1000000000000000.0000   1000000000000000.00  0.01
-      Bram   -1000000000000000.0000  -1000000000000000.00  0.01
-
-    Repayments
-      Bram pays Anna  1000000000000000.00  by bank
-
-    """
-  with_tour(text, () => {
-    expect run_command("tour --summary") == report_with(expected)
-  })
-}
-
-test "a coin of 10^15 euros is settled, and so are larger sums that cancel out" with scenarios {
-  text = """
-    coin 1000000000000000
-    rider Anna
-    rider Bram: cash
-    2027-06-01 Anna exchanges 90000000000000000 EUR for 90000000000000000 CZK
-    2027-06-01 Anna exchanges 90000000000000000 EUR for 90000000000000000 CZK
-    2027-06-01 Anna pays 90000000000000000 CZK in cash: The moon
-    2027-06-02 Bram pays 88000000000000000 EUR: The way back
-    """
-  with_tour(text, () => {
-    run = run_command(each("tour", "tour --summary", "tour --rider Bram"))
-    expect run.exit_code == 0 and run.stdout.contains(" -1000000000000000.00")
-  })
-}
+// --- The command line and the output ---
 
 test "a missing file or a wrong command line exits with 2" with scenarios {
   with_tour(day_trip, () => {
@@ -157,6 +119,40 @@ test "a reader that goes away ends the tool with 141" with scenarios {
   })
 }
 
+// --- Mistakes, and which is named first ---
+
+test "a mistake in the tour is reported with its line, and nothing is printed" with scenarios {
+  with_tour("{day_trip}\n2027-06-02 Anna pays 5 EUR: Tea\nwithout Anna, Bram, Carla", () => {
+    expect run_command("tour") == refusal(1, "line 8: nobody is left to share this receipt")
+  })
+}
+
+test "a mistake in a rider's line is named before one in a wish or an entry" with scenarios {
+  text = """
+    rider Anna
+    2027-06-31 Anna pays 10 EUR: Lunch
+    rider Gijs: repays Piet
+    rider Zoë: joins 2027-06-03, leaves 2027-06-02
+    """
+  with_tour(text, () => {
+    expect run_command("tour") == refusal(1, "line 4: Zoë leaves before joining")
+  })
+}
+
+test "of two entries that can't be posted, the earlier by date is named" with scenarios {
+  text = """
+    rider Anna
+    rider Bram
+    2027-06-02 Anna pays 90 CZK in cash: Ferry
+    2027-06-01 Anna pays 10 EUR: Lunch
+      extra 6 for Anna: Wine
+      extra 4.01 for Bram: Beer
+    """
+  with_tour(text, () => {
+    expect run_command("tour") == refusal(1, "line 4: the extras add up to more than the receipt")
+  })
+}
+
 // Changes each byte of the example in turn, or cuts it off there.
 test "a damaged tour gives a report or names a line" {
   var input = copy example.bytes
@@ -179,7 +175,56 @@ test "a damaged tour gives a report or names a line" {
   })
 }
 
-const lunch_for_three = "rider Anna\nrider Bram\nrider Els\n2027-06-01 Anna pays 90 EUR: Lunch\n"
+// --- Names ---
+
+test "a Turkish name matches itself in capitals and in lower case" with scenarios {
+  text = """
+    rider Yıldız
+    rider İpek
+    rider Gijs: repays YILDIZ
+    2027-06-01 YILDIZ pays 30 EUR: Lunch
+      without ipek
+    """
+  expected = """
+    Balances (below zero: owes money)
+      Rider      Exact   Final  Step
+      Yıldız   15.0000   15.00  0.01
+      İpek      0.0000    0.00  0.01
+      Gijs    -15.0000  -15.00  0.01
+
+    Repayments
+      Gijs pays Yıldız  15.00  by bank
+
+    """
+  with_tour(text, () => {
+    expect run_command("tour --summary") == report_with(expected)
+
+    name = each("YILDIZ", "Yildiz")
+    expect run_command("tour --rider {name}").stdout.contains("Statement for Yıldız\n")
+    scenarios.write_file("twice", "{text}\nrider {name}")
+    expect run_command("twice") == refusal(1, "line 6: there's already a rider named {name}")
+  })
+}
+
+test "a name without its accent is unknown to --rider" with scenarios {
+  text = """
+    rider Anna
+    rider Zoë
+    2027-06-01 Anna pays 10 EUR: Lunch
+    """
+  with_tour(text, () => {
+    expect run_command("tour --rider Zoe") == refusal(2, "no rider is named Zoe")
+  })
+}
+
+test "a comment after a rider's name is refused" with scenarios {
+  with_tour("rider Anna\nrider Cas # cancelled\n2027-06-01 Anna pays 30 EUR: Lunch\n", () => {
+    expect run_command("tour --summary")
+      == refusal(1, "line 2: a name can't have '#': a comment needs its own line")
+  })
+}
+
+// --- Comments ---
 
 test "a line that's left under a struck-out entry is refused" with scenarios {
   (lines, refused, struck_out) = each(
@@ -201,6 +246,18 @@ test "a line that's left under a struck-out entry is refused" with scenarios {
   )
   message = "line {left_behind(refused, struck_out)}"
   with_tour("{lunch_for_three}{lines}", () => {
+    expect run_command("tour --summary") == refusal(1, message)
+  })
+}
+
+test "a line that's left under a struck-out sale is refused" with scenarios {
+  lines = """
+    2027-06-01 Anna pays 600 CZK in cash: Lunch
+    # 2027-06-02 Anna sells 1800 CZK for 60 EUR
+      without Bram
+    """
+  message = "line {left_behind(6, 5)}"
+  with_tour("{crowns_for_two}{lines}", () => {
     expect run_command("tour --summary") == refusal(1, message)
   })
 }
@@ -259,25 +316,65 @@ test "other comments may stand between a receipt and its lines" with scenarios {
   })
 }
 
-test "a seller who shared nothing repays a gain" with scenarios {
+// --- Free text and dates ---
+
+test "sharers who are named after a colon are refused" with scenarios {
+  sale = """
+    rider Anna
+    rider Bram
+    rider Els
+    2027-06-01 Anna exchanges 200 EUR for 5000 CZK
+    2027-06-01 Anna pays 3000 CZK in cash: Lunch
+    2027-06-03 Anna sells 2000 CZK for 50 EUR: without Els
+    """
+  receipt = """
+    rider Anna
+    2027-06-01 Anna pays 30 EUR: New chain (Shared by jan de vries)
+    rider Jan de Vries
+    """
+  (text, line, words) = each((sale, 6, "without Els"), (receipt, 2, "shared by Jan de Vries"))
+  message =
+    "line {line}: '{words}' doesn't count after a colon: reword it, or put it on its own line"
+  with_tour(text, () => { expect run_command("tour --summary") == refusal(1, message) })
+}
+
+test "a mistyped year is refused, even before the cash that it leaves missing" with scenarios {
+  (lines, dates) = each(
+    (
+      "rider Zoë: joins 2027-06-02\n2026-06-03 Anna pays 300 EUR: Hotel\n",
+      "2026-06-03 and the next date, 2027-06-02",
+    ),
+    (
+      "2027-06-01 Anna exchanges 40 EUR for 1000 CZK\n2026-08-04 Anna pays 500 CZK in cash: Lunch\n",
+      "2026-08-04 and the next date, 2027-06-01",
+    ),
+  )
+  message = "line 4: more than 300 days pass between {dates} (line 3): check both years, or give an older deposit a later date"
+  with_tour("rider Anna\nrider Bram\n{lines}", () => {
+    expect run_command("tour --summary") == refusal(1, message)
+  })
+}
+
+test "a deposit 300 days ahead is settled, and so are texts that name no rider" with scenarios {
   text = """
     rider Anna
     rider Bram
-    rider Gijs
-    2027-06-01 Gijs exchanges 100 EUR for 2500 CZK
-    2027-06-02 Gijs sells 2500 CZK for 104 EUR
-      shared by Anna, Bram
+    rider Els
+    # 2025-06-01 was our first tour
+    2026-08-05 Anna pays 90 EUR: Deposit for room #4
+    2027-06-01 Anna pays 9 EUR: Coffee without milk
+    2027-06-02 Anna pays 21 EUR: Ferry without Elsa
     """
   expected = """
     Balances (below zero: owes money)
-      Rider    Exact  Final  Step
-      Anna    2.0000   2.00  0.01
-      Bram    2.0000   2.00  0.01
-      Gijs   -4.0000  -4.00  0.01
+      Rider     Exact   Final  Step
+      Anna    80.0000   80.00  0.01
+      Bram   -40.0000  -40.00  0.01
+      Els    -40.0000  -40.00  0.01
 
     Repayments
-      Gijs pays Anna  2.00  by bank
-      Gijs pays Bram  2.00  by bank
+      Bram pays Anna  40.00  by bank
+      Els pays Anna   40.00  by bank
 
     """
   with_tour(text, () => {
@@ -285,32 +382,49 @@ test "a seller who shared nothing repays a gain" with scenarios {
   })
 }
 
-test "a statement shows a rider's own sales, and their part of any loss or gain" with scenarios {
+// --- Foreign cash ---
+
+test "a rider who is named shares a receipt in dinars before she joins" with scenarios {
   text = """
     rider Anna
     rider Bram
-    2027-06-01 Anna exchanges 100 EUR for 2500 CZK
-    2027-06-02 Anna sells 1000 CZK for 40 EUR
-      shared by Anna, Bram
-    2027-06-03 Anna sells 1400 CZK for 57 EUR
-      shared by Anna, Bram
-    2027-06-04 Anna sells 65 CZK for 2 EUR
-      shared by Bram
-    2027-06-05 Anna sells 35 CZK for nothing
-      shared by Anna
+    rider Zoë: joins 2027-06-03
+    2027-06-01 Anna exchanges 30 EUR for 100 TND
+    2027-06-01 Anna pays 12,345 tnd in cash: Museum tickets
+      shared by Bram, Zoë
+    """
+  expected = """
+    Statement for Zoë
+      2027-06-01  Museum tickets: 1/2 of 12.345 TND  -1.8518
+                  Exact balance                      -1.8518
+                  Rounding, by less than 0.01         0.0018
+                  Final balance                      -1.85
+      You pay Anna 1.85 by bank.
+
+    """
+  with_tour(text, () => {
+    expect run_command("tour --rider Zoë") == report_with(expected)
+  })
+}
+
+test "a loan of foreign cash that's handed back can leave a debt" with scenarios {
+  text = """
+    rider Anna
+    rider Bram
+    2027-06-01 Anna exchanges 40 EUR for 1000 CZK
+    2027-06-01 Bram exchanges 50 EUR for 1000 CZK
+    2027-06-02 Anna hands 1000 CZK to Bram
+    2027-06-02 Bram hands 1000 CZK to Anna
     """
   expected = """
     Statement for Anna
-      2027-06-02  You sold 1000.00 CZK for 40.00 EUR         0.0000
-      2027-06-03  You sold 1400.00 CZK for 57.00 EUR        -1.0000
-      2027-06-03  Gain on 1400.00 CZK sold by Anna: 50.00%   0.5000
-      2027-06-04  You sold 65.00 CZK for 2.00 EUR            0.6000
-      2027-06-05  You sold 35.00 CZK for nothing             1.4000
-      2027-06-05  Loss on 35.00 CZK sold by Anna: 100.00%   -1.4000
-                  Exact balance                              0.1000
-                  Rounding, by less than 0.01                0.0000
-                  Final balance                              0.10
-      Bram pays you 0.10 by bank.
+      2027-06-02  You handed 1000.00 CZK to Bram   40.0000
+      2027-06-02  Bram handed you 1000.00 CZK     -50.0000
+                  Exact balance                   -10.0000
+                  Rounding, by less than 0.01       0.0000
+                  Final balance                   -10.00
+      You pay Bram 10.00 by bank.
+      You keep 1000.00 CZK from the exchange on line 4, worth 50.0000.
 
     """
   with_tour(text, () => {
@@ -318,19 +432,7 @@ test "a statement shows a rider's own sales, and their part of any loss or gain"
   })
 }
 
-const crowns_for_two = "rider Anna\nrider Bram\n2027-06-01 Anna exchanges 100 EUR for 2400 CZK\n"
-
-test "a line that's left under a struck-out sale is refused" with scenarios {
-  lines = """
-    2027-06-01 Anna pays 600 CZK in cash: Lunch
-    # 2027-06-02 Anna sells 1800 CZK for 60 EUR
-      without Bram
-    """
-  message = "line {left_behind(6, 5)}"
-  with_tour("{crowns_for_two}{lines}", () => {
-    expect run_command("tour --summary") == refusal(1, message)
-  })
-}
+// --- Sales ---
 
 test "a sale's whole report" with scenarios {
   text = """
@@ -395,6 +497,65 @@ test "a sale's whole report" with scenarios {
 
     """
   with_tour(text, () => { expect run_command("tour") == report_with(expected) })
+}
+
+test "a statement shows a rider's own sales, and their part of any loss or gain" with scenarios {
+  text = """
+    rider Anna
+    rider Bram
+    2027-06-01 Anna exchanges 100 EUR for 2500 CZK
+    2027-06-02 Anna sells 1000 CZK for 40 EUR
+      shared by Anna, Bram
+    2027-06-03 Anna sells 1400 CZK for 57 EUR
+      shared by Anna, Bram
+    2027-06-04 Anna sells 65 CZK for 2 EUR
+      shared by Bram
+    2027-06-05 Anna sells 35 CZK for nothing
+      shared by Anna
+    """
+  expected = """
+    Statement for Anna
+      2027-06-02  You sold 1000.00 CZK for 40.00 EUR         0.0000
+      2027-06-03  You sold 1400.00 CZK for 57.00 EUR        -1.0000
+      2027-06-03  Gain on 1400.00 CZK sold by Anna: 50.00%   0.5000
+      2027-06-04  You sold 65.00 CZK for 2.00 EUR            0.6000
+      2027-06-05  You sold 35.00 CZK for nothing             1.4000
+      2027-06-05  Loss on 35.00 CZK sold by Anna: 100.00%   -1.4000
+                  Exact balance                              0.1000
+                  Rounding, by less than 0.01                0.0000
+                  Final balance                              0.10
+      Bram pays you 0.10 by bank.
+
+    """
+  with_tour(text, () => {
+    expect run_command("tour --rider Anna") == report_with(expected)
+  })
+}
+
+test "a seller who shared nothing repays a gain" with scenarios {
+  text = """
+    rider Anna
+    rider Bram
+    rider Gijs
+    2027-06-01 Gijs exchanges 100 EUR for 2500 CZK
+    2027-06-02 Gijs sells 2500 CZK for 104 EUR
+      shared by Anna, Bram
+    """
+  expected = """
+    Balances (below zero: owes money)
+      Rider    Exact  Final  Step
+      Anna    2.0000   2.00  0.01
+      Bram    2.0000   2.00  0.01
+      Gijs   -4.0000  -4.00  0.01
+
+    Repayments
+      Gijs pays Anna  2.00  by bank
+      Gijs pays Bram  2.00  by bank
+
+    """
+  with_tour(text, () => {
+    expect run_command("tour --summary") == report_with(expected)
+  })
 }
 
 test "a rider who has left bears a sale, and one who has used nothing yet doesn't" with scenarios {
@@ -512,6 +673,93 @@ test "sold cash can't be spent again" with scenarios {
     expect run_command("tour --summary") == refusal(1, message)
   })
 }
+
+// --- Rounding and payment steps ---
+
+test "a tie in rounding favors the riders who are listed first" with scenarios {
+  text = """
+    rider Els
+    rider Bram
+    rider Anna
+    2027-06-01 Anna pays 10 EUR: Ferry
+    """
+  expected = """
+    Balances (below zero: owes money)
+      Rider    Exact  Final  Step
+      Els    -3.3333  -3.33  0.01
+      Bram   -3.3333  -3.33  0.01
+      Anna    6.6667   6.66  0.01
+
+    Repayments
+      Els pays Anna   3.33  by bank
+      Bram pays Anna  3.33  by bank
+
+    """
+  with_tour(text, () => {
+    expect run_command("tour --summary") == report_with(expected)
+  })
+}
+
+test "a bank rider who is repaid both in cash and by bank has the coin as her step" with scenarios {
+  text = """
+    # Comments have a line to themselves.
+    tour Moravia
+    coin 0.50
+
+    rider Anna
+    rider Jan de Vries: cash
+    rider Zoë: joins 2027-06-02, leaves 2027-06-05
+
+    2027-06-01 Anna exchanges 50 EUR for 1210 CZK
+    2027-06-01 Anna pays 940 CZK in cash: Lunch
+      extra 130 for Jan de Vries: Beer
+    2027-06-02 Anna hands 200 CZK to Zoë
+    2027-06-02 Zoë pays 2400 CZK by card for 99.17 EUR: Guesthouse
+      shared by Anna, Zoë
+    2027-06-03 Jan de Vries pays 12,60 EUR: Ferry
+      without Anna
+    """
+  expected = """
+    Balances (below zero: owes money)
+      Rider            Exact   Final  Step
+      Anna          -19.2131  -19.22  0.01
+      Jan de Vries  -15.8074  -16.00  0.50
+      Zoë            35.0205   35.22  0.50
+
+    Repayments
+      Anna pays Zoë          19.22  by bank
+      Jan de Vries pays Zoë  16.00  in cash
+
+    """
+  with_tour(text, () => {
+    expect run_command("tour --summary") == report_with(expected, title: "Moravia")
+  })
+}
+
+test "a cash rider who is even has the coin as his step" with scenarios {
+  text = """
+    coin 0.50
+    rider Anna
+    rider Henk: cash
+    2027-06-01 Anna pays 12 EUR: Lunch
+    2027-06-02 Henk pays 12 EUR: Ferry
+    """
+  expected = """
+    Balances (below zero: owes money)
+      Rider   Exact  Final  Step
+      Anna   0.0000   0.00  0.01
+      Henk   0.0000   0.00  0.50
+
+    No repayments are needed.
+
+    """
+  with_tour(text, () => {
+    expect run_command("tour --summary") == report_with(expected)
+    expect run_command("tour --rider Henk").stdout.contains("Rounding, by less than 0.50 ")
+  })
+}
+
+// --- Wishes ---
 
 test "a rider repays the one they name, in one transfer" with scenarios {
   text = """
@@ -646,18 +894,6 @@ test "a wish leaves the rider's cash repayment as it is" with scenarios {
   })
 }
 
-test "a wish for an unknown rider, oneself or a cash rider is refused on its line" with scenarios {
-  (text, message) = each(
-    ("rider Anna\nrider Gijs: repays Piet\n", "line 2: no rider is named Piet"),
-    ("rider Anna\nrider Gijs: repays gijs\n", "line 2: a rider can only repay someone else"),
-    (
-      "rider Gijs: repays Henk\nrider Henk: cash\n",
-      "line 1: 'repays' is only for bank transfers, and Henk settles in cash",
-    ),
-  )
-  with_tour(text, () => { expect run_command("tour") == refusal(1, message) })
-}
-
 // Anna is owed 55.00 and Els 35.00. If Bram settles in cash, Anna is owed only 10.00 by bank.
 test "a wish that would make a rider both receive and send is passed over" with scenarios {
   (bram, named) = each(("Bram", "Els"), ("Bram", "Bram"), ("Bram: cash", "Anna"))
@@ -672,165 +908,6 @@ test "a wish that would make a rider both receive and send is passed over" with 
   with_tour(text, () => {
     scenarios.write_file("wished", "{text}: repays {named}")
     expect run_command("wished") == CommandResult { stdout: run_command("tour").stdout }
-  })
-}
-
-test "sharers who are named after a colon are refused" with scenarios {
-  sale = """
-    rider Anna
-    rider Bram
-    rider Els
-    2027-06-01 Anna exchanges 200 EUR for 5000 CZK
-    2027-06-01 Anna pays 3000 CZK in cash: Lunch
-    2027-06-03 Anna sells 2000 CZK for 50 EUR: without Els
-    """
-  receipt = """
-    rider Anna
-    2027-06-01 Anna pays 30 EUR: New chain (Shared by jan de vries)
-    rider Jan de Vries
-    """
-  (text, line, words) = each((sale, 6, "without Els"), (receipt, 2, "shared by Jan de Vries"))
-  message =
-    "line {line}: '{words}' doesn't count after a colon: reword it, or put it on its own line"
-  with_tour(text, () => { expect run_command("tour --summary") == refusal(1, message) })
-}
-
-test "a mistyped year is refused, even before the cash that it leaves missing" with scenarios {
-  (lines, dates) = each(
-    (
-      "rider Zoë: joins 2027-06-02\n2026-06-03 Anna pays 300 EUR: Hotel\n",
-      "2026-06-03 and the next date, 2027-06-02",
-    ),
-    (
-      "2027-06-01 Anna exchanges 40 EUR for 1000 CZK\n2026-08-04 Anna pays 500 CZK in cash: Lunch\n",
-      "2026-08-04 and the next date, 2027-06-01",
-    ),
-  )
-  message = "line 4: more than 300 days pass between {dates} (line 3): check both years, or give an older deposit a later date"
-  with_tour("rider Anna\nrider Bram\n{lines}", () => {
-    expect run_command("tour --summary") == refusal(1, message)
-  })
-}
-
-test "a deposit 300 days ahead is settled, and so are texts that name no rider" with scenarios {
-  text = """
-    rider Anna
-    rider Bram
-    rider Els
-    # 2025-06-01 was our first tour
-    2026-08-05 Anna pays 90 EUR: Deposit for room #4
-    2027-06-01 Anna pays 9 EUR: Coffee without milk
-    2027-06-02 Anna pays 21 EUR: Ferry without Elsa
-    """
-  expected = """
-    Balances (below zero: owes money)
-      Rider     Exact   Final  Step
-      Anna    80.0000   80.00  0.01
-      Bram   -40.0000  -40.00  0.01
-      Els    -40.0000  -40.00  0.01
-
-    Repayments
-      Bram pays Anna  40.00  by bank
-      Els pays Anna   40.00  by bank
-
-    """
-  with_tour(text, () => {
-    expect run_command("tour --summary") == report_with(expected)
-  })
-}
-
-test "a comment after a rider's name is refused" with scenarios {
-  with_tour("rider Anna\nrider Cas # cancelled\n2027-06-01 Anna pays 30 EUR: Lunch\n", () => {
-    expect run_command("tour --summary")
-      == refusal(1, "line 2: a name can't have '#': a comment needs its own line")
-  })
-}
-
-test "a Turkish name matches itself in capitals and in lower case" with scenarios {
-  text = """
-    rider Yıldız
-    rider İpek
-    rider Gijs: repays YILDIZ
-    2027-06-01 YILDIZ pays 30 EUR: Lunch
-      without ipek
-    """
-  expected = """
-    Balances (below zero: owes money)
-      Rider      Exact   Final  Step
-      Yıldız   15.0000   15.00  0.01
-      İpek      0.0000    0.00  0.01
-      Gijs    -15.0000  -15.00  0.01
-
-    Repayments
-      Gijs pays Yıldız  15.00  by bank
-
-    """
-  with_tour(text, () => {
-    expect run_command("tour --summary") == report_with(expected)
-
-    name = each("YILDIZ", "Yildiz")
-    expect run_command("tour --rider {name}").stdout.contains("Statement for Yıldız\n")
-    scenarios.write_file("twice", "{text}\nrider {name}")
-    expect run_command("twice") == refusal(1, "line 6: there's already a rider named {name}")
-  })
-}
-
-test "a cash rider who is even has the coin as his step" with scenarios {
-  text = """
-    coin 0.50
-    rider Anna
-    rider Henk: cash
-    2027-06-01 Anna pays 12 EUR: Lunch
-    2027-06-02 Henk pays 12 EUR: Ferry
-    """
-  expected = """
-    Balances (below zero: owes money)
-      Rider   Exact  Final  Step
-      Anna   0.0000   0.00  0.01
-      Henk   0.0000   0.00  0.50
-
-    No repayments are needed.
-
-    """
-  with_tour(text, () => {
-    expect run_command("tour --summary") == report_with(expected)
-    expect run_command("tour --rider Henk").stdout.contains("Rounding, by less than 0.50 ")
-  })
-}
-
-test "a bank rider who is repaid both in cash and by bank has the coin as her step" with scenarios {
-  text = """
-    # Comments have a line to themselves.
-    tour Moravia
-    coin 0.50
-
-    rider Anna
-    rider Jan de Vries: cash
-    rider Zoë: joins 2027-06-02, leaves 2027-06-05
-
-    2027-06-01 Anna exchanges 50 EUR for 1210 CZK
-    2027-06-01 Anna pays 940 CZK in cash: Lunch
-      extra 130 for Jan de Vries: Beer
-    2027-06-02 Anna hands 200 CZK to Zoë
-    2027-06-02 Zoë pays 2400 CZK by card for 99.17 EUR: Guesthouse
-      shared by Anna, Zoë
-    2027-06-03 Jan de Vries pays 12,60 EUR: Ferry
-      without Anna
-    """
-  expected = """
-    Balances (below zero: owes money)
-      Rider            Exact   Final  Step
-      Anna          -19.2131  -19.22  0.01
-      Jan de Vries  -15.8074  -16.00  0.50
-      Zoë            35.0205   35.22  0.50
-
-    Repayments
-      Anna pays Zoë          19.22  by bank
-      Jan de Vries pays Zoë  16.00  in cash
-
-    """
-  with_tour(text, () => {
-    expect run_command("tour --summary") == report_with(expected, title: "Moravia")
   })
 }
 
@@ -869,71 +946,30 @@ test "a wish that fits is granted after an earlier one was passed over" with sce
   })
 }
 
-test "a loan of foreign cash that's handed back can leave a debt" with scenarios {
-  text = """
-    rider Anna
-    rider Bram
-    2027-06-01 Anna exchanges 40 EUR for 1000 CZK
-    2027-06-01 Bram exchanges 50 EUR for 1000 CZK
-    2027-06-02 Anna hands 1000 CZK to Bram
-    2027-06-02 Bram hands 1000 CZK to Anna
-    """
-  expected = """
-    Statement for Anna
-      2027-06-02  You handed 1000.00 CZK to Bram   40.0000
-      2027-06-02  Bram handed you 1000.00 CZK     -50.0000
-                  Exact balance                   -10.0000
-                  Rounding, by less than 0.01       0.0000
-                  Final balance                   -10.00
-      You pay Bram 10.00 by bank.
-      You keep 1000.00 CZK from the exchange on line 4, worth 50.0000.
-
-    """
-  with_tour(text, () => {
-    expect run_command("tour --rider Anna") == report_with(expected)
-  })
+test "a wish for an unknown rider, oneself or a cash rider is refused on its line" with scenarios {
+  (text, message) = each(
+    ("rider Anna\nrider Gijs: repays Piet\n", "line 2: no rider is named Piet"),
+    ("rider Anna\nrider Gijs: repays gijs\n", "line 2: a rider can only repay someone else"),
+    (
+      "rider Gijs: repays Henk\nrider Henk: cash\n",
+      "line 1: 'repays' is only for bank transfers, and Henk settles in cash",
+    ),
+  )
+  with_tour(text, () => { expect run_command("tour") == refusal(1, message) })
 }
 
-test "a rider who is named shares a receipt in dinars before she joins" with scenarios {
-  text = """
-    rider Anna
-    rider Bram
-    rider Zoë: joins 2027-06-03
-    2027-06-01 Anna exchanges 30 EUR for 100 TND
-    2027-06-01 Anna pays 12,345 tnd in cash: Museum tickets
-      shared by Bram, Zoë
-    """
-  expected = """
-    Statement for Zoë
-      2027-06-01  Museum tickets: 1/2 of 12.345 TND  -1.8518
-                  Exact balance                      -1.8518
-                  Rounding, by less than 0.01         0.0018
-                  Final balance                      -1.85
-      You pay Anna 1.85 by bank.
+// --- The largest amounts ---
 
-    """
-  with_tour(text, () => {
-    expect run_command("tour --rider Zoë") == report_with(expected)
-  })
-}
-
-test "a tie in rounding favors the riders who are listed first" with scenarios {
-  text = """
-    rider Els
-    rider Bram
-    rider Anna
-    2027-06-01 Anna pays 10 EUR: Ferry
-    """
+test "balances of 10^15 euros are settled" with scenarios {
+  text = "rider Anna\nrider Bram\n2027-06-01 Anna pays 2000000000000000 EUR: Everything\n"
   expected = """
     Balances (below zero: owes money)
-      Rider    Exact  Final  Step
-      Els    -3.3333  -3.33  0.01
-      Bram   -3.3333  -3.33  0.01
-      Anna    6.6667   6.66  0.01
+      Rider                   Exact                 Final  Step
+      Anna    1000000000000000.0000   1000000000000000.00  0.01
+      Bram   -1000000000000000.0000  -1000000000000000.00  0.01
 
     Repayments
-      Els pays Anna   3.33  by bank
-      Bram pays Anna  3.33  by bank
+      Bram pays Anna  1000000000000000.00  by bank
 
     """
   with_tour(text, () => {
@@ -941,39 +977,24 @@ test "a tie in rounding favors the riders who are listed first" with scenarios {
   })
 }
 
-test "of two entries that can't be posted, the earlier by date is named" with scenarios {
+test "a coin of 10^15 euros is settled, and so are larger sums that cancel out" with scenarios {
   text = """
+    coin 1000000000000000
     rider Anna
-    rider Bram
-    2027-06-02 Anna pays 90 CZK in cash: Ferry
-    2027-06-01 Anna pays 10 EUR: Lunch
-      extra 6 for Anna: Wine
-      extra 4.01 for Bram: Beer
+    rider Bram: cash
+    2027-06-01 Anna exchanges 90000000000000000 EUR for 90000000000000000 CZK
+    2027-06-01 Anna exchanges 90000000000000000 EUR for 90000000000000000 CZK
+    2027-06-01 Anna pays 90000000000000000 CZK in cash: The moon
+    2027-06-02 Bram pays 88000000000000000 EUR: The way back
     """
   with_tour(text, () => {
-    expect run_command("tour") == refusal(1, "line 4: the extras add up to more than the receipt")
+    run = run_command(each("tour", "tour --summary", "tour --rider Bram"))
+    expect run.exit_code == 0 and run.stdout.contains(" -1000000000000000.00")
   })
 }
 
-test "a mistake in a rider's line is named before one in a wish or an entry" with scenarios {
-  text = """
-    rider Anna
-    2027-06-31 Anna pays 10 EUR: Lunch
-    rider Gijs: repays Piet
-    rider Zoë: joins 2027-06-03, leaves 2027-06-02
-    """
-  with_tour(text, () => {
-    expect run_command("tour") == refusal(1, "line 4: Zoë leaves before joining")
-  })
-}
-
-test "a name without its accent is unknown to --rider" with scenarios {
-  text = """
-    rider Anna
-    rider Zoë
-    2027-06-01 Anna pays 10 EUR: Lunch
-    """
-  with_tour(text, () => {
-    expect run_command("tour --rider Zoe") == refusal(2, "no rider is named Zoe")
+test "a balance that's too large is refused" with scenarios {
+  with_tour("{day_trip}\n2027-06-02 Anna pays 90000000000000000 EUR: The moon", () => {
+    expect run_command("tour") == refusal(1, "a balance is too large to settle")
   })
 }
