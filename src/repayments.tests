@@ -1,7 +1,12 @@
+// Returns each payment's sender, receiver and cents.
+pub fn flattened(payments: [Payment]) -> List<(Int, Int, Int)> {
+  payments.map(payment => (payment.sender, payment.receiver, Int(payment.cents)))
+}
+
 fn planned(balances: [Cents]) -> List<(Int, Int, Int)> {
   require balances.sum() == 0
 
-  plan(balances, 1).map(payment => (payment.sender, payment.receiver, Int(payment.cents)))
+  flattened(plan(balances, 1))
 }
 
 test "riders who are even make no payments" {
@@ -20,8 +25,7 @@ test "a debt and a credit of the same size take one payment" {
 fn wished(balances: [Cents], wishes: [Int?]) -> List<(Int, Int, Int)> {
   require balances.sum() == 0
 
-  plan_with_wishes(balances, wishes)
-    .map(payment => (payment.sender, payment.receiver, Int(payment.cents)))
+  flattened(plan_with_wishes(balances, wishes))
 }
 
 test "a wish is granted first, and the others are paired from what's left" {
