@@ -33,6 +33,16 @@ class Entry:
     line: int = 0
 
 
+@dataclass
+class RiderLine:
+    name: str
+    options: list
+
+    def __str__(self):
+        head = f"rider {self.name}"
+        return f"{head}: {', '.join(self.options)}" if self.options else head
+
+
 def decimal(number, places):
     whole, rest = divmod(abs(number), 10**places)
     return f"{'-' * (number < 0)}{whole}.{rest:0{places}}"
@@ -74,7 +84,11 @@ class Tour:
                 self.add_exchange(day, rider, *rng.sample(CURRENCIES, 2))
             if rng.random() < sale_chance:
                 self.add_sale(day, rider)
-        self.text = self.write(heading)
+        self.lines = self.lay_out(heading)
+
+    @property
+    def text(self):
+        return "\n".join(map(str, self.lines))
 
     def typed(self, units, currency):
         number = number_in(units, currency)
@@ -106,26 +120,22 @@ class Tour:
         options = ["cash"] * (name in self.in_cash)
         options += [f"joins {first}"] * joins + [f"leaves {last}"] * leaves
         self.rng.shuffle(options)
-        return f"rider {name}: {', '.join(options)}" if options else f"rider {name}"
+        return RiderLine(name, options)
 
     def add_wishes(self):
         """Gives some bank riders a `repays`, often for a guide who is owed money."""
         bank_riders = [name for name in self.names if name not in self.in_cash]
         guide = self.rng.choice([name for name in bank_riders if self.exact[name] > 0] or [None])
-        lines = self.text.split("\n")
-        for at, line in enumerate(lines):
-            head, _, rest = line.partition(": ")
-            name = head.removeprefix("rider ")
+        rider_lines = [line for line in self.lines if isinstance(line, RiderLine)]
+        for line in rider_lines:
+            name = line.name
             if name not in bank_riders or len(bank_riders) == 1 or self.rng.random() < 0.3:
                 continue
             others = [other for other in bank_riders if other != name]
             names_guide = guide in others and self.rng.random() < 0.6
             self.wishes[name] = guide if names_guide else self.rng.choice(others)
-            options = rest.split(", ") if rest else []
-            options.append(f"repays {self.typed_names(self.wishes[name])}")
-            self.rng.shuffle(options)
-            lines[at] = f"{head}: {', '.join(options)}"
-        self.text = "\n".join(lines)
+            line.options.append(f"repays {self.typed_names(self.wishes[name])}")
+            self.rng.shuffle(line.options)
 
     def held(self, rider, currency):
         return sum(lot.units for lot in self.wallets[rider, currency])
@@ -274,7 +284,7 @@ class Tour:
             return others, [f"  without {self.typed_names(*named)}"]
         return dict.fromkeys(named, 1), [f"  shared by {self.typed_names(*named)}"]
 
-    def write(self, heading):
+    def lay_out(self, heading):
         """Mixes the days and the heading's lines together, keeping the order within each."""
         queues = [[entry for entry in self.entries if entry.day == day] for day in DAYS] + [heading]
         turns = [queue for queue in queues for _ in queue]
@@ -292,4 +302,4 @@ class Tour:
                 lines += written
             else:
                 lines.append(item)
-        return "\n".join(lines)
+        return lines
