@@ -2,22 +2,13 @@
 """Runs the built program on random tours, and checks the rules on the report that it prints."""
 import os
 import random
-import re
 import subprocess
 from collections import Counter
 from fractions import Fraction
 from itertools import zip_longest
 
+from printed_report import Report, cents_of, rows_of
 from random_tours import CURRENCIES, Tour, decimal, money
-
-
-def cents_of(text):
-    return Fraction(text) * 100
-
-
-def rows_of(section):
-    """Returns the cells of each line under a section's title."""
-    return [re.split("  +", line.strip()) for line in section.splitlines()[1:]]
 
 
 def run(*options):
@@ -25,13 +16,11 @@ def run(*options):
     return subprocess.check_output(command, encoding="utf-8")
 
 
-def check_repayments(tour, section):
+def check_repayments(tour, payments):
     """Returns what the repayments bring each rider."""
     net, senders, receivers = Counter(), set(), set()
-    payments = rows_of(section)
     assert len(payments) < len(tour.names)
-    for riders, amount, method in payments:
-        sender, receiver = riders.split(" pays ")
+    for sender, receiver, amount, method in payments:
         cents = cents_of(amount)
         assert method == ("in cash" if {sender, receiver} & tour.in_cash else "by bank")
         assert cents > 0 and (method == "by bank" or cents % tour.coin == 0)
@@ -70,11 +59,6 @@ def settle_as_noted(tour):
     tour.features["a cash rider is even"] += any(not exact[name] for name in tour.in_cash)
     steps = {name: tour.coin if name in tour.in_cash or cash[name] else 1 for name in tour.names}
     return [(coins[name] + cents[name], steps[name]) for name in tour.names]
-
-
-def transfers(section, method):
-    rows = [row for row in rows_of(section) if row[2] == method]
-    return sorted((*riders.split(" pays "), cents_of(amount)) for riders, amount, _ in rows)
 
 
 def pair_by_bank(tour, owed):
@@ -160,8 +144,7 @@ def check_statement(tour, section, entries, balance, payments):
     expect_rows(rows[: len(expected)], expected)
 
     advice = []
-    for riders, amount, method in payments:
-        sender, receiver = riders.split(" pays ")
+    for sender, receiver, amount, method in payments:
         if name == sender:
             advice.append([f"You pay {receiver} {amount} {method}."])
         if name == receiver:
@@ -180,45 +163,47 @@ def check_statement(tour, section, entries, balance, payments):
 
 
 def check_report(tour):
-    """Returns the sections with the balances and the repayments."""
+    """Runs the program on a tour, and returns its report."""
     with open("random.tour", "w", encoding="utf-8") as file:
         file.write(tour.text)
-    heading, journal, *statements, balances, repayments = run().split("\n\n")
-    check_journal(tour, journal)
-    net = check_repayments(tour, repayments)
+    report = Report(run())
+    check_journal(tour, report.journal)
+    net = check_repayments(tour, report.repayments)
 
-    rows, entries = rows_of(balances)[1:], statement_entries(tour)
-    assert [row[0] for row in rows] == tour.names and len(statements) == len(rows)
-    assert sum(cents_of(row[2]) for row in rows) == 0
-    for row, statement in zip(rows, statements):
-        name, exact, final, step = row
+    entries = statement_entries(tour)
+    assert [balance.name for balance in report.balances] == tour.names
+    assert len(report.statements) == len(tour.names)
+    assert sum(cents_of(balance.final) for balance in report.balances) == 0
+    for balance, statement in zip(report.balances, report.statements):
+        name, exact, final, step = balance
         assert exact == four_places(tour.exact[name])
         assert abs(cents_of(final) - tour.exact[name]) < cents_of(step)
         assert cents_of(step) in ((1, tour.coin) if tour.in_cash else (1,))
         assert net[name] == cents_of(final)
-        check_statement(tour, statement, entries[name], row, rows_of(repayments))
+        check_statement(tour, statement, entries[name], balance, report.repayments)
 
-    assert run("--summary") == "\n\n".join([heading, balances, repayments])
-    name, statement = tour.rng.choice(list(zip(tour.names, statements)))
-    assert run("--rider", name.upper()) == f"{heading}\n\n{statement}\n"
-    return balances, repayments
+    summary = [report.heading, report.balances_text, report.repayments_text]
+    assert run("--summary") == "\n\n".join(summary)
+    name, statement = tour.rng.choice(list(zip(tour.names, report.statements)))
+    assert run("--rider", name.upper()) == f"{report.heading}\n\n{statement}\n"
+    return report
 
 
 def check(tour):
     """Checks a tour without wishes, and then that they change just who is paired by bank."""
-    balances, repayments = check_report(tour)
-    rows = rows_of(balances)[1:]
-    expect_rows([(cents_of(row[2]), cents_of(row[3])) for row in rows], settle_as_noted(tour))
+    plain = check_report(tour)
+    settled = [(cents_of(balance.final), cents_of(balance.step)) for balance in plain.balances]
+    expect_rows(settled, settle_as_noted(tour))
     owed = Counter()
-    for sender, receiver, cents in transfers(repayments, "by bank"):
+    for sender, receiver, cents in plain.transfers("by bank"):
         owed.update({sender: -cents, receiver: cents})
-    expect_rows(transfers(repayments, "by bank"), pair_by_bank(tour, owed))
+    expect_rows(plain.transfers("by bank"), pair_by_bank(tour, owed))
 
     tour.add_wishes()
-    wished_balances, wished = check_report(tour)
-    assert wished_balances == balances
-    expect_rows(transfers(wished, "in cash"), transfers(repayments, "in cash"))
-    expect_rows(transfers(wished, "by bank"), pair_by_bank(tour, owed))
+    wished = check_report(tour)
+    assert wished.balances_text == plain.balances_text
+    expect_rows(wished.transfers("in cash"), plain.transfers("in cash"))
+    expect_rows(wished.transfers("by bank"), pair_by_bank(tour, owed))
 
 
 features = Counter()
