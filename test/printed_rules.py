@@ -4,11 +4,12 @@ import os
 import random
 import subprocess
 from collections import Counter
-from fractions import Fraction
 from itertools import zip_longest
 
 from printed_report import Report, cents_of, rows_of
 from random_tours import CURRENCIES, Tour, decimal, money
+from settlement_model import pair_by_bank, settle
+from tour_coverage import Coverage
 
 
 def run(*options):
@@ -30,61 +31,6 @@ def check_repayments(tour, payments):
         receivers.add(receiver)
     assert not senders & receivers
     return net
-
-
-def round_by_largest_remainder(amounts, step):
-    rounded = {name: amount // step * step for name, amount in amounts.items()}
-    missing = -sum(rounded.values()) // step
-    for name in sorted(amounts, key=lambda name: -(amounts[name] % step))[:missing]:
-        rounded[name] += step
-    return rounded
-
-
-def settle_as_noted(tour):
-    """Returns each rider's final balance and step, by the rules in NOTES.md."""
-    exact = {name: Fraction(tour.exact[name]) for name in tour.names}
-    cash = {name: exact[name] * (name in tour.in_cash) for name in tour.names}
-    while abs(needed := -sum(cash.values())) >= 1:
-        free = [name for name in tour.names if not cash[name] and exact[name] * needed > 0]
-        matches = [name for name in free if abs(exact[name] - needed) < 1]
-        name = matches[0] if matches else max(free, key=lambda name: abs(exact[name]))
-        cash[name] = exact[name] if abs(exact[name]) < abs(needed) + 1 else int(needed)
-    coins = round_by_largest_remainder(cash, tour.coin)
-    cents = round_by_largest_remainder({name: exact[name] - cash[name] for name in tour.names}, 1)
-
-    bank_riders = [name for name in tour.names if exact[name] and name not in tour.in_cash]
-    picked = sum(cash[name] != 0 for name in bank_riders)
-    tour.features["several bank riders are picked"] += picked > 1
-    tour.features["some bank riders aren't picked"] += 0 < picked < len(bank_riders)
-    tour.features["a cash rider is even"] += any(not exact[name] for name in tour.in_cash)
-    steps = {name: tour.coin if name in tour.in_cash or cash[name] else 1 for name in tour.names}
-    return [(coins[name] + cents[name], steps[name]) for name in tour.names]
-
-
-def pair_by_bank(tour, owed):
-    """Returns the bank transfers, given what each rider is owed by bank."""
-    left, payments = {name: owed[name] for name in tour.names}, []
-
-    def pay(sender, receiver):
-        cents = min(-left[sender], left[receiver])
-        left[sender] += cents
-        left[receiver] -= cents
-        payments.append((sender, receiver, cents))
-
-    for sender in tour.names:
-        if receiver := tour.wishes.get(sender):
-            debt = -owed[sender]
-            tour.features["a wish with nothing to pay"] += debt <= 0
-            tour.features["a wish for a debtor"] += owed[receiver] < 0 < debt
-            tour.features["a wish is too large"] += 0 < owed[receiver] < debt
-            tour.features["a wish comes too late"] += 0 <= left[receiver] < debt <= owed[receiver]
-            if 0 < debt <= left[receiver]:
-                tour.features["a wish is granted"] += 1
-                pay(sender, receiver)
-    while any(left.values()):
-        matches = [(a, b) for a in left for b in left if 0 < left[b] == -left[a]]
-        pay(*matches[0] if matches else (min(left, key=left.get), max(left, key=left.get)))
-    return sorted(payments)
 
 
 def four_places(cents):
@@ -190,30 +136,35 @@ def check_report(tour):
 
 
 def check(tour):
-    """Checks a tour without wishes, and then that they change just who is paired by bank."""
+    """Checks a tour without wishes, and then that they change just who is paired by bank.
+
+    Returns how things stood at each wish's turn.
+    """
     plain = check_report(tour)
     settled = [(cents_of(balance.final), cents_of(balance.step)) for balance in plain.balances]
-    expect_rows(settled, settle_as_noted(tour))
+    expect_rows(settled, settle(tour))
     owed = Counter()
     for sender, receiver, cents in plain.transfers("by bank"):
         owed.update({sender: -cents, receiver: cents})
-    expect_rows(plain.transfers("by bank"), pair_by_bank(tour, owed))
+    expect_rows(plain.transfers("by bank"), pair_by_bank(tour, owed).transfers)
 
     tour.add_wishes()
     wished = check_report(tour)
     assert wished.balances_text == plain.balances_text
     expect_rows(wished.transfers("in cash"), plain.transfers("in cash"))
-    expect_rows(wished.transfers("by bank"), pair_by_bank(tour, owed))
+    pairing = pair_by_bank(tour, owed)
+    expect_rows(wished.transfers("by bank"), pairing.transfers)
+    return pairing.wish_turns
 
 
-features = Counter()
+coverage = Coverage()
 for seed in range(300):
     rng = random.Random(seed)
     print("seed", seed)
     tour = Tour(rng, rider_count=rng.randint(1, 12), entry_count=rng.randint(0, 25))
-    check(tour)
-    features.update(tour.features)
-assert min(features.values()) >= 20, f"the tours seldom try something: {features}"
+    wish_turns = check(tour)
+    coverage.add(tour, wish_turns)
+coverage.expect_each_tried(times=20)
 
 # Far more than any real tour, with thousands of different rates.
 largest = Tour(random.Random(1), rider_count=60, entry_count=6000, sale_chance=0.02)
