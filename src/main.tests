@@ -28,6 +28,7 @@ const day_trip = """
     without Anna
   """
 
+const readme: Str = embed "../README.md"
 const example: Str = embed "../examples/danube.tour"
 const example_report: Str = embed "../examples/danube.report"
 
@@ -51,6 +52,16 @@ test "a day trip is settled" with scenarios {
     """
   with_tour(day_trip, () => {
     expect run_command("tour --summary") == report_with(expected, title: "Texel")
+  })
+}
+
+// README.md fences just three blocks: a tour, a command, and what that prints.
+test "README.md's example runs as shown" with scenarios {
+  pieces = readme.split_text("```\n")
+  [_, text, _, command, _, printed, _] = pieces else panic("README.md has three fenced blocks")
+  arguments = command.trim().strip_prefix("out/kitty ") else panic("the command runs kitty")
+  scenarios.run(main, autostart: false, files: [("moravia.tour", text)], () => {
+    expect run_command(arguments) == CommandResult { stdout: printed }
   })
 }
 
