@@ -12,7 +12,7 @@ fn settled(
   settle(exact, Integer.from_int(denominator), is_cash_rider, coin, no_wishes)
 }
 
-test "with no cash riders, everyone is settled to the denominator" {
+test "with no cash riders, everyone is settled to the cent" {
   settlement = settled([6667, -3333, -3334], [false, false, false], 100)
   expect settlement.balances == [667, -333, -334]
   expect settlement.steps == [1, 1, 1]
@@ -49,7 +49,7 @@ test "cash riders who are even among themselves need no bank rider" {
   expect settled([-120, 120, -330, 330], [true, true, false, false], 5).steps == [5, 5, 1, 1]
 }
 
-test "a shortfall of less than a denominator needs no further bank rider" {
+test "a shortfall of less than a cent needs no further bank rider" {
   is_cash_rider = [true, false, false, false]
   sign = each(1, -1)
   expect settled([-10009, 10000, 5009, -5000].map(n => sign * n), is_cash_rider, 5).steps
