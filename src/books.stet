@@ -180,10 +180,10 @@ fn add_up(postings: [Posting], riders: [Rider]) -> Balances {
 
 // What the entry adds to its rider's balance, before their own share comes off. A seller has the
 // proceeds already, and so is owed just the loss. Bought cash only counts once it's spent.
-pub fn Posting.credit(self) -> Fraction {
+pub fn Posting.credit(self) -> read Fraction? {
   match @outcome {
     :shared(_) => @outlay.cents
-    :bought(_) => Fraction.whole(0)
+    :bought(_) => none
     :sold(loss) => loss.cents
   }
 }

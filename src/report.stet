@@ -89,8 +89,10 @@ fn statement(tour: Tour, books: Books, rider: Int) -> Text {
 fn statement_rows(tour: Tour, posting: Posting, rider: Int) -> List<List<Text>> {
   entry = posting.entry
   var rows = List<List<Text>>()
-  if entry.rider == rider and describe_credit(tour, entry) is some(description) {
-    rows.push(["{entry.date}", description, format_cost(posting.credit())])
+  if entry.rider == rider
+      and posting.credit() is some(cents)
+      and describe_credit(tour, entry) is some(description) {
+    rows.push(["{entry.date}", description, format_cost(cents)])
   }
 
   match posting.outcome {
