@@ -114,7 +114,8 @@ fn statement_rows(tour: Tour, posting: Posting, rider: Int) -> List<List<Text>> 
 }
 
 fn debit_row(entry: Entry, take description: Text, charge: Charge) -> List<Text> {
-  ["{entry.date}", description, format_cost(charge.each.portion(-1, 1))]
+  debit = format_exact(charge.each.numerator.mul_int(-1), charge.each.denominator)
+  ["{entry.date}", description, debit]
 }
 
 // An exchange earns no credit: its cash only counts once it's spent.
